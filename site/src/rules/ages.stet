@@ -1,0 +1,44 @@
+// Time runs in whole steps, which are counted back from today.
+import json { Json }
+
+pub const max_age = 500
+
+pub type Age = Int where 0 <= it <= max_age
+
+// How long a step is. Continents drift for far longer than volcanic islands last.
+pub table Scale | steps_per_million: Int | places: Int {
+  continents    | 1                      | 0
+  islands       | 10                     | 1
+}
+
+pub Scale is Json
+
+// An age in millions of years, without its unit.
+pub fn Scale.number(self, age: Int) -> Text {
+  (F64(age) / F64(@steps_per_million)).to_fixed(@places)
+}
+
+pub fn Scale.label(self, age: Int) -> Text {
+  if age == 0 { "today" } else { "{@number(age)} Ma" }
+}
+
+pub fn Scale.range_label(self, oldest: Int, youngest: Int) -> Text {
+  if oldest == youngest { return @label(oldest) }
+  if youngest == 0 {
+    "{@label(oldest)} to today"
+  } else {
+    "{@number(oldest)} to {@label(youngest)}"
+  }
+}
+
+// The step that's nearest to a number of millions of years, if there's one within `max_age`.
+pub fn Scale.age_of(self, millions: F64) -> Age? {
+  if millions < 0.0 { return none }
+  Age.of(try (millions * F64(@steps_per_million)).round().to_int())
+}
+
+expect Scale.continents.label(80) == "80 Ma" and Scale.islands.label(47) == "4.7 Ma"
+expect Scale.islands.range_label(12, 0) == "1.2 Ma to today"
+expect Scale.continents.range_label(80, 35) == "80 to 35 Ma"
+expect Scale.islands.age_of(4.66) == 47 and Scale.continents.age_of(4.4) == 4
+expect Scale.islands.age_of(50.1) is none and Scale.continents.age_of(-0.2) is none
