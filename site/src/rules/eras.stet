@@ -1,0 +1,116 @@
+// The geography of one step in time: which lands are dry, and which of them touch.
+import ./ages { Age }
+import ./geometry { Point, Polygon }
+import ./lands { Land, LandId, coast_width, max_lands }
+
+pub data Contact { first: LandId, second: LandId }
+
+pub type Era {
+  dry: [Bool; max_lands],
+  pub readonly contacts: List<Contact>,
+  // Lands that are joined, directly or through others, share a region.
+  regions: [LandId; max_lands],
+}
+  // Moving between lands that touch is free.
+  claim every contact in @contacts { @regions[contact.first] == @regions[contact.second] }
+  // No other move is, unless it's a chain of those: wherever the lands can be sorted into two
+  // shores that nowhere touch, no region is on both.
+  claim every shore: [Bool; max_lands] {
+    if is_strait(@contacts, shore) { is_on_one_shore(@regions, shore) }
+  }
+  // Land that's under the sea is no bridge.
+  claim every contact in @contacts { @dry[contact.first] and @dry[contact.second] }
+
+spec fn is_strait(contacts: [Contact], shore: [Bool; max_lands]) -> Bool {
+  every contact in contacts { shore[contact.first] == shore[contact.second] }
+}
+
+spec fn is_on_one_shore(regions: [LandId; max_lands], shore: [Bool; max_lands]) -> Bool {
+  every a in 0..max_lands {
+    every b in 0..max_lands {
+      if regions[a] == regions[b] { shore[a] == shore[b] }
+    }
+  }
+}
+
+// `touching` may include lands that are under the sea, and those contacts are dropped.
+pub fn Era.new(dry: [Bool; max_lands], touching: [Contact]) -> Era {
+  claim every land in 0..max_lands { result.is_dry(land) == dry[land] }
+  claim result.contacts == touching.filter(contact => dry[contact.first] and dry[contact.second])
+
+  contacts = touching.filter(contact => dry[contact.first] and dry[contact.second])
+  var regions = [LandId(0); max_lands]
+  for land in 0..max_lands { regions[land] = land }
+  for contact in contacts { regions = merged(regions, contact) }
+  Era { dry, contacts, regions }
+}
+
+fn merged(regions: [LandId; max_lands], contact: Contact) -> [LandId; max_lands] {
+  claim every land in 0..max_lands {
+    result[land]
+      == if regions[land] == regions[contact.second] {
+        regions[contact.first]
+      } else {
+        regions[land]
+      }
+  }
+
+  var joined = regions
+  for land in 0..max_lands {
+    if regions[land] == regions[contact.second] { joined[land] = regions[contact.first] }
+  }
+
+  joined
+}
+
+pub fn Era.is_dry(self, land: LandId) -> Bool { @dry[land] }
+
+// Whether there's no way over land from one to the other.
+pub fn Era.is_crossing(self, from: LandId, to: LandId) -> Bool { @regions[from] != @regions[to] }
+
+pub fn Era.touch(self, a: LandId, b: LandId) -> Bool {
+  @contacts.has(Contact { first: min(a, b), second: max(a, b) })
+}
+
+// Each pair of lands that touch at this age, with a point where they do.
+pub fn meetings(lands: [Land], age: Int) -> List<(Contact, Point)> {
+  require lands.size <= max_lands
+
+  outlines = lands.map(land => land.outline_at(age))
+  var found = List<(Contact, Point)>()
+  for first in 0..lands.size {
+    for second in first + 1..lands.size {
+      if not lands[first].is_dry(age) or not lands[second].is_dry(age) { continue }
+      point = outlines[first].meeting(outlines[second], coast_width) else continue
+      found.push((Contact { first, second }, point))
+    }
+  }
+
+  found
+}
+
+fn era_at(lands: [Land], age: Int) -> Era {
+  require lands.size <= max_lands
+  claim every id in 0..max_lands {
+    result.is_dry(id) == (id < lands.size and lands[id].is_dry(age))
+  }
+
+  var dry = [false; max_lands]
+  for id, land in lands { dry[id] = land.is_dry(age) }
+  Era(dry, meetings(lands, age).map(((contact, _)) => contact))
+}
+
+// The geography of every step from today back to `span`, by age.
+pub fn survey(lands: [Land], span: Age) -> List<Era> {
+  require lands.size <= max_lands
+  claim result.size == span + 1
+  claim every age, era in result {
+    every id in 0..max_lands {
+      era.is_dry(id) == (id < lands.size and lands[id].is_dry(age))
+    }
+  }
+
+  var eras = List<Era>()
+  for age in 0..span + 1 { eras.push(era_at(lands, age)) }
+  eras
+}
