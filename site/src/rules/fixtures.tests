@@ -1,5 +1,6 @@
 // Small made-up worlds, for the tests of the rules and of the page.
 import ./ages { Age }
+import ./family { Family, Node }
 import ./lands { Drift, Keyframe, Land, LandId }
 
 // A square that's 100 wide, and moves east or west. `track` gives its middle's x at some ages.
@@ -7,4 +8,26 @@ pub fn square(name: Str, color: LandId, track: [(Age, Int)], y: Int = 400) -> La
   var drift = Drift(Keyframe { age: track[0].0, x: track[0].1, y })
   for (age, x) in track { drift.set(Keyframe { age, x, y }) }
   Land { name, color, coast: [(-50, -50), (50, -50), (50, 50), (-50, 50)], drift }
+}
+
+// The tree ((a, b), c), whose nodes are the root, the fork of a and b, and then a, b and c.
+pub fn trio(root_age: Age, fork_age: Age, homes: [LandId]) -> Family {
+  nodes: List<Node> = [
+    Node { age: root_age },
+    Node { age: fork_age },
+    Node { name: "a", parent: 1, home: homes[0] },
+    Node { name: "b", parent: 1, home: homes[1] },
+    Node { name: "c", home: homes[2] },
+  ]
+  Family.of(nodes) else panic("the fork has to be younger than the root")
+}
+
+// Grows a tree of any shape from generated numbers, with its homes among the first `land_count`.
+pub fn grown(seeds: [u8], span: Age, land_count: Int) -> Family {
+  var family = trio(2, 1, [0, 0, 0]).redated(0, span - 1, span)
+  for i, seed in seeds {
+    family = family.with_relative(Int(seed) % family.nodes.size, "s{i}", span) else break
+  }
+
+  family.rehomed((id, _) => (Int(seeds.get(id % max(seeds.size, 1)) else 0) / 7 + id) % land_count)
 }
