@@ -1,0 +1,133 @@
+// A family tree unrolled through time, with a stage for each lineage at each step. A history then
+// says which land each stage is on.
+import ./ages { Age }
+import ./eras { Era }
+import ./family { Node }
+import ./lands { LandId, max_lands }
+
+// `node` is where this stage's branch ends. A branch starts at the very age of its fork, so it can
+// leave by a contact that ends then. `lands` are the places where it could be.
+pub data Stage { node: Size, age: Age, previous: Size, lands: List<LandId> }
+
+// The lineage has nowhere to live at this age.
+pub data Stranded { node: Size, age: Age }
+
+// The first stage is the root, and has no previous one. `ends` has the last stage of each node.
+pub type Course {
+  pub readonly stages: List<Stage>,
+  pub readonly ends: List<Size>,
+  pub readonly eras: List<Era>,
+}
+  claim @stages.size > 0
+  claim every i in 1..@stages.size { @stages[i].previous < i }
+  claim every stage in @stages { stage.age < @eras.size and stage.lands.size > 0 }
+  // A lineage never lives on land that's under the sea.
+  claim every stage in @stages {
+    every land in stage.lands { @eras[stage.age].is_dry(land) }
+  }
+
+// A lineage may be on any dry land, except that a species ends up at its home, if it has one.
+pub spec fn may_live(node: Node, age: Int, era: Era, land: LandId) -> Bool {
+  era.is_dry(land) and (age != node.age or node.home is none or node.home == land)
+}
+
+// A stage comes one step after another on its branch, or else it leaves the parent's fork.
+pub spec fn follows(nodes: [Node], stage: Stage, previous: Stage) -> Bool {
+  require stage.node < nodes.size and nodes[stage.node].parent < nodes.size
+
+  parent = nodes[stage.node].parent
+  if stage.age == nodes[parent].age {
+    previous.node == parent and previous.age == stage.age
+  } else {
+    previous.node == stage.node and previous.age == stage.age + 1
+  }
+}
+
+// A node may be as old as its parent here, since a sweep counts time in whole periods.
+pub fn Course.new(nodes: [Node], eras: [Era]) -> Course {
+  require nodes.size > 0 and nodes.all(node => node.age < eras.size and node.parent < nodes.size)
+  require every i in 1..nodes.size {
+    nodes[i].parent < i and nodes[nodes[i].parent].age >= nodes[i].age
+  }
+
+  claim if succeeds {
+    result.eras == eras and is_unrolled(nodes, eras, result.stages, result.ends)
+  }
+
+  claim if succeeds { result.ends.size == nodes.size }
+
+  var stages: List<Stage> = [stage_of(nodes, eras, 0, nodes[0].age, 0)], ends: List<Size> = [0]
+  for id in 1..nodes.size {
+    invariant stages.size > 0 and ends.size == id and is_unrolled(nodes, eras, stages, ends)
+    invariant every stage in stages { stage.lands.size > 0 }
+
+    parent = nodes[id].parent
+    var previous = ends[parent]
+    for age in reverse nodes[id].age..nodes[parent].age + 1 {
+      invariant previous < stages.size and is_unrolled(nodes, eras, stages, ends)
+      invariant every stage in stages { stage.lands.size > 0 }
+      invariant stages[previous].node == if age > nodes[parent].age { parent } else { id }
+      invariant stages[previous].age == min(age, nodes[parent].age)
+
+      stages.push(stage_of(nodes, eras, id, age, previous))
+      previous = stages.size - 1
+    }
+
+    ends.push(previous)
+  }
+
+  Course { stages, ends, eras }
+}
+
+// Each node has a stage at its own age, with an unbroken line of stages back to the root.
+pub spec fn is_unrolled(nodes: [Node], eras: [Era], stages: [Stage], ends: [Size]) -> Bool {
+  ends.size <= nodes.size
+    and (every id, end in ends {
+      end < stages.size and stages[end].node == id and stages[end].age == nodes[id].age
+    })
+    and (every i, stage in stages {
+      stage.node < nodes.size
+        and stage.age < eras.size
+        and nodes[stage.node].parent < nodes.size
+        and (i == 0 or (stage.previous < i and follows(nodes, stage, stages[stage.previous])))
+        and every land: LandId {
+          stage.lands.has(land) == may_live(nodes[stage.node], stage.age, eras[stage.age], land)
+        }
+    })
+}
+
+fn stage_of(nodes: [Node], eras: [Era], id: Size, age: Age, previous: Size) -> Stage {
+  require id < nodes.size and age < eras.size
+  claim fails == every land: LandId { not may_live(nodes[id], age, eras[age], land) }
+  claim if succeeds {
+    result.node == id and result.age == age and result.previous == previous
+  }
+
+  claim if succeeds { result.lands.size > 0 }
+  claim if succeeds {
+    every land: LandId {
+      result.lands.has(land) == may_live(nodes[id], age, eras[age], land)
+    }
+  }
+
+  home = if age == nodes[id].age { nodes[id].home } else { none }
+  var lands = List<LandId>()
+  for land in 0..max_lands {
+    if eras[age].is_dry(land) and (home is none or home == land) { lands.push(land) }
+  }
+
+  if lands.is_empty() { fail Stranded { node: id, age } }
+  Stage { node: id, age, previous, lands }
+}
+
+// How many sea crossings it takes to arrive at a stage, which is 0 or 1.
+pub fn Course.toll(self, stage: Size, from: LandId, to: LandId) -> Int {
+  require stage < @stages.size
+
+  if @eras[@stages[stage].age].is_crossing(from, to) { 1 } else { 0 }
+}
+
+// The stage of the branch that ends at `node`, at an age that the branch spans.
+pub fn Course.stage_at(self, node: Size, age: Int) -> Size {
+  @ends[node] - (age - @stages[@ends[node]].age)
+}
