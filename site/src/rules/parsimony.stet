@@ -3,8 +3,30 @@
 import ./course { Course }
 import ./lands { LandId, max_lands }
 
+part proofs/parsimony
+
 type Counts = [Int; max_lands]
 pub type LandSet = [Bool; max_lands]
+
+// A history puts every stage on one of the lands where it may live.
+pub spec fn is_history(course: Course, homes: [LandId]) -> Bool {
+  homes.size == course.stages.size
+    and every stage in 0..homes.size { course.stages[stage].lands.has(homes[stage]) }
+}
+
+// The sea crossings that a history makes in its first `count` stages.
+pub spec fn crossings(course: Course, homes: [LandId], count: Int) -> Int {
+  require count <= homes.size and homes.size == course.stages.size
+
+  if count <= 1 { return 0 }
+  stage = count - 1
+  crossings(course, homes, stage)
+    + course.toll(stage, homes[course.stages[stage].previous], homes[stage])
+}
+
+pub spec fn is_history_with(course: Course, homes: [LandId], total: Int) -> Bool {
+  is_history(course, homes) and crossings(course, homes, homes.size) == total
+}
 
 pub type Parsimony {
   pub readonly course: Course,
@@ -14,11 +36,20 @@ pub type Parsimony {
   before: List<Counts>,
   pub readonly fewest: Int,
 }
+  claim @after.size == @course.stages.size and @before.size == @course.stages.size
+  claim is_counted(@course, @after, @before, 1)
+  claim every land in @course.stages[0].lands { @fewest <= @after[0][land] }
+  claim any land in @course.stages[0].lands { @fewest == @after[0][land] }
 
 pub fn Parsimony.new(take course: Course) -> Parsimony {
+  claim identical(result.course, old course)
+
   var after = List.filled(course.stages.size, [0; max_lands])
   var before = List.filled(course.stages.size, [0; max_lands])
   for stage in reverse 1..course.stages.size {
+    invariant after.size == course.stages.size and before.size == course.stages.size
+    invariant is_counted(course, after, before, stage)
+
     before[stage] = least_by_origin(course, stage, after[stage])
     previous = course.stages[stage].previous
     after[previous] = added(after[previous], before[stage])
@@ -29,15 +60,31 @@ pub fn Parsimony.new(take course: Course) -> Parsimony {
 }
 
 fn least_by_origin(course: Course, stage: Size, after: Counts) -> Counts {
+  proved require stage < course.stages.size
+  proved require every land in 0..max_lands {
+    after[land] == to_come(course, stage, land, stage + 1)
+  }
+
+  claim every from in 0..max_lands { result[from] == cheapest(course, stage, from) }
+
   var least = [0; max_lands]
   for from in 0..max_lands { least[from] = least_from(course, stage, from, after) }
   least
 }
 
 fn least_from(course: Course, stage: Size, from: LandId, after: Counts) -> Int {
+  proved require stage < course.stages.size
+  proved require every land in 0..max_lands {
+    after[land] == to_come(course, stage, land, stage + 1)
+  }
+
+  claim result == cheapest(course, stage, from)
+
   lands = course.stages[stage].lands
   var least = course.toll(stage, from, lands[0]) + after[lands[0]]
   for at in 1..lands.size {
+    invariant least == cheapest_of(course, stage, from, at)
+
     least = min(least, course.toll(stage, from, lands[at]) + after[lands[at]])
   }
 
@@ -45,6 +92,8 @@ fn least_from(course: Course, stage: Size, from: LandId, after: Counts) -> Int {
 }
 
 fn added(first: Counts, second: Counts) -> Counts {
+  claim every land in 0..max_lands { result[land] == first[land] + second[land] }
+
   var sum = first
   for land in 0..max_lands { sum[land] += second[land] }
   sum
@@ -62,23 +111,63 @@ pub fn Parsimony.is_best_move(self, stage: Size, from: LandId, to: LandId) -> Bo
 // One of the best histories, as a land for each stage. Where several tie, it takes the move that
 // has the lowest `rank(stage, from, to)`. At the root, `from` is `to`.
 pub fn Parsimony.history(self, rank: pure fn(Size, LandId, LandId) -> Int) -> List<LandId> {
+  claim is_history_with(@course, result, @fewest)
+
+  // No history has fewer crossings.
+  claim every other: List<LandId> {
+    if is_history(@course, other) {
+      crossings(@course, other, other.size) >= crossings(@course, result, result.size)
+    }
+  } by {
+    best_histories(self, other)
+  }
+
   starts = @course.stages[0].lands.filter(land => @is_best_start(land))
   var homes: List<LandId> = [
     starts.min_by(land => rank(0, land, land)) else panic("some start is best"),
   ]
   for stage in 1..@course.stages.size {
+    invariant homes.size == stage and is_best_so_far(self, homes)
+
     from = homes[@course.stages[stage].previous]
     moves = @course.stages[stage].lands.filter(to => @is_best_move(stage, from, to))
     homes.push(moves.min_by(to => rank(stage, from, to)) else panic("some move is best"))
   }
 
+  proof best_histories(self, homes)
   homes
 }
 
 // For each stage, the lands that it's on in any of the best histories.
 pub fn Parsimony.tied_homes(self) -> List<LandSet> {
+  claim result.size == @course.stages.size
+
+  // Every home in every best history is there.
+  claim every homes: List<LandId> {
+    if is_history_with(@course, homes, @fewest) {
+      every stage in 0..homes.size { result[stage][homes[stage]] }
+    }
+  } by {
+    none_is_missed(self, result, homes)
+  }
+
+  // And nothing else is.
+  claim every stage in 0..result.size {
+    every land: LandId {
+      if result[stage][land] {
+        any homes: List<LandId> {
+          is_history_with(@course, homes, @fewest) and homes[stage] == land
+        }
+      }
+    }
+  } by {
+    has_a_history(self, result, stage, land)
+  }
+
   var tied: List<LandSet> = [@best_starts()]
   for stage in 1..@course.stages.size {
+    invariant tied.size == stage and is_tied_so_far(self, tied)
+
     tied.push(@best_arrivals(stage, tied[@course.stages[stage].previous]))
   }
 
@@ -86,12 +175,17 @@ pub fn Parsimony.tied_homes(self) -> List<LandSet> {
 }
 
 fn Parsimony.best_starts(self) -> LandSet {
+  claim every land: LandId { result[land] == can_start(self, land) }
+
   var starts = [false; max_lands]
   for land in @course.stages[0].lands { starts[land] = @is_best_start(land) }
   starts
 }
 
 fn Parsimony.best_arrivals(self, stage: Size, origins: LandSet) -> LandSet {
+  proved require 1 <= stage < @course.stages.size
+  claim every to: LandId { result[to] == can_arrive(self, stage, origins, to) }
+
   var arrivals = [false; max_lands]
   for to in @course.stages[stage].lands {
     for from in 0..max_lands {
