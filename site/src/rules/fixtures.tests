@@ -2,6 +2,7 @@
 import ./ages { Age }
 import ./family { Family, Node }
 import ./lands { Drift, Keyframe, Land, LandId }
+import ./study { Study }
 
 // A square that's 100 wide, and moves east or west. `track` gives its middle's x at some ages.
 pub fn square(name: Str, color: LandId, track: [(Age, Int)], y: Int = 400) -> Land {
@@ -30,4 +31,20 @@ pub fn grown(seeds: [u8], span: Age, land_count: Int) -> Family {
   }
 
   family.rehomed((id, _) => (Int(seeds.get(id % max(seeds.size, 1)) else 0) / 7 + id) % land_count)
+}
+
+// West and East touch until 20, and Isle rises far from both at 10. The tree is a trio.
+pub fn parted(root_age: Age, fork_age: Age, homes: [LandId]) -> Study {
+  lands: List<Land> = [
+    square("West", 0, [(0, 200)]),
+    square("East", 1, [(20, 300), (0, 500)]),
+    Land { ..square("Isle", 2, [(0, 900)]), emerged: 10 },
+  ]
+  Study {
+    title: "Parted",
+    scale: :continents,
+    span: 40,
+    lands,
+    family: trio(root_age, fork_age, homes),
+  }
 }

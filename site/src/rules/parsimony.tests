@@ -1,17 +1,10 @@
 import ./course { Stranded }
 import ./eras { Contact, Era, survey }
-import ./fixtures { square, trio }
-import ./lands { Land }
-
-// West and East touch until 20, and Isle rises far from both at 10.
-fn parted() -> List<Era> {
-  west = square("West", 0, [(0, 200)])
-  east = square("East", 1, [(20, 300), (0, 500)])
-  survey([west, east, Land { ..square("Isle", 2, [(0, 900)]), emerged: 10 }], 40)
-}
+import ./fixtures { parted, trio }
 
 fn solved(root_age: Int, fork_age: Int, homes: [LandId]) -> Parsimony {
-  Parsimony(Course(trio(root_age, fork_age, homes).nodes, parted()))
+  study = parted(root_age, fork_age, homes)
+  Parsimony(Course(study.family.nodes, survey(study.lands, study.span)))
 }
 
 fn homes_of(best: Parsimony, node: Size) -> List<Int> {

@@ -1,0 +1,99 @@
+// All that a researcher has entered. It's one value, so that it can be saved, undone and shared.
+import json { Json }
+import ./ages { Age, Scale }
+import ./family { Family, Node }
+import ./lands { Coast, Drift, Keyframe, Land, LandId, Name, max_lands }
+
+pub const min_span = 10
+
+// `span` is the age at which the timeline starts.
+pub data Study is Json {
+  title: Name,
+  note: Text = "",
+  scale: Scale,
+  span: Age,
+  lands: List<Land>,
+  family: Family,
+}
+  where lands.size <= max_lands
+      and span >= min_span
+      and oldest_date(lands, family) <= span
+      and has_every_home(lands, family), "has a date or a home that's off its timeline or its map"
+
+fn oldest_date(lands: [Land], family: Family) -> Age {
+  var oldest = family.root_age()
+  for land in lands {
+    oldest = max(oldest, max(land.emerged else 0, land.sank else 0))
+    for keyframe in land.drift.keyframes { oldest = max(oldest, keyframe.age) }
+  }
+
+  oldest
+}
+
+fn has_every_home(lands: [Land], family: Family) -> Bool {
+  family.nodes.all(node => (node.home else -1) < lands.size)
+}
+
+// An empty sea, and two species that have no homes yet.
+pub fn Study.blank(scale: Scale) -> Study {
+  nodes: List<Node> = [Node { age: 50 }, Node { name: "Species 1" }, Node { name: "Species 2" }]
+  family = Family.of(nodes) else panic("two species make a family")
+  Study { title: "Untitled study", scale, span: 100, lands: [], family }
+}
+
+// The timeline can't be cut shorter than this without losing a date.
+pub fn Study.shortest_span(self) -> Age { max(min_span, oldest_date(@lands, @family)) }
+
+pub fn Study.homeless_count(self) -> Size {
+  @family.nodes.count(node => node.is_species() and node.home is none)
+}
+
+pub fn Study.redate(edit self, fork: Size, wanted: Int) {
+  @family = @family.redated(fork, wanted, @span)
+}
+
+pub fn Study.set_home(edit self, species: Size, home: LandId?) {
+  @family = @family.rehomed((id, present) => if id == species { home } else { present })
+}
+
+// Does nothing if the family is full.
+pub fn Study.add_relative(edit self, node: Size) {
+  name = unused_name("Species", @family.nodes.map(other => other.name))
+  @family = @family.with_relative(node, name, @span) else return
+}
+
+// Does nothing if the map is full.
+pub fn Study.add_land(edit self, coast: Coast, place: Keyframe) {
+  colors = List.filled_by(max_lands, color => LandId(color))
+  color = colors.first_where(color => @lands.all(land => land.color != color)) else return
+  if @lands.size == max_lands { return }
+  name = unused_name("Land", @lands.map(land => land.name))
+  @lands.push(Land { name, color, coast, drift: Drift(place) })
+}
+
+// The species that lived there are left with no home.
+pub fn Study.remove_land(edit self, removed: LandId) {
+  @family = @family.rehomed((_, home) => {
+    land = try home
+    if land == removed { none } else if land > removed { land - 1 } else { land }
+  })
+
+  _ = @lands.remove(removed)
+}
+
+// A land emerges at least a step before it sinks, and this is the nearest date that lets it.
+pub fn Study.set_emergence(edit self, id: LandId, wanted: Int) {
+  earliest = min((@lands[id].sank else -1) + 1, @span)
+  @lands[id].emerged = wanted.clamp(earliest, @span)
+}
+
+pub fn Study.set_sinking(edit self, id: LandId, wanted: Int) {
+  latest = max((@lands[id].emerged else @span) - 1, 0)
+  @lands[id].sank = wanted.clamp(0, latest)
+}
+
+fn unused_name(stem: Str, taken: [Text]) -> Text {
+  var number = 1
+  while taken.has("{stem} {number}") { number += 1 }
+  "{stem} {number}"
+}

@@ -1,0 +1,45 @@
+import ./fixtures { parted }
+
+const triangle: Coast = [(0, -20), (20, 20), (-20, 20)]
+
+test "removing a land leaves its species homeless, and the others where they were" {
+  var study = parted(30, 20, [0, 1, 2])
+  study.remove_land(1)
+  homes =
+    study.family.nodes[2..].map(node => node.home.map(land => study.lands[land].name) else "none")
+  expect homes == ["West", "none", "Isle"] and study.homeless_count() == 1
+}
+
+test "each new land has a name and a color of its own, until the map is full" {
+  var study = parted(30, 20, [0, 1, 2])
+  study.remove_land(1)
+  for _ in 0..20 { study.add_land(triangle, Keyframe { age: 0, x: 10, y: 10 }) }
+  expect study.lands.size == 12
+  expect Set.of(study.lands.map(land => land.color)).size == 12
+  expect Set.of(study.lands.map(land => land.name)).size == 12
+}
+
+test "a land can't sink before it has emerged" {
+  var study = parted(30, 20, [0, 1, 2])
+  study.set_sinking(2, 25)
+  expect study.lands[2].sank == 9
+  study.set_emergence(2, 3)
+  expect study.lands[2].emerged == 10
+  study.set_emergence(2, 99)
+  expect study.lands[2].emerged == 40
+}
+
+test "the timeline has to reach the oldest fork, keyframe and emergence" {
+  expect parted(30, 20, [0, 1, 2]).shortest_span() == 30
+  var study = parted(12, 5, [0, 1, 2])
+  expect study.shortest_span() == 20
+  study.set_emergence(2, 33)
+  expect study.shortest_span() == 33
+}
+
+test "a file is refused if a home or a date is out of range" {
+  text = json.encode(parted(30, 20, [0, 1, 2]))
+  expect json.try_decode<Study>(text) == parted(30, 20, [0, 1, 2])
+  expect json.try_decode<Study>(text.replace(`"home":2`, `"home":3`)) is none
+  expect json.try_decode<Study>(text.replace(`"span":40`, `"span":29`)) is none
+}
