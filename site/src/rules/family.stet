@@ -6,7 +6,7 @@ import ./lands { LandId }
 pub const max_species = 40
 
 // A node whose age is 0 is a species, and any other is a fork. `parent` is a position in the
-// family's list, and means nothing for the root.
+// family's list, and is 0 for the root.
 pub data Node is Json { name: Text = "", parent: Size = 0, age: Age = 0, home: LandId? = none }
 
 pub fn Node.is_species(self) -> Bool { @age == 0 }
@@ -23,6 +23,7 @@ pub Family is Json
 
 fn is_well_formed(nodes: [Node]) -> Bool {
   if not (2 <= nodes.count(node => node.is_species()) <= max_species) { return false }
+  if nodes[0].parent != 0 { return false }
   for id, node in nodes {
     if node.is_species() {
       if node.name.is_blank() { return false }
@@ -96,7 +97,7 @@ pub fn Family.redated(self, id: Size, wanted: Int, span: Age) -> Family {
   require id < @nodes.size and not @nodes[id].is_species() and @root_age() <= span
 
   (youngest, oldest) = @date_limits(id, span)
-  var nodes = @nodes
+  var nodes = copy @nodes
   nodes[id].age = wanted.clamp(youngest, oldest)
   var child = id
   while child > 0 {
@@ -114,14 +115,14 @@ pub fn Family.redated(self, id: Size, wanted: Int, span: Age) -> Family {
 
 // Returns none for a blank name, which only a fork may have.
 pub fn Family.renamed(self, id: Size, name: Str) -> Family? {
-  var nodes = @nodes
+  var nodes = copy @nodes
   nodes[id].name = name.trim()
   Family.of(nodes)
 }
 
 // Gives each species the home that `choose` picks, from its position and its present home.
 pub fn Family.rehomed(self, choose: fn(Size, LandId?) -> LandId?) -> Family {
-  var nodes = @nodes
+  var nodes = copy @nodes
   for id, node in @nodes {
     if node.is_species() { nodes[id].home = choose(id, node.home) }
   }
@@ -134,7 +135,7 @@ pub fn Family.rehomed(self, choose: fn(Size, LandId?) -> LandId?) -> Family {
 pub fn Family.with_relative(self, id: Size, name: Str, span: Age) -> Family? {
   node = @nodes[id]
   start = if id == 0 { span + 1 } else { @nodes[node.parent].age }
-  var nodes = @nodes
+  var nodes = copy @nodes
   if start - node.age < 2 {
     nodes.push(Node { name, parent: if id == 0 { 0 } else { node.parent }, home: node.home })
     return Family.of(nodes)
@@ -155,7 +156,7 @@ pub fn Family.without_species(self, id: Size) -> Family? {
   require id < @nodes.size and @nodes[id].is_species()
 
   fork = @nodes[id].parent
-  var nodes = @nodes
+  var nodes = copy @nodes
   if @children(fork).filter(child => child != id) is [heir] {
     nodes[fork] = Node { ..nodes[heir], parent: nodes[fork].parent }
     for child in @children(heir) { nodes[child].parent = fork }

@@ -14,24 +14,13 @@ pub data Study is Json {
   span: Age,
   lands: List<Land>,
   family: Family,
-}
-  where lands.size <= max_lands
-      and span >= min_span
-      and oldest_date(lands, family) <= span
-      and has_every_home(lands, family), "has a date or a home that's off its timeline or its map"
+} where lands.size <= max_lands and min_span <= span and family.nodes[0].age <= span
 
-fn oldest_date(lands: [Land], family: Family) -> Age {
-  var oldest = family.root_age()
-  for land in lands {
-    oldest = max(oldest, max(land.emerged else 0, land.sank else 0))
-    for keyframe in land.drift.keyframes { oldest = max(oldest, keyframe.age) }
-  }
-
-  oldest
-}
-
-fn has_every_home(lands: [Land], family: Family) -> Bool {
-  family.nodes.all(node => (node.home else -1) < lands.size)
+// Reads a saved study, unless it breaks a rule, or has a date or a home that couldn't be shown.
+pub fn Study.parse(text: Str) -> Study? {
+  study = try json.try_decode<Study>(text)
+  has_every_home = study.family.nodes.all(node => (node.home else -1) < study.lands.size)
+  if has_every_home and study.shortest_span() <= study.span { study } else { none }
 }
 
 // An empty sea, and two species that have no homes yet.
@@ -42,7 +31,15 @@ pub fn Study.blank(scale: Scale) -> Study {
 }
 
 // The timeline can't be cut shorter than this without losing a date.
-pub fn Study.shortest_span(self) -> Age { max(min_span, oldest_date(@lands, @family)) }
+pub fn Study.shortest_span(self) -> Age {
+  var oldest = max(min_span, @family.root_age())
+  for land in @lands {
+    oldest = max(oldest, max(land.emerged else 0, land.sank else 0))
+    for keyframe in land.drift.keyframes { oldest = max(oldest, keyframe.age) }
+  }
+
+  oldest
+}
 
 pub fn Study.homeless_count(self) -> Size {
   @family.nodes.count(node => node.is_species() and node.home is none)

@@ -39,7 +39,7 @@ test "the timeline has to reach the oldest fork, keyframe and emergence" {
 
 test "a file is refused if a home or a date is out of range" {
   text = json.encode(parted(30, 20, [0, 1, 2]))
-  expect json.try_decode<Study>(text) == parted(30, 20, [0, 1, 2])
-  expect json.try_decode<Study>(text.replace(`"home":2`, `"home":3`)) is none
-  expect json.try_decode<Study>(text.replace(`"span":40`, `"span":29`)) is none
+  expect Study.parse(text) == parted(30, 20, [0, 1, 2])
+  expect Study.parse(text.replace(`"home":2`, `"home":3`)) is none
+  expect Study.parse(text.replace(`"span":40`, `"span":29`)) is none
 }

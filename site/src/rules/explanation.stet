@@ -1,0 +1,161 @@
+// The answer that the page shows: one of the best histories, its moves, and the homes that tie.
+import ./ages { Age }
+import ./course { Course, is_unrolled }
+import ./eras { Era }
+import ./family { Family }
+import ./lands { LandId, max_lands }
+import ./parsimony { LandSet, Parsimony, is_history, is_history_with }
+
+// A wish to see a history in which this node is on this land. It's met only if one of the best is.
+pub data Pin { node: Size, land: LandId }
+
+// A lineage's move on the branch that ends at `node`. It's drawn at `age`, but any time from
+// `oldest` to `youngest` would do as well.
+pub data Move {
+  node: Size,
+  from: LandId,
+  to: LandId,
+  is_crossing: Bool,
+  age: Age,
+  oldest: Age,
+  youngest: Age,
+}
+
+pub type Explanation {
+  pub readonly crossings: Int,
+  course: Course,
+  homes: List<LandId>,
+  tied: List<LandSet>,
+}
+  claim is_history_with(@course, @homes, @crossings)
+  // No history has fewer crossings than the one that's shown.
+  claim every other: List<LandId> {
+    if is_history(@course, other) {
+      parsimony.crossings(@course, other, other.size) >= @crossings
+    }
+  }
+  claim @tied.size == @homes.size
+  // A land is listed for a stage just when one of the best histories has it there.
+  claim every stage in 0..@tied.size {
+    every land: LandId {
+      @tied[stage][land] == any homes: List<LandId> {
+        is_history_with(@course, homes, @crossings) and homes[stage] == land
+      }
+    }
+  }
+
+// Fails with Stranded if a lineage would have nowhere to live.
+pub fn explain(family: Family, eras: [Era], pin: Pin? = none) -> Explanation {
+  require family.root_age() < eras.size
+  claim if succeeds {
+    result.course.eras == eras
+      and result.course.ends.size == family.nodes.size
+      and is_unrolled(family.nodes, eras, result.course.stages, result.course.ends)
+  }
+
+  // The harm to avoid: showing a lineage, even as a tie, on land that's under the sea.
+  claim if succeeds {
+    every i, stage in result.course.stages {
+      eras[stage.age].is_dry(result.homes[i]) and every land: LandId {
+        if result.tied[i][land] { eras[stage.age].is_dry(land) }
+      }
+    }
+  }
+
+  best = Parsimony(Course(family.nodes, eras))
+  taste = Taste { family, pin }
+  fuss = taste.fuss_after(best)
+  homes =
+    best.history((stage, from, to) => taste.fuss_of(best.course, stage, from, to) + fuss[stage][to])
+  Explanation { crossings: best.fewest, course: best.course, homes, tied: best.tied_homes() }
+}
+
+// Among histories that tie, the one to show meets the pin, then wanders least, and then makes its
+// moves near the middle of each branch, where they're easy to see.
+type Taste { family: read Family, pin: Pin? }
+
+const missed_pin = 1_000_000_000_000
+const extra_move = 1_000_000
+
+fn Taste.fuss_of(self, course: Course, index: Size, from: LandId, to: LandId) -> Int {
+  stage = course.stages[index]
+  misses_pin = @pin is some(pin) and course.ends.get(pin.node) == index and pin.land != to
+  node = @family.nodes[stage.node]
+  off_middle = (2 * stage.age - node.age - @family.nodes[node.parent].age).abs()
+  (if misses_pin { missed_pin } else { 0 }) + if from == to { 0 } else { extra_move + off_middle }
+}
+
+// The least fuss that follows each stage on each land, by best moves alone.
+fn Taste.fuss_after(self, best: Parsimony) -> List<[Int; max_lands]> {
+  stages = best.course.stages
+  var fuss = List.filled(stages.size, [0; max_lands])
+  for index in reverse 1..stages.size {
+    previous = stages[index].previous
+    for from in stages[previous].lands {
+      var least = Int.max_value()
+      for to in stages[index].lands {
+        if not best.is_best_move(index, from, to) { continue }
+        least = min(least, @fuss_of(best.course, index, from, to) + fuss[index][to])
+      }
+
+      fuss[previous][from] += least
+    }
+  }
+
+  fuss
+}
+
+// Where the shown history has the branch that ends at `node`, at an age that the branch spans.
+pub fn Explanation.home_at(self, node: Size, age: Int) -> LandId {
+  @homes[@course.stage_at(node, age)]
+}
+
+// Everywhere that the best histories have it.
+pub fn Explanation.tied_at(self, node: Size, age: Int) -> List<LandId> {
+  index = @course.stage_at(node, age)
+  @course.stages[index].lands.filter(land => @tied[index][land])
+}
+
+// The shown history's moves, oldest first.
+pub fn Explanation.moves(self) -> List<Move> {
+  var moves = List<Move>()
+  for index in 1..@homes.size {
+    if @homes[@course.stages[index].previous] != @homes[index] { moves.push(@move_into(index)) }
+  }
+
+  moves.sorted_by(move => -move.age)
+}
+
+fn Explanation.move_into(self, index: Size) -> Move {
+  stages = @course.stages
+  (node, from, to) = (stages[index].node, @homes[stages[index].previous], @homes[index])
+  toll = @course.toll(index, from, to)
+
+  // A branch's stages are neighbors in the list, so the move can slide along them for as long as
+  // the lineage can be on the other land, and the move costs the same.
+  var first = index, last = index
+  while first > 1
+      and stages[first - 1].node == node
+      and stages[first - 1].lands.has(to)
+      and @homes[stages[first - 1].previous] == from
+      and @course.toll(first - 1, from, to) == toll {
+    first -= 1
+  }
+
+  while last < @course.ends[node]
+      and stages[last].lands.has(from)
+      and @homes[last + 1] == to
+      and @course.toll(last + 1, from, to) == toll {
+    last += 1
+  }
+
+  Move {
+    node,
+    from,
+    to,
+    is_crossing: toll > 0,
+    age: stages[index].age,
+    oldest: stages[first].age,
+    youngest: stages[last].age,
+  }
+}

@@ -1,0 +1,52 @@
+import ./eras { survey }
+import ./fixtures { grown, parted }
+import ./study { Study }
+
+fn explained(study: Study, pin: Pin? = none) -> Explanation {
+  explain(study.family, survey(study.lands, study.span), pin: pin)
+}
+
+test "a lineage that rides apart walks once, while the lands still touch" {
+  expect explained(parted(30, 26, [0, 1, 0])).moves()
+    == [Move { node: 3, from: 0, to: 1, is_crossing: false, age: 20, oldest: 26, youngest: 20 }]
+}
+
+test "a crossing can be at any time since the split, once there's land to reach" {
+  expect explained(parted(30, 16, [0, 1, 0])).moves()
+    == [Move { node: 3, from: 0, to: 1, is_crossing: true, age: 8, oldest: 16, youngest: 0 }]
+  expect explained(parted(30, 26, [0, 2, 0])).moves()
+    == [Move { node: 3, from: 0, to: 2, is_crossing: true, age: 10, oldest: 10, youngest: 0 }]
+}
+
+test "a pin chooses among the histories that tie, and never a worse one" {
+  study = parted(8, 4, [0, 0, 1])
+  expect explained(study).tied_at(0, 8) == [0, 1]
+  expect explained(study, pin: Pin { node: 0, land: 0 }).home_at(0, 8) == 0
+  expect explained(study, pin: Pin { node: 0, land: 1 }).home_at(0, 8) == 1
+  expect explained(study, pin: Pin { node: 1, land: 1 }).home_at(1, 4) == 0
+}
+
+test "the moves add up to the count, and lead each species to its home" (seeds: [u8; 6], pick: u8) {
+  study = Study { ..parted(2, 1, [0, 0, 0]), family: grown(seeds, 40, 3) }
+  (nodes, eras) = (study.family.nodes, survey(study.lands, study.span))
+  pinned = Int(pick) % nodes.size
+  for land in explained(study).tied_at(pinned, nodes[pinned].age) {
+    shown = explained(study, pin: Pin { node: pinned, land })
+    expect shown.home_at(pinned, nodes[pinned].age) == land
+    expect shown.moves().count(move => move.is_crossing) == shown.crossings
+    for id in 1..nodes.size {
+      var place = shown.home_at(nodes[id].parent, nodes[nodes[id].parent].age)
+      for move in shown.moves().filter(move => move.node == id) {
+        expect move.from == place and move.youngest <= move.age <= move.oldest
+        for age in move.youngest..=move.oldest {
+          expect study.lands[move.to].is_dry(age)
+            and eras[age].touch(move.from, move.to) != move.is_crossing
+        }
+
+        place = move.to
+      }
+
+      expect place == shown.home_at(id, nodes[id].age) and place == (nodes[id].home else place)
+    }
+  }
+}
