@@ -1,0 +1,171 @@
+// Reads and writes trees in Newick format, which is what dating programs produce. Branch lengths
+// are in millions of years, and a species can name its home, as in `fusca[&home="New Zealand"]:6`.
+import scan { Scanner }
+import ./ages { Age, Scale, max_age }
+import ./family { Family, Node, max_species }
+import ./lands { Land, LandId }
+
+pub data BadTree { reason: Text }
+
+// `nudged` counts the forks that were made older, because they rounded to a descendant's date.
+pub data Reading { family: Family, nudged: Int, unknown_homes: List<Text> }
+
+data Clade { name: Text, home: Text?, length: F64?, children: List<Clade> }
+
+const delimiters = ascii_set("()[],:; \t\r\n")
+
+pub fn read(text: Str, lands: [Land], scale: Scale) -> Reading {
+  root = parse(text) catch problem {
+    match problem {
+      scan.ParseError(error) => fail BadTree { reason: "That isn't a Newick tree: {error}." }
+      TooDeep(_) => fail BadTree { reason: "That tree has too many brackets inside each other." }
+    }
+  }
+
+  var builder = Builder { scale }
+  (shortest, longest) = builder.add(root, 0, lands)
+  if longest - shortest > max(longest / 100.0, 0.5 / F64(scale.steps_per_million)) {
+    fail BadTree {
+      reason: "Every species has to reach the present, but they're from {shortest.to_fixed(1)} to "
+        + "{longest.to_fixed(1)} million years from the root.",
+    }
+  }
+
+  family = Family.of(builder.nodes)
+    else fail BadTree { reason: "A tree needs from 2 to {max_species} species." }
+  Reading { family, nudged: builder.nudged, unknown_homes: builder.unknown_homes }
+}
+
+fn parse(text: Str) -> Clade {
+  var input = scan.new(text)
+  _ = read_comments(edit input)
+  root = parse_clade(edit input)
+  _ = input.eat_token(";")
+  input.expect_end()
+  root
+}
+
+fn parse_clade(edit input: Scanner) -> Clade {
+  max_depth 100
+
+  var children = List<Clade>()
+  if input.eat_token("(") {
+    children.push(parse_clade(edit input))
+    while input.eat_token(",") { children.push(parse_clade(edit input)) }
+    input.expect_token(")")
+  }
+
+  name = read_name(edit input)
+  if children.is_empty() and name.is_blank() { fail input.error("expected the name of a species") }
+  home = read_comments(edit input)
+  length = if input.eat_token(":") { some(read_length(edit input)) } else { none }
+  _ = read_comments(edit input)
+
+  // A fork with one branch is no fork, and a number in place of its name is only a support value.
+  if children is [only] {
+    return Clade { ..only, length: only.length.map(it => it + (length else 0.0)) }
+  }
+
+  is_support = not children.is_empty() and name.to_float() is not none
+  Clade { name: if is_support { "" } else { name }, home, length, children }
+}
+
+fn read_name(edit input: Scanner) -> Text {
+  if not input.eat_token("'") {
+    return input.eat_until_one_of(delimiters).replace("_", " ").trim()
+  }
+
+  var name = ""
+  loop {
+    name.add(input.eat_until('\''))
+    input.expect_token("'")
+    if not input.eat("'") { return name.trim() }
+    name.add("'")
+  }
+}
+
+fn read_length(edit input: Scanner) -> F64 {
+  _ = read_comments(edit input)
+  length = input.eat_until_one_of(delimiters).to_float() else -1.0
+  if not length.is_finite() or length < 0.0 { fail input.error("expected a length of 0 or more") }
+  length
+}
+
+// Skips any comments in square brackets, and returns the home that one of them names.
+fn read_comments(edit input: Scanner) -> Text? {
+  var home: Text? = none
+  while input.eat_token("[") {
+    if input.eat("&home=\"") { home = unescaped(input.eat_until('"')) }
+    _ = input.eat_until(']')
+    input.expect_token("]")
+  }
+
+  home
+}
+
+fn escaped(home: Str) -> Text { home.replace("%", "%25").replace("\"", "%22") }
+fn unescaped(home: Str) -> Text { home.replace("%22", "\"").replace("%25", "%") }
+
+type Builder {
+  scale: Scale,
+  nodes: List<Node> = [],
+  nudged: Int = 0,
+  unknown_homes: List<Text> = [],
+}
+
+// Adds a clade's nodes, and returns the shortest and the longest way from it down to a species.
+fn Builder.add(edit self, clade: Clade, parent: Size, lands: [Land]) -> (F64, F64) {
+  id = @nodes.size
+  @nodes.push(Node { name: clade.name, parent })
+  if clade.children.is_empty() {
+    if clade.home is some(home) { @nodes[id].home = @find_home(home, lands) }
+    return (0.0, 0.0)
+  }
+
+  var shortest = F64.infinity(), longest = 0.0, least_age = 0
+  for child in clade.children {
+    length = child.length
+      else fail BadTree { reason: "Every branch needs a length, as in (a:5,b:5)." }
+    child_id = @nodes.size
+    (short, long) = @add(child, id, lands)
+    (shortest, longest) = (min(shortest, short + length), max(longest, long + length))
+    least_age = max(least_age, @nodes[child_id].age + 1)
+  }
+
+  rounded = @scale.age_of(longest) else max_age + 1
+  if rounded < least_age { @nudged += 1 }
+  @nodes[id].age = Age.of(max(rounded, least_age)) else fail BadTree {
+    reason: "This study's timeline can't go back beyond {@scale.label(max_age)}.",
+  }
+
+  (shortest, longest)
+}
+
+fn Builder.find_home(edit self, name: Str, lands: [Land]) -> LandId? {
+  found = lands.find_where(land => land.name == name)
+  if found is none and not @unknown_homes.has(name) { @unknown_homes.push(name) }
+  LandId.of(try found)
+}
+
+pub fn write(family: Family, lands: [Land], scale: Scale) -> Text {
+  "{write_clade(family, 0, lands, scale)};"
+}
+
+fn write_clade(family: Family, id: Size, lands: [Land], scale: Scale) -> Text {
+  node = family.nodes[id]
+  children = family.children(id).map(child => write_clade(family, child, lands, scale))
+  var text = if node.is_species() { "" } else { "({children.join(",")})" }
+  text.add(write_name(node.name))
+  if node.home is some(home) { text.add("[&home=\"{escaped(lands[home].name)}\"]") }
+  if id > 0 {
+    text.add(":{scale.number(family.nodes[node.parent].age - node.age)}")
+  }
+
+  text
+}
+
+fn write_name(name: Str) -> Text {
+  bare = name.replace(" ", "_")
+  needs_quotes = name.has('_') or name.has('\'') or bare.bytes.find_in(delimiters) is not none
+  if needs_quotes { "'{name.replace("'", "''")}'" } else { bare }
+}

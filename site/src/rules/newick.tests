@@ -1,0 +1,60 @@
+import ./fixtures { grown, parted, trio }
+
+const atlas: List<Land> = parted(2, 1, [0, 0, 0]).lands
+
+fn nodes_of(text: Str, scale: Scale = :continents) -> List<Text> {
+  read(text, atlas, scale).family.nodes.map(node => "{node.name}@{node.age}<{node.parent}")
+}
+
+fn refusal(text: Str) -> Text {
+  _ = read(text, atlas, :continents) catch BadTree(bad) { return bad.reason }
+  "accepted"
+}
+
+test "dates are counted back from the species, in the study's steps" {
+  text = "((N._fusca:2.04, 'it''s':2.04)Pair:3.5, c:5.54);"
+  expect nodes_of(text) == ["@6<0", "Pair@2<0", "N. fusca@0<1", "it's@0<1", "c@0<0"]
+  expect nodes_of(text, scale: :islands)[..2] == ["@55<0", "Pair@20<0"]
+}
+
+test "comments, support values and forks with one branch are passed over" {
+  expect nodes_of("[&R] (((a[&rate=1]:[x]1):2, b:3)0.98:4[y],\n c:7):0.0")
+    == ["@7<0", "@3<0", "a@0<1", "b@0<1", "c@0<0"]
+}
+
+test "forks that round to the same date are kept in order, and counted" {
+  reading = read("((a:0.2,b:0.2):0.1,c:0.3);", atlas, :continents)
+  expect reading.family.nodes.map(node => Int(node.age)) == [2, 1, 0, 0, 0] and reading.nudged == 2
+}
+
+test "a home that isn't on the map is reported" {
+  reading = read(`(a[&home="East"]:5,b[&home="Mu"]:5);`, atlas, :continents)
+  expect reading.family.nodes[1].home == 1 and reading.family.nodes[2].home is none
+  expect reading.unknown_homes == ["Mu"]
+}
+
+test "each mistake has its own reason" {
+  expect refusal("(a:5,b:5").starts_with("That isn't a Newick tree")
+  expect refusal("(a:5,:5)").contains("the name of a species")
+  expect refusal("(a:5,b:-5)").contains("a length of 0 or more")
+  expect refusal("(a,b);") == "Every branch needs a length, as in (a:5,b:5)."
+  expect refusal("(a:5,b:9);").contains("from 5.0 to 9.0 million years")
+  expect refusal("(a:501,b:501);").contains("beyond 500 Ma")
+  expect refusal("a;") == "A tree needs from 2 to 40 species."
+  expect refusal("({List.filled(41, "a:1").join(",")});") == "A tree needs from 2 to 40 species."
+  expect refusal("(".repeat(5000)).contains("too many brackets")
+}
+
+test "a tree reads back as it was written" (seeds: List<u8>, name: Text, scale: Scale) {
+  tree = grown(seeds, 60, 3)
+  text = write(tree.renamed(tree.nodes.size - 1, name) else tree, atlas, scale)
+  reading = read(text, atlas, scale)
+  expect write(reading.family, atlas, scale) == text and reading.nudged == 0
+  expect reading.family.root_age() == tree.root_age()
+    and reading.family.nodes.size == tree.nodes.size
+}
+
+expect write(trio(30, 20, [0, 1, 0]), atlas, :islands)
+  == `((a[&home="West"]:2.0,b[&home="East"]:2.0):1.0,c[&home="West"]:3.0);`
+
+test "no text makes it panic" (text: Text) { _ = refusal(text) }
