@@ -42,7 +42,7 @@ fn Edge.meeting(self, other: Edge, reach: F64) -> Point? {
   none
 }
 
-data Bounds { left: F64, top: F64, right: F64, bottom: F64 }
+pub data Bounds { left: F64, top: F64, right: F64, bottom: F64 }
 
 fn Edge.bounds(self) -> Bounds {
   Bounds {
@@ -69,7 +69,7 @@ fn Bounds.is_near(self, other: Bounds, reach: F64) -> Bool {
     and other.top <= @bottom + reach
 }
 
-pub type Polygon { edges: List<Edge>, bounds: Bounds }
+pub type Polygon { edges: List<Edge>, pub readonly bounds: Bounds }
 
 pub fn Polygon.new(corners: [Point]) -> Polygon {
   require corners.size > 0
@@ -82,6 +82,17 @@ pub fn Polygon.new(corners: [Point]) -> Polygon {
   var bounds = edges[0].bounds()
   for edge in edges { bounds = bounds.joined(edge.bounds()) }
   Polygon { edges, bounds }
+}
+
+pub fn Polygon.middle(self) -> Point {
+  Point { x: @bounds.left + @bounds.right, y: @bounds.top + @bounds.bottom } / 2.0
+}
+
+// How far the point is from the nearest edge.
+pub fn Polygon.distance_to(self, point: Point) -> F64 {
+  var nearest = F64.infinity()
+  for edge in @edges { nearest = min(nearest, edge.distance_to(point)) }
+  nearest
 }
 
 // A loop that's wound twice counts as inside, as it does where the browser fills it.

@@ -1,0 +1,37 @@
+.map { position: relative; overflow: hidden; background: var(--sea); border-radius: var(--radius) }
+#map { display: block; width: 100%; height: auto; user-select: none }
+
+.graticule { fill: none; stroke: #ffffff14; stroke-width: 2 }
+.shelf { fill: none; stroke: #7fd0d91f; stroke-width: 22; stroke-linejoin: round }
+
+.landmass {
+  fill: var(--land);
+  stroke: color-mix(in oklab, var(--land), white 45%);
+  stroke-linejoin: round;
+}
+
+.landmass, .shelf, .name { animation: emerge 300ms }
+@keyframes emerge { from { opacity: 0 } }
+
+.contact { fill: #fff; stroke: #0d3042; stroke-width: 2.5 }
+
+.name {
+  font: 600 22px var(--font-heading);
+  text-anchor: middle;
+  fill: #fff;
+  stroke: #0d3042c0;
+  stroke-width: 4;
+  stroke-linejoin: round;
+  paint-order: stroke;
+  pointer-events: none;
+}
+
+.when {
+  position: absolute;
+  inset: 0.6rem auto auto 1rem;
+  margin: 0;
+  font: 2rem var(--font-heading);
+  font-variant-numeric: lining-nums tabular-nums;
+  color: #f4efe0;
+  pointer-events: none;
+}

@@ -1,0 +1,79 @@
+// The map: the sea, and the lands as they are at the playhead's time.
+import extra/zoomable { Zoomable }
+import ../rules/eras { meetings }
+import ../rules/lands { Coast, Land, LandId, coast_width, map_height, map_width }
+import ../state/desk
+import ../state/playhead
+import ./placing { moved_to, posed }
+
+pub view MapView() {
+  <div class="map">
+    <Zoomable label="Map">
+      <svg id="map" viewBox="0 0 {map_width} {map_height}">
+        <Sea/>
+        for id, land in desk.lands key id {
+          if land.is_dry(playhead.age) {
+            <polygon
+              class="shelf"
+              points={points_of(land.coast)}
+              transform={posed(placing.poses[id])}
+            />
+          }
+        }
+        for id, land in desk.lands key id {
+          if land.is_dry(playhead.age) { <Landmass id={id} land={land}/> }
+        }
+        <Contacts/>
+        for id, land in desk.lands key id {
+          if land.is_dry(playhead.age) {
+            <text class="name" transform={moved_to(placing.label_point(id))}>{land.name}</text>
+          }
+        }
+      </svg>
+    </Zoomable>
+    <p class="when">{desk.scale.label(playhead.age)}</p>
+  </div>
+}
+
+view Sea() {
+  <defs>
+    <radialGradient id="depths" r="0.75">
+      <stop offset="0" stop-color="#1b5a6e"/>
+      <stop offset="1" stop-color="#0d3042"/>
+    </radialGradient>
+    <pattern id="graticule" width="100" height="100" patternUnits="userSpaceOnUse">
+      <path class="graticule" d="M 100 0 V 100 H 0"/>
+    </pattern>
+  </defs>
+  <rect width={map_width} height={map_height} fill="url(#depths)"/>
+  <rect width={map_width} height={map_height} fill="url(#graticule)"/>
+}
+
+fn points_of(coast: Coast) -> Text { coast.map(((x, y)) => "{x},{y}").join(" ") }
+
+view Landmass(id: LandId, land: Land) {
+  <polygon
+    class="landmass land-{land.color}"
+    data-land={land.name}
+    points={points_of(land.coast)}
+    stroke-width={coast_width}
+    transform={posed(placing.poses[id])}
+  />
+}
+
+view Contacts() {
+  live found = meetings(desk.lands, playhead.age)
+
+  for i, (contact, point) in @found key i {
+    <rect
+      class="contact"
+      x="-6"
+      y="-6"
+      width="12"
+      height="12"
+      transform="{moved_to(point)} rotate(45)"
+    >
+      <title>"{desk.lands[contact.first].name} touches {desk.lands[contact.second].name}"</title>
+    </rect>
+  }
+}

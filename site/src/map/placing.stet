@@ -1,0 +1,52 @@
+// Where things go on the map at the playhead's time.
+import ../rules/family { max_species }
+import ../rules/geometry { Point, Polygon }
+import ../rules/lands { LandId, Pose, map_height, map_width }
+import ../rules/sites { sites }
+import ../state/desk
+import ../state/playhead
+
+live outlines = desk.lands.map(land => land.corners())
+live sites_by_land = @outlines.map(corners => sites(Polygon(corners), max_species))
+
+pub live poses = desk.lands.map(land => land.drift.pose_at(playhead.time))
+
+live shapes = List.filled_by(
+  @outlines.size,
+  id => Polygon(@outlines[id].map(corner => @poses[id].place(corner))),
+)
+
+// Where the lineage that's `rank`th on a land stands, before the land has been moved and turned.
+pub fn site(land: LandId, rank: Size) -> Point { @sites_by_land[land][rank] }
+
+// The point of a land that's furthest from the sea.
+pub fn heart(land: LandId) -> Point { @poses[land].place(site(land, 0)) }
+
+// A large land has its name on it, below its lineages. A small one has it off the coast, on
+// whichever side is open sea.
+pub fn label_point(land: LandId) -> Point {
+  (middle, bounds) = (heart(land), @shapes[land].bounds)
+  x = middle.x.clamp(80.0, F64(map_width) - 80.0)
+  below = Point { x, y: bounds.bottom + 24.0 }
+  point = if @shapes[land].distance_to(middle) > 40.0 {
+    Point { x, y: middle.y + 54.0 }
+  } else if below.y > F64(map_height) - 8.0 or is_on_land(below) {
+    Point { x, y: bounds.top - 10.0 }
+  } else {
+    below
+  }
+
+  Point { x, y: point.y.clamp(24.0, F64(map_height) - 8.0) }
+}
+
+fn is_on_land(point: Point) -> Bool {
+  for id, land in desk.lands {
+    if land.is_dry(playhead.age) and @shapes[id].has(point) { return true }
+  }
+
+  false
+}
+
+pub fn moved_to(point: Point) -> Text { "translate({point.x.to_fixed(1)} {point.y.to_fixed(1)})" }
+
+pub fn posed(pose: Pose) -> Text { "{moved_to(pose.center)} rotate({pose.turn.to_fixed(1)})" }

@@ -1,0 +1,38 @@
+// Everything that's laid out along the axis of time.
+import icons { Icon }
+import ../state/desk
+import ../state/playhead
+import ./axis { across, left_of }
+
+pub view Timeline() {
+  <section class="timeline" aria-label="Timeline">
+    <Ruler/>
+  </section>
+}
+
+view Ruler() {
+  <div class="ruler">
+    <div id="axis">
+      for age in axis.ticks(desk.span) {
+        <span class="tick" style.left="{left_of(age)}%">{desk.scale.number(age)}</span>
+      }
+      <input
+        type="range"
+        dir="rtl"
+        aria-label="Time"
+        aria-valuetext={desk.scale.label(playhead.age)}
+        min="0"
+        max={desk.span}
+        value={Int(playhead.age)}
+        on.input={playhead.go_to(value)}
+      />
+    </div>
+    <button class="primary" on.click={playhead.toggle()}>
+      if playhead.is_playing {
+        <Icon name={icons.pause}/>"Pause"
+      } else {
+        <Icon name={icons.play}/>"Play"
+      }
+    </button>
+  </div>
+}
