@@ -1,7 +1,9 @@
 // The page's frame: the map on one side, and the timeline on the other.
 import extra/panes { Pane, Panes }
+import widgets/tooltips
 import ./map/map { MapView }
 import ./timeline/timeline { Timeline }
+import ./verdict { Verdict }
 
 const layout = [Pane { label: "Map", least: 360 }, Pane { label: "Timeline", least: 480 }]
 
@@ -12,10 +14,11 @@ view Page() {
       <Panes panes={layout}>
         view pane(index) {
           <div class="side">
-            if index == 0 { <MapView/> } else { <Timeline/> }
+            if index == 0 { <MapView/> } else { <Verdict/><Timeline/> }
           </div>
         }
       </Panes>
     </main>
+    <tooltips.Tooltips/>
   </div>
 }

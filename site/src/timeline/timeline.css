@@ -51,3 +51,9 @@
   border-radius: 50%;
   background: var(--primary);
 }
+
+.tracks { position: relative; display: flow-root }
+.grid { position: absolute; inset: 0 var(--names-width) 0 0; pointer-events: none }
+.rule, .playhead { position: absolute; inset-block: 0; translate: -50% }
+.rule { width: 1px; background: var(--border) }
+.playhead { width: 2px; background: var(--primary) }

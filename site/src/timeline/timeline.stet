@@ -3,11 +3,23 @@ import icons { Icon }
 import ../state/desk
 import ../state/playhead
 import ./axis { across, left_of }
+import ./tree { Tree }
 
 pub view Timeline() {
   <section class="timeline" aria-label="Timeline">
     <Ruler/>
+    <div class="tracks">
+      <Grid/>
+      <Tree/>
+    </div>
   </section>
+}
+
+view Grid() {
+  <div class="grid">
+    for age in axis.ticks(desk.span) { <div class="rule" style.left="{left_of(age)}%"></div> }
+    <div class="playhead" style.left="{across(playhead.time)}%"></div>
+  </div>
 }
 
 view Ruler() {

@@ -1,0 +1,30 @@
+// The history that the page shows, which is worked out afresh whenever the study changes.
+import ../rules/course { Stranded }
+import ../rules/explanation { Explanation, Move, explain }
+import ../rules/lands { LandId }
+import ../words
+import ./desk
+
+pub type Outcome = explained(Explanation) | stranded(Stranded)
+
+pub live outcome = work_out()
+pub live moves: List<Move> = if @outcome is :explained(shown) { shown.moves() } else { [] }
+
+fn work_out() -> Outcome {
+  :explained(explain(desk.family, desk.eras) catch lineage { return :stranded(lineage) })
+}
+
+// Where the shown history has a branch at some age. It's none if there's no history.
+pub fn home_at(node: Size, age: Int) -> LandId? {
+  if @outcome is :explained(shown) { shown.home_at(node, age) } else { none }
+}
+
+// Everywhere that the best histories have a node. It's empty if there's no history.
+pub fn homes_of(node: Size) -> List<LandId> {
+  :explained(shown) = @outcome else return []
+  shown.tied_at(node, desk.family.nodes[node].age)
+}
+
+pub fn home_names(node: Size) -> Text {
+  words.either(homes_of(node).map(land => desk.lands[land].name))
+}

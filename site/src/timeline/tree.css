@@ -1,0 +1,57 @@
+.tree { position: relative; margin: 0.25rem var(--names-width) 0.25rem 0 }
+.tree > svg { display: block; width: 100%; height: 100%; overflow: visible }
+
+.branch line { stroke: var(--land, var(--input)); stroke-width: 4; stroke-linecap: round }
+
+.fork, .crossing { position: absolute; translate: -50% -50%; border-radius: 50% }
+
+.pie {
+  display: block;
+  width: 18px;
+  height: 18px;
+  rotate: -90deg;
+  border: 1.5px solid var(--foreground);
+  border-radius: 50%;
+  background: var(--paper);
+}
+
+.pie circle { fill: none; stroke: var(--land); stroke-width: 10 }
+
+.crossing {
+  display: grid;
+  place-items: center;
+  width: 18px;
+  height: 18px;
+  border-radius: 5px;
+  font-size: 12px;
+  background: var(--crossing);
+  color: var(--paper);
+}
+
+.species {
+  position: absolute;
+  left: calc(100% - 5px);
+  display: flex;
+  align-items: center;
+  justify-content: start;
+  gap: 0.5rem;
+  width: var(--names-width);
+  min-height: 0;
+  height: 22px;
+  padding: 0;
+  translate: 0 -50%;
+  font: italic 1.05rem var(--font-heading);
+}
+
+.species span { overflow: hidden; padding-right: 2px; text-overflow: ellipsis; white-space: nowrap }
+
+.species::before {
+  content: "";
+  flex: none;
+  width: 11px;
+  height: 11px;
+  border-radius: 50%;
+  background: var(--land);
+}
+
+.species.is-homeless::before { border: 1.5px dashed var(--foreground); background: var(--paper) }

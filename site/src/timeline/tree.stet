@@ -1,0 +1,140 @@
+// The family tree. Each branch has the color of the land that it's on, in the history that's shown.
+import icons { Icon }
+import ../rules/explanation { Move }
+import ../rules/family { Family }
+import ../rules/lands { LandId }
+import ../state/answer
+import ../state/desk
+import ./axis { left_of }
+
+const row_height = 23.0
+
+live levels = levels_of(desk.family)
+
+// How far down each node is, in pixels. A fork is midway between its outer branches.
+fn levels_of(tree: Family) -> List<F64> {
+  var found = List.filled(tree.nodes.size, 0.0)
+  for row, id in tree.species_of(0) { found[id] = (F64(row) + 0.5) * row_height }
+  for id in reverse 0..tree.nodes.size {
+    children = tree.children(id)
+    if children.size > 0 {
+      found[id] = (found[children[0]] + found[children[children.size - 1]]) / 2.0
+    }
+  }
+
+  found
+}
+
+pub view Tree() {
+  <div class="tree" style.height="{F64(desk.family.species_count()) * row_height}px">
+    <svg aria-hidden="true">
+      for id in 1..desk.family.nodes.size { <Branch id={id}/> }
+    </svg>
+    for i, move in answer.moves key i {
+      if move.is_crossing { <CrossingMark move={move}/> }
+    }
+    for id, node in desk.family.nodes key id {
+      if node.is_species() { <Species id={id}/> } else { <Fork id={id}/> }
+    }
+  </div>
+}
+
+// A part of a branch that's spent on one land.
+data Stay { land: LandId?, oldest: Int, youngest: Int }
+
+fn stays(id: Size) -> List<Stay> {
+  node = desk.family.nodes[id]
+  start = desk.family.nodes[node.parent].age
+  var found: List<Stay> = [
+    Stay { land: answer.home_at(node.parent, start), oldest: start, youngest: node.age },
+  ]
+  for move in answer.moves {
+    if move.node != id { continue }
+    found[found.size - 1].youngest = move.age
+    found.push(Stay { land: move.to, oldest: move.age, youngest: node.age })
+  }
+
+  found
+}
+
+fn color_of(land: LandId?) -> Int { land.map(id => Int(desk.lands[id].color)) else -1 }
+
+view Branch(id: Size) {
+  live parts = stays(id)
+  live parent = desk.family.nodes[id].parent
+  live start = "{left_of(@parts[0].oldest)}%"
+
+  <g class="branch" data-to={desk.family.title(id)}>
+    <line
+      class="land-{color_of(@parts[0].land)}"
+      x1={@start}
+      x2={@start}
+      y1={@levels[@parent]}
+      y2={@levels[id]}
+    />
+    for i, stay in @parts key i {
+      <line
+        class="stay land-{color_of(stay.land)}"
+        x1="{left_of(stay.oldest)}%"
+        x2="{left_of(stay.youngest)}%"
+        y1={@levels[id]}
+        y2={@levels[id]}
+      />
+    }
+  </g>
+}
+
+view CrossingMark(move: Move) {
+  live route = "{desk.lands[move.from].name} to {desk.lands[move.to].name}"
+
+  <span
+    class="crossing"
+    role="img"
+    aria-label="Sea crossing from {@route}"
+    data-tip="{@route}, {desk.scale.range_label(move.oldest, move.youngest)}"
+    style.left="{left_of(move.age)}%"
+    style.top="{@levels[move.node]}px"
+  >
+    <Icon name={icons.waves}/>
+  </span>
+}
+
+view Species(id: Size) {
+  live node = desk.family.nodes[id]
+
+  <button
+    class="species plain land-{color_of(@node.home)}"
+    class.is-homeless={@node.home is none}
+    style.top="{@levels[id]}px"
+  >
+    <span>{@node.name}</span>
+  </button>
+}
+
+view Fork(id: Size) {
+  live homes = answer.homes_of(id)
+
+  <div
+    class="fork"
+    data-tip={answer.home_names(id)}
+    style.left="{left_of(desk.family.nodes[id].age)}%"
+    style.top="{@levels[id]}px"
+  >
+    <Pie homes={@homes}/>
+  </div>
+}
+
+// A slice for each possible home. Each is a dash of a circle that's stroked as thick as it's wide.
+view Pie(homes: [LandId]) {
+  <svg class="pie" viewBox="-10 -10 20 20" aria-hidden="true">
+    for i, land in homes key i {
+      <circle
+        class="land-{color_of(land)}"
+        r="5"
+        pathLength={homes.size}
+        stroke-dasharray="1 {homes.size - 1}"
+        stroke-dashoffset={-i}
+      />
+    }
+  </svg>
+}

@@ -1,0 +1,13 @@
+/* Its height is fixed, so that the timeline doesn't shift under a drag when the words change. */
+.verdict { display: flex; align-items: center; gap: 1rem; height: 3.25rem }
+
+h2 {
+  flex: none;
+  margin: 0;
+  font: 600 2rem var(--font-heading);
+  font-variant-numeric: lining-nums;
+  color: var(--crossing);
+}
+
+h2.is-free { color: var(--primary-text) }
+p { margin: 0; line-height: 1.25; color: var(--muted-foreground) }

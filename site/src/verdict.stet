@@ -1,0 +1,50 @@
+// The headline: how many crossings the study needs, or why it has no history at all.
+import ./rules/course { Stranded }
+import ./state/answer
+import ./state/desk
+import ./words
+
+pub view Verdict() {
+  <div class="verdict" role="status">
+    match answer.outcome {
+      :explained(shown) => {
+        <h2 class.is-free={shown.crossings == 0}>{words.crossings(shown.crossings)}</h2>
+        <p>{summary()}</p>
+      }
+      :stranded(lineage) => {
+        <h2>"No possible history"</h2>
+        <p>{why_stranded(lineage)}</p>
+      }
+    }
+  </div>
+}
+
+fn summary() -> Text {
+  forks = List
+    .filled_by(desk.family.nodes.size, id => id)
+    .filter(id => not desk.family.nodes[id].is_species())
+  uncertain = forks.count(id => answer.homes_of(id).size > 1)
+  var text = "No history needs fewer. "
+  text.add(match uncertain {
+    0 => "Every ancestor's home is certain."
+    1 => "1 ancestor has more than one possible home."
+    else => "{uncertain} ancestors have more than one possible home."
+  })
+
+  match desk.study.homeless_count() {
+    0 => text
+    1 => "{text} 1 species has no home yet, so it isn't counted."
+    else => "{text} {desk.study.homeless_count()} species have no home yet, so they aren't counted."
+  }
+}
+
+fn why_stranded(lineage: Stranded) -> Text {
+  if desk.lands.is_empty() { return "There's no land yet. Sketch some on the map." }
+  node = desk.family.nodes[lineage.node]
+  if lineage.age == 0 and node.home is some(home) {
+    return "{node.name} lives on {desk.lands[home].name}, which is under the sea today."
+  }
+
+  when = if lineage.age == 0 { "today" } else { "at {desk.scale.label(lineage.age)}" }
+  "No land is above the sea {when}, so the family has nowhere to live."
+}

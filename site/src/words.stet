@@ -1,0 +1,13 @@
+// Phrases that several parts of the page share.
+
+// "A, B or C".
+pub fn either(names: [Text]) -> Text {
+  last = names.last() else return ""
+  if names.size == 1 { last } else { "{names[..names.size - 1].join(", ")} or {last}" }
+}
+
+pub fn crossings(count: Int) -> Text {
+  if count == 0 { "No sea crossings" } else { count.with_noun("sea crossing", "sea crossings") }
+}
+
+expect either(["A"]) == "A" and either(["A", "B", "C"]) == "A, B or C"
