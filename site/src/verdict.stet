@@ -20,10 +20,7 @@ pub view Verdict() {
 }
 
 fn summary() -> Text {
-  forks = List
-    .filled_by(desk.family.nodes.size, id => id)
-    .filter(id => not desk.family.nodes[id].is_species())
-  uncertain = forks.count(id => answer.homes_of(id).size > 1)
+  uncertain = desk.family.forks().count(id => answer.homes_of(id).size > 1)
   var text = "No history needs fewer. "
   text.add(match uncertain {
     0 => "Every ancestor's home is certain."

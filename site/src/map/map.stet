@@ -4,6 +4,7 @@ import ../rules/eras { meetings }
 import ../rules/lands { Coast, Land, LandId, coast_width, map_height, map_width }
 import ../state/desk
 import ../state/playhead
+import ./lineages { Journeys, Lineages }
 import ./placing { moved_to, posed }
 
 pub view MapView() {
@@ -24,6 +25,8 @@ pub view MapView() {
           if land.is_dry(playhead.age) { <Landmass id={id} land={land}/> }
         }
         <Contacts/>
+        <Journeys/>
+        <Lineages/>
         for id, land in desk.lands key id {
           if land.is_dry(playhead.age) {
             <text class="name" transform={moved_to(placing.label_point(id))}>{land.name}</text>

@@ -1,7 +1,7 @@
 // Where things go on the map at the playhead's time.
 import ../rules/family { max_species }
 import ../rules/geometry { Point, Polygon }
-import ../rules/lands { LandId, Pose, map_height, map_width }
+import ../rules/lands { LandId, Pose, coast_width, map_height, map_width }
 import ../rules/sites { sites }
 import ../state/desk
 import ../state/playhead
@@ -22,6 +22,11 @@ pub fn site(land: LandId, rank: Size) -> Point { @sites_by_land[land][rank] }
 // The point of a land that's furthest from the sea.
 pub fn heart(land: LandId) -> Point { @poses[land].place(site(land, 0)) }
 
+// A point where two lands touch, if they do.
+pub fn bridge(first: LandId, second: LandId) -> Point? {
+  @shapes[first].meeting(@shapes[second], coast_width)
+}
+
 // A large land has its name on it, below its lineages. A small one has it off the coast, on
 // whichever side is open sea.
 pub fn label_point(land: LandId) -> Point {
@@ -29,7 +34,7 @@ pub fn label_point(land: LandId) -> Point {
   x = middle.x.clamp(80.0, F64(map_width) - 80.0)
   below = Point { x, y: bounds.bottom + 24.0 }
   point = if @shapes[land].distance_to(middle) > 40.0 {
-    Point { x, y: middle.y + 54.0 }
+    Point { x, y: middle.y + 63.0 }
   } else if below.y > F64(map_height) - 8.0 or is_on_land(below) {
     Point { x, y: bounds.top - 10.0 }
   } else {

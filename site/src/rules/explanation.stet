@@ -82,7 +82,13 @@ fn Taste.fuss_of(self, course: Course, index: Size, from: LandId, to: LandId) ->
   misses_pin = @pin is some(pin) and course.ends.get(pin.node) == index and pin.land != to
   node = @family.nodes[stage.node]
   off_middle = (2 * stage.age - node.age - @family.nodes[node.parent].age).abs()
-  (if misses_pin { missed_pin } else { 0 }) + if from == to { 0 } else { extra_move + off_middle }
+  pin_fuss = if misses_pin { missed_pin } else { 0 }
+  if from == to { return pin_fuss }
+
+  // Passing through a third land within one step is worse than stopping on it, where it's seen.
+  era = course.eras[stage.age]
+  passes_through = not era.is_crossing(from, to) and not era.touch(from, to)
+  pin_fuss + off_middle + extra_move * if passes_through { max_lands } else { 1 }
 }
 
 // The least fuss that follows each stage on each land, by best moves alone.

@@ -1,5 +1,5 @@
 import ./eras { survey }
-import ./fixtures { grown, parted }
+import ./fixtures { grown, parted, square }
 import ./study { Study }
 
 fn explained(study: Study, pin: Pin? = none) -> Explanation {
@@ -16,6 +16,17 @@ test "a crossing can be at any time since the split, once there's land to reach"
     == [Move { node: 3, from: 0, to: 1, is_crossing: true, age: 8, oldest: 16, youngest: 0 }]
   expect explained(parted(30, 26, [0, 2, 0])).moves()
     == [Move { node: 3, from: 0, to: 2, is_crossing: true, age: 10, oldest: 10, youngest: 0 }]
+}
+
+test "a lineage that walks through a third land is shown on it" {
+  lands = [
+    square("West", 0, [(0, 200)]),
+    square("East", 1, [(0, 400)]),
+    square("Bridge", 2, [(0, 300)]),
+  ]
+  shown = explained(Study { ..parted(30, 20, [0, 1, 0]), lands })
+  expect shown.crossings == 0
+  expect shown.moves().map(move => "{move.from} to {move.to}") == ["0 to 2", "2 to 1"]
 }
 
 test "a pin chooses among the histories that tie, and never a worse one" {

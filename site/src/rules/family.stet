@@ -50,6 +50,9 @@ pub fn Family.of(take nodes: List<Node>) -> Family? {
 pub fn Family.root_age(self) -> Age { @nodes[0].age }
 pub fn Family.species_count(self) -> Size { @nodes.count(node => node.is_species()) }
 
+pub fn Family.ids(self) -> List<Size> { List.filled_by(@nodes.size, id => id) }
+pub fn Family.forks(self) -> List<Size> { @ids().filter(id => not @nodes[id].is_species()) }
+
 pub fn Family.children(self, id: Size) -> List<Size> {
   var found = List<Size>()
   for other in id + 1..@nodes.size {
@@ -64,6 +67,15 @@ pub fn Family.is_within(self, id: Size, ancestor: Size) -> Bool {
   var at = id
   while at > ancestor { at = @nodes[at].parent }
   at == ancestor
+}
+
+// The nodes whose branches are alive at an age. At its own date, a fork is still one lineage.
+pub fn Family.lineages_at(self, age: Int) -> List<Size> {
+  @ids().filter(id => if id == 0 {
+    age == @root_age()
+  } else {
+    @nodes[id].age <= age < @nodes[@nodes[id].parent].age
+  })
 }
 
 // The species that descend from a node, in the order that they're drawn.

@@ -63,3 +63,9 @@ test "a saved tree is refused if an ancestor isn't older than its descendant" {
   expect json.try_decode<Family>(text) is not none
   expect json.try_decode<Family>(text.replace("20", "30")) is none
 }
+
+test "a lineage lasts from just after its parent's date to its own" {
+  family = trio(30, 20, [0, 1, 2])
+  expect family.lineages_at(31) == [] and family.lineages_at(30) == [0]
+  expect family.lineages_at(20) == [1, 4] and family.lineages_at(19) == [2, 3, 4]
+}

@@ -1,0 +1,32 @@
+import test_tabs { BrowserTab, css, open_tab }
+
+with test_tabs
+
+fn living_on(tab: BrowserTab, land: Str) -> Int {
+  tab.count(css(`[data-on="` + land + `"] .sprout:not(.is-ghost)`))
+}
+
+test "today each species stands on its home, and every crossing has its arrow" {
+  tab = open_tab("/")
+  homes = ["South America", "Australia", "New Zealand", "New Guinea", "New Caledonia", "Antarctica"]
+  expect homes.map(home => living_on(tab, home)) == [4, 2, 3, 1, 2, 0]
+  expect tab.count(css(".is-ghost")) == 0 and tab.count(css(".journey.is-crossing")) == 3
+}
+
+test "the first ancestor appears at its date, with a ghost on each other home that ties" {
+  tab = open_tab("/")
+  tab.type("Time", "69")
+  expect tab.count(css(".sprout")) == 0
+  tab.type("Time", "68")
+  expect tab.count(css(".sprout")) == 3 and tab.count(css(".sprout.is-ghost")) == 2
+  expect tab.count(css(`[data-on="New Zealand"] .sprout`)) == 0
+  expect tab.count(css(".journey.is-crossing")) == 0
+}
+
+test "a lineage reaches an island when its crossing lands" {
+  tab = open_tab("/")
+  tab.type("Time", "21")
+  expect living_on(tab, "New Zealand") == 0
+  tab.type("Time", "20")
+  expect living_on(tab, "New Zealand") == 1
+}
