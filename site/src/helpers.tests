@@ -1,5 +1,34 @@
 // Steps and questions that the page's tests share.
-import test_tabs { BrowserTab, css }
+import json
+import test_tabs { BrowserTab, css, open_blank_tab }
+import ./rules/study { Study }
+
+pub fn open_study(study: Study) -> BrowserTab {
+  tab = open_blank_tab()
+  tab.store(:local, "study", json.encode(study))
+  tab.visit("/")
+  tab
+}
+
+pub fn saved_study(tab: BrowserTab) -> Study {
+  Study.parse(tab.stored(:local, "study") else "") else panic("no readable study is saved")
+}
+
+// The date that a handle on the timeline shows, such as "20 Ma".
+pub fn date_of(tab: BrowserTab, label: Str) -> Text {
+  tab.attribute(label, "aria-valuetext") else panic("{label} has no date")
+}
+
+pub fn hold(tab: BrowserTab, label: Str) {
+  tab.hover(label)
+  tab.pointer_down()
+}
+
+// Moves the pointer to an age, on a timeline that starts at `span`.
+pub fn point_at_age(tab: BrowserTab, age: Int, span: Int = 40) {
+  width = tab.bounding_box(css("#axis")).width
+  tab.point_at(css("#axis"), width * F64(span - age) / F64(span), 5.0)
+}
 
 pub fn verdict(tab: BrowserTab) -> Text { tab.texts(css(".verdict h2")).join("") }
 

@@ -5,8 +5,11 @@
 .sprout path { fill: #2c7a3f }
 @keyframes sprout { from { scale: 0 } }
 
+.sprout.is-selected circle { fill: #ffe866; stroke-width: 3 }
+
 .sprout.is-ghost { scale: 0.8 }
 .sprout.is-ghost circle { fill: #ffffff38; stroke-dasharray: 5 4 }
+.sprout.is-ghost.is-selected circle { fill: #ffe86680; stroke-width: 2 }
 .sprout.is-ghost path { fill: #17402b90 }
 
 .journey { color: #fffdf4; pointer-events: none }

@@ -5,6 +5,7 @@ import ../rules/lands { LandId }
 import ../state/answer
 import ../state/desk
 import ../state/playhead
+import ../state/selection
 import ./placing { moved_to, posed }
 
 // A move takes this share of the timeline to fly, and a walk's trail as long again to fade.
@@ -46,6 +47,9 @@ view Sprout(resident: Resident) {
   <g
     class="sprout"
     class.is-ghost={resident.is_ghost}
+    class.is-selected={
+      selection.node is some(chosen) and desk.family.is_within(resident.node, chosen)
+    }
     data-tip={if resident.is_ghost { "{@title}, in a history that ties" } else { @title }}
   >
     <circle r="14"/>

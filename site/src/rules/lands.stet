@@ -67,6 +67,16 @@ pub fn Drift.set(edit self, keyframe: Keyframe) {
   }
 }
 
+// Moves a keyframe in time, though never as far as its neighbors.
+pub fn Drift.retime(edit self, index: Size, wanted: Age) {
+  require index < @keyframes.size
+
+  var age = wanted
+  if index > 0 { age = max(age, @keyframes[index - 1].age + 1) }
+  if index + 1 < @keyframes.size { age = min(age, @keyframes[index + 1].age - 1) }
+  @keyframes[index] = Keyframe { ..@keyframes[index], age }
+}
+
 // The last keyframe stays, since a land has to be somewhere.
 pub fn Drift.remove(edit self, age: Int) {
   at = @keyframes.find_where(keyframe => keyframe.age == age) else return

@@ -26,3 +26,11 @@ test "a land is dry from the step when it emerges, until the step when it sinks"
   expect [31, 30, 11, 10, 0].map(age => land.is_dry(age)) == [false, true, true, false, false]
   expect square("Isle", 0, [(0, 500)]).is_dry(500)
 }
+
+test "a keyframe that's moved in time stops short of its neighbors" {
+  var drift = square("Isle", 0, [(10, 100), (20, 200), (30, 300)]).drift
+  drift.retime(1, 45)
+  drift.retime(0, 3)
+  drift.retime(2, 0)
+  expect drift.keyframes.map(keyframe => Int(keyframe.age)) == [3, 29, 30]
+}

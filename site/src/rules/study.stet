@@ -45,8 +45,27 @@ pub fn Study.homeless_count(self) -> Size {
   @family.nodes.count(node => node.is_species() and node.home is none)
 }
 
-pub fn Study.redate(edit self, fork: Size, wanted: Int) {
-  @family = @family.redated(fork, wanted, @span)
+// Something that has a date. A keyframe is known by its land, and its position in that land's list.
+pub type Date = fork(Size) | emergence(LandId) | sinking(LandId) | keyframe(LandId, Size)
+
+// It's none if the study has no such thing. A land that was always there emerges at the very start.
+pub fn Study.age_of(self, date: Date) -> Age? {
+  match date {
+    :fork(node) => @family.nodes.get(node)?.age
+    :emergence(land) => (try @lands.get(land)).emerged else @span
+    :sinking(land) => (try @lands.get(land)).sank
+    :keyframe(land, index) => (try @lands.get(land)).drift.keyframes.get(index)?.age
+  }
+}
+
+// Moves a date as near to `wanted` as the rules allow.
+pub fn Study.set_date(edit self, date: Date, wanted: Int) {
+  match date {
+    :fork(node) => @family = @family.redated(node, wanted, @span)
+    :emergence(land) => @set_emergence(land, wanted)
+    :sinking(land) => @set_sinking(land, wanted)
+    :keyframe(land, index) => @lands[land].drift.retime(index, wanted.clamp(0, @span))
+  }
 }
 
 pub fn Study.set_home(edit self, species: Size, home: LandId?) {
@@ -79,12 +98,12 @@ pub fn Study.remove_land(edit self, removed: LandId) {
 }
 
 // A land emerges at least a step before it sinks, and this is the nearest date that lets it.
-pub fn Study.set_emergence(edit self, id: LandId, wanted: Int) {
-  earliest = min((@lands[id].sank else -1) + 1, @span)
-  @lands[id].emerged = wanted.clamp(earliest, @span)
+fn Study.set_emergence(edit self, id: LandId, wanted: Int) {
+  age = max(wanted, (@lands[id].sank else -1) + 1)
+  @lands[id].emerged = if age < @span { age } else { none }
 }
 
-pub fn Study.set_sinking(edit self, id: LandId, wanted: Int) {
+fn Study.set_sinking(edit self, id: LandId, wanted: Int) {
   latest = max((@lands[id].emerged else @span) - 1, 0)
   @lands[id].sank = wanted.clamp(0, latest)
 }

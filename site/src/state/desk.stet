@@ -1,11 +1,82 @@
-// The study that's open, and what follows from it.
+// The study that's open. Every change comes through here, to be saved and to be a step for Undo.
+import storage
+import extra/undo
 import ../examples/examples
 import ../rules/eras { survey }
+import ../rules/study { Study }
 
-pub var study = examples.beeches
+live saved =
+  storage.slot("study", examples.beeches, from_text: Study.parse, on.outside_change: start_afresh())
 
+var history = undo.History<Study>.new(max_steps: 200)
+
+// A drag shows its effect in a draft, which is only saved once the pointer is let go.
+var draft: Study? = none
+var held_pointer: Int? = none
+
+pub live settled = @saved.value
+pub live study = @draft else @settled
 pub live lands = @study.lands
 pub live family = @study.family
 pub live span = @study.span
 pub live scale = @study.scale
 pub live eras = survey(@lands, @span)
+
+pub live can_undo = @history.can_undo()
+pub live can_redo = @history.can_redo()
+pub live is_dragging = @held_pointer is not none
+
+pub fn change(make_change: fn(edit Study)) {
+  var changed = copy @settled
+  make_change(edit changed)
+  settle(changed)
+}
+
+fn settle(changed: Study) {
+  abandon_drag()
+  if changed == @settled { return }
+  @history.record(@settled)
+  @saved.set(changed)
+}
+
+pub fn step_back() {
+  if @is_dragging { return abandon_drag() }
+  var earlier = copy @settled
+  if @history.undo(edit earlier) { @saved.set(earlier) }
+}
+
+pub fn step_forward() {
+  abandon_drag()
+  var later = copy @settled
+  if @history.redo(edit later) { @saved.set(later) }
+}
+
+// Another tab has changed the study, and going back from here would erase its work.
+fn start_afresh() {
+  abandon_drag()
+  @history.clear()
+}
+
+// Returns false for any button but the main one, and while another finger is dragging.
+pub fn begin_drag(event: PointerEvent) -> Bool {
+  if event.button != 0 or (@is_dragging and event.touch) { return false }
+  abandon_drag()
+  @held_pointer = event.id
+  true
+}
+
+pub fn is_held_by(event: PointerEvent) -> Bool { @held_pointer == event.id }
+
+// Each preview starts again from the settled study, so dates that were pushed aside spring back.
+pub fn preview(make_change: fn(edit Study)) {
+  var changed = copy @settled
+  make_change(edit changed)
+  @draft = changed
+}
+
+pub fn finish_drag() { settle(@study) }
+
+pub fn abandon_drag() {
+  @draft = none
+  @held_pointer = none
+}

@@ -1,10 +1,17 @@
 // The timeline runs from the oldest age on the left to today on the right.
+import page
 import ../state/desk
 
 // How far across the timeline a time is, in percent.
 pub fn across(time: F64) -> F64 { (100.0 - 100.0 * time / F64(desk.span)).round_to(3) }
 
 pub fn left_of(age: Int) -> F64 { across(F64(age)) }
+
+// How many steps of time a distance on the screen stands for.
+pub fn steps_in(pixels: F64) -> Int {
+  width = page.rect("#axis")?.width else return 0
+  (pixels / max(width, 1.0) * F64(desk.span)).round().to_int_clamped()
+}
 
 // Round ages to mark, of which there are never more than eight.
 pub fn ticks(span: Int) -> List<Int> {

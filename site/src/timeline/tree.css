@@ -3,7 +3,9 @@
 
 .branch line { stroke: var(--land, var(--input)); stroke-width: 4; stroke-linecap: round }
 
-.fork, .crossing { position: absolute; translate: -50% -50%; border-radius: 50% }
+.fork { border-radius: 50% }
+.fork:hover .pie { scale: 1.15 }
+.fork.is-selected { z-index: 1; box-shadow: 0 0 0 2px var(--paper), 0 0 0 5px var(--primary) }
 
 .pie {
   display: block;
@@ -18,6 +20,8 @@
 .pie circle { fill: none; stroke: var(--land); stroke-width: 10 }
 
 .crossing {
+  position: absolute;
+  translate: -50% -50%;
   display: grid;
   place-items: center;
   width: 18px;
@@ -43,6 +47,7 @@
   font: italic 1.05rem var(--font-heading);
 }
 
+.species[aria-pressed=true] { background: none; color: var(--primary-text); font-weight: 700 }
 .species span { overflow: hidden; padding-right: 2px; text-overflow: ellipsis; white-space: nowrap }
 
 .species::before {

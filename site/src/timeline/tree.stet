@@ -5,7 +5,9 @@ import ../rules/family { Family }
 import ../rules/lands { LandId }
 import ../state/answer
 import ../state/desk
+import ../state/selection
 import ./axis { left_of }
+import ./handle { Handle }
 
 const row_height = 23.0
 
@@ -104,6 +106,8 @@ view Species(id: Size) {
 
   <button
     class="species plain land-{color_of(@node.home)}"
+    aria-pressed={selection.node == id}
+    on.click={selection.select(:node(id))}
     class.is-homeless={@node.home is none}
     style.top="{@levels[id]}px"
   >
@@ -113,15 +117,18 @@ view Species(id: Size) {
 
 view Fork(id: Size) {
   live homes = answer.homes_of(id)
+  live age = desk.scale.label(desk.family.nodes[id].age)
 
-  <div
+  <Handle
     class="fork"
-    data-tip={answer.home_names(id)}
-    style.left="{left_of(desk.family.nodes[id].age)}%"
+    class.is-selected={selection.node == id}
+    date={:fork(id)}
+    label="Date of {desk.family.title(id)}"
+    data-tip={if @homes.is_empty() { @age } else { "{@age}, on {answer.home_names(id)}" }}
     style.top="{@levels[id]}px"
   >
     <Pie homes={@homes}/>
-  </div>
+  </Handle>
 }
 
 // A slice for each possible home. Each is a dash of a circle that's stroked as thick as it's wide.

@@ -1,0 +1,76 @@
+// A date on the timeline that can be dragged, or moved with the arrow keys. The playhead follows
+// it, so the map shows the world as it was at that date.
+import ../rules/study { Date }
+import ../state/desk
+import ../state/playhead
+import ../state/selection
+import ./axis { left_of }
+
+// A press that moves no further than this many pixels is only a click.
+const slack = 3.0
+
+data Grip { client_x: F64, age: Int, has_moved: Bool = false }
+
+pub view Handle(date: Date, label: Str, children: view(), ...div) {
+  var grip: Grip? = none
+  live age = desk.study.age_of(date) else 0
+
+  fn choose() {
+    selection.select(match date {
+      :fork(node) => :node(node)
+      :emergence(land) | :sinking(land) | :keyframe(land, _) => :land(land)
+    })
+
+    playhead.go_to(@age)
+  }
+
+  fn grab(event: PointerEvent) {
+    if not desk.begin_drag(event) { return }
+    @grip = Grip { client_x: event.client_x, age: @age }
+    choose()
+  }
+
+  fn follow(event: PointerEvent) {
+    held = @grip else return
+    pixels = event.client_x - held.client_x
+    if not desk.is_held_by(event) or (not held.has_moved and pixels.abs() <= slack) { return }
+    @grip = Grip { ..held, has_moved: true }
+    wanted = held.age - axis.steps_in(pixels)
+    desk.preview(study => study.set_date(date, wanted))
+    playhead.go_to(@age)
+  }
+
+  fn nudge(event: KeyEvent) {
+    steps = match event.key {
+      "ArrowLeft" | "ArrowUp" => 1
+      "ArrowRight" | "ArrowDown" => -1
+      "Enter" => 0
+      else => return
+    }
+
+    event.prevent_default()
+    wanted = @age + steps * if event.shift { 10 } else { 1 }
+    desk.change(study => study.set_date(date, wanted))
+    choose()
+  }
+
+  <div
+    class="handle"
+    role="slider"
+    tabindex="0"
+    aria-label={label}
+    aria-valuemin="0"
+    aria-valuemax={desk.span}
+    aria-valuenow={@age}
+    aria-valuetext={desk.scale.label(@age)}
+    style.left="{left_of(@age)}%"
+    on.pointerdown={grab(event)}
+    on.pointermove={follow(event)}
+    on.pointerup={@grip = none}
+    on.pointercancel={@grip = none}
+    on.keydown={nudge(event)}
+    ...
+  >
+    children()
+  </div>
+}

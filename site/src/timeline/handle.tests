@@ -1,0 +1,86 @@
+import test_tabs { becomes_true, css, open_tab, wait }
+import ../helpers { date_of, hold, open_study, point_at_age, saved_study, verdict }
+import ../rules/fixtures { parted }
+
+with test_tabs
+
+const fork = "Date of a + b"
+const root = "Date of a + c"
+
+test "the count changes as a date is dragged past the parting, and the map follows it" {
+  tab = open_study(parted(30, 10, [0, 1, 0]))
+  hold(tab, fork)
+  point_at_age(tab, 19)
+  expect verdict(tab) == "1 sea crossing" and tab.texts(css(".when")) == ["19 Ma"]
+  point_at_age(tab, 20)
+  expect verdict(tab) == "No sea crossings" and tab.count(css(".contact")) == 1
+  tab.pointer_up()
+  tab.reload()
+  expect date_of(tab, fork) == "20 Ma" and verdict(tab) == "No sea crossings"
+}
+
+test "a drag pushes an ancestor, which springs back, and the whole drag is one step to undo" {
+  tab = open_study(parted(30, 10, [0, 1, 0]))
+  hold(tab, fork)
+  point_at_age(tab, 35)
+  expect date_of(tab, root) == "36 Ma"
+  point_at_age(tab, 25)
+  expect date_of(tab, root) == "30 Ma"
+  tab.pointer_up()
+  tab.click("Undo")
+  expect date_of(tab, fork) == "10 Ma" and tab.is_disabled("Undo")
+  tab.click("Redo")
+  expect date_of(tab, fork) == "25 Ma"
+}
+
+test "Escape or Undo cancels a drag, and later moves do nothing" {
+  key = each("escape", "ctrl+z")
+  tab = open_study(parted(30, 10, [0, 1, 0]))
+  hold(tab, fork)
+  point_at_age(tab, 25)
+  wait(1s)
+  tab.press(key)
+  point_at_age(tab, 28)
+  tab.pointer_up()
+  expect date_of(tab, fork) == "10 Ma" and tab.is_disabled("Undo")
+}
+
+test "a touch that's interrupted changes nothing" {
+  tab = open_study(parted(30, 10, [0, 1, 0]))
+  tab.finger_down(fork, 9.0, 9.0)
+  tab.finger_move(css("#axis"), 0.0, 5.0)
+  expect date_of(tab, fork) == "39 Ma"
+  tab.cancel_touch()
+  expect date_of(tab, fork) == "10 Ma" and saved_study(tab) == parted(30, 10, [0, 1, 0])
+}
+
+test "a click only selects a fork, and the arrow keys move it" {
+  tab = open_study(parted(30, 10, [0, 1, 0]))
+  tab.click(fork)
+  expect tab.is_disabled("Undo") and tab.count(css(".sprout.is-selected")) == 2
+  tab.press_in(fork, "shift+left")
+  tab.press("right")
+  expect date_of(tab, fork) == "19 Ma"
+  for _ in 0..4 { tab.press_in(root, "shift+right") }
+  expect date_of(tab, root) == "2 Ma" and date_of(tab, fork) == "1 Ma"
+}
+
+test "a change in another tab ends a drag here, and can't be erased by Undo" {
+  first = open_study(parted(30, 10, [0, 1, 0]))
+  first.press_in(root, "left")
+  second = open_tab("/")
+  hold(first, fork)
+  point_at_age(first, 25)
+  second.press_in(root, "left")
+  expect becomes_true(2s, () => date_of(first, root) == "32 Ma")
+  first.pointer_up()
+  expect date_of(first, fork) == "10 Ma" and first.is_disabled("Undo")
+}
+
+test "work goes on when the browser can't save it" {
+  tab = open_study(parted(30, 10, [0, 1, 0]))
+  tab.set_storage_full(true)
+  tab.press_in(fork, "left")
+  tab.press_in(fork, "left")
+  expect date_of(tab, fork) == "12 Ma"
+}
