@@ -9,19 +9,34 @@ pub type Item = land(LandId) | node(Size)
 data Choice { item: Item, land_count: Size, node_count: Size }
 
 var choice: Choice? = none
+var latest_node_choice: Choice? = none
 
-pub live item: Item? = if @choice is some(made) and made == choice_of(made.item) {
-  made.item
+pub live item = item_of(@choice)
+pub live land: LandId? = if @item is some(:land(id)) { id } else { none }
+pub live node: Size? = if @item is some(:node(id)) { id } else { none }
+
+// The node that was chosen last, even if a land has been chosen since.
+pub live latest_node: Size? = if item_of(@latest_node_choice) is some(:node(id)) {
+  id
 } else {
   none
 }
-
-pub live land: LandId? = if @item is some(:land(id)) { id } else { none }
-pub live node: Size? = if @item is some(:node(id)) { id } else { none }
 
 fn choice_of(chosen: Item) -> Choice {
   Choice { item: chosen, land_count: desk.lands.size, node_count: desk.family.nodes.size }
 }
 
-pub fn select(chosen: Item) { @choice = choice_of(chosen) }
-pub fn clear() { @choice = none }
+fn item_of(made: Choice?) -> Item? {
+  chosen = (try made).item
+  if made == choice_of(chosen) { chosen } else { none }
+}
+
+pub fn select(chosen: Item) {
+  @choice = choice_of(chosen)
+  if chosen is :node(_) { @latest_node_choice = @choice }
+}
+
+pub fn clear() {
+  @choice = none
+  @latest_node_choice = none
+}

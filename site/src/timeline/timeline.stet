@@ -4,6 +4,7 @@ import ../state/desk
 import ../state/playhead
 import ./axis { across, left_of }
 import ./tree { Tree }
+import ./what_if { WhatIf }
 
 pub view Timeline() {
   <section class="timeline" aria-label="Timeline">
@@ -11,6 +12,7 @@ pub view Timeline() {
     <div class="tracks">
       <Grid/>
       <Tree/>
+      <WhatIf/>
     </div>
   </section>
 }

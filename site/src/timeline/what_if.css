@@ -1,0 +1,53 @@
+.what-if { position: relative; margin-top: 0.5rem; border-top: 1px solid var(--border) }
+
+/* The words cover the grid's lines, which would otherwise run through them. */
+h3, .thresholds { margin: 0 0 0 -2px; padding: 0.35rem 0 0.35rem 2px; background: var(--paper) }
+h3 { font: 600 1.1rem var(--font-heading) }
+
+.chart { position: relative; height: 62px; margin-right: var(--names-width) }
+
+.bar {
+  position: absolute;
+  bottom: 0;
+  display: flex;
+  flex-direction: column;
+  align-items: stretch;
+  gap: 0;
+  min-width: 0;
+  min-height: 0;
+  padding: 0;
+  border: 0;
+  border-top: 2px solid var(--foreground);
+  border-radius: 0;
+  background: repeating-linear-gradient(135deg, var(--input) 0 1px, transparent 1px 5px);
+}
+
+.bar span { flex: 1; background: var(--land) }
+.bar:hover { filter: brightness(1.1) }
+.count { position: absolute; translate: -50%; line-height: 1.3; pointer-events: none }
+
+.marker {
+  position: absolute;
+  bottom: -6px;
+  width: 12px;
+  height: 12px;
+  translate: -50%;
+  border: 2px solid var(--paper);
+  border-radius: 50%;
+  background: var(--foreground);
+  pointer-events: none;
+}
+
+.key {
+  position: absolute;
+  inset: auto auto 0 100%;
+  width: var(--names-width);
+  margin: 0;
+  padding-left: 1rem;
+  font-size: 0.8rem;
+  line-height: 1.25;
+  color: var(--muted-foreground);
+}
+
+.thresholds { min-height: 3.5rem; margin-top: 6px; list-style: none; line-height: 1.35 }
+.thresholds li { margin: 0 }

@@ -1,0 +1,145 @@
+// A chart of the crossings that each date for one fork would need, and where the count next
+// changes.
+import ../rules/ages { Age }
+import ../rules/events { Direction, changes }
+import ../rules/sweep { Stretch, sweep }
+import ../state/answer
+import ../state/desk
+import ../state/playhead
+import ../state/selection
+import ../words
+import ./axis { across, left_of }
+
+// A drag pushes dates from where they were when it began, so the chart holds still during one.
+live family = desk.settled.family
+live fork = charted_fork()
+live stretches = sweep(@family, @fork, desk.eras)
+
+live age = desk.family.nodes[@fork].age
+live current = @stretches.find_where(stretch => @age <= stretch.oldest) else 0
+live most = max(@stretches.map(stretch => stretch.finding.crossings else 0).max() else 0, 1)
+
+// Until a node is chosen, it's the fork that the oldest crossing sets out from.
+fn charted_fork() -> Size {
+  if selection.latest_node is some(id) and not @family.nodes[id].is_species() { return id }
+  node =
+    selection.latest_node else (answer.moves.first_where(move => move.is_crossing)?.node else 0)
+  @family.nodes[node].parent
+}
+
+fn redate(wanted: Int) {
+  id = @fork
+  desk.change(study => study.set_date(:fork(id), wanted))
+  selection.select(:node(id))
+  playhead.go_to(wanted)
+}
+
+pub view WhatIf() {
+  <section class="what-if">
+    <h3>"What if " <i>{@family.title(@fork)}</i> " split at another date?"</h3>
+    <div class="chart">
+      for i, stretch in @stretches key i {
+        <Bar stretch={stretch}/>
+        if i == 0 or @stretches[i - 1].finding.crossings != stretch.finding.crossings {
+          <Count first={i}/>
+        }
+      }
+      <div class="marker" style.left="{left_of(@age)}%"></div>
+      <p class="key">"Height is crossings. Colors are this ancestor's possible homes."</p>
+    </div>
+    <Thresholds/>
+  </section>
+}
+
+fn height_of(stretch: Stretch) -> F64 {
+  8.0 + 34.0 * F64(stretch.finding.crossings else 0) / F64(@most)
+}
+
+fn describe(stretch: Stretch) -> Text {
+  dates = desk.scale.range_label(stretch.oldest, stretch.youngest)
+  count = stretch.finding.crossings else return "{dates}: no possible history"
+  homes = words.either(stretch.finding.homes.map(land => desk.lands[land].name))
+  "{dates}: {words.crossings(count).lower_ascii()}, from {homes}"
+}
+
+view Bar(stretch: Stretch) {
+  live left = across(F64(stretch.oldest) + 0.5)
+
+  <button
+    class="bar plain"
+    aria-label={describe(stretch)}
+    data-tip={describe(stretch)}
+    style.left="{@left}%"
+    style.width="{across(F64(stretch.youngest) - 0.5) - @left}%"
+    style.height="{height_of(stretch)}px"
+    on.click={redate(@age.clamp(stretch.youngest, stretch.oldest))}
+  >
+    for land in stretch.finding.homes { <span class="land-{desk.lands[land].color}"></span> }
+  </button>
+}
+
+// The number over a run of stretches that all need as many crossings.
+view Count(first: Size) {
+  live start = @stretches[first]
+  live after =
+    @stretches[first..].first_where(it => it.finding.crossings != @start.finding.crossings)
+  live end = @after?.youngest else @stretches[@stretches.size - 1].oldest + 1
+
+  <b
+    class="count"
+    style.left="{across(F64(@start.youngest + @end - 1) / 2.0)}%"
+    style.bottom="{height_of(@start)}px"
+  >
+    if @start.finding.crossings is some(count) { "{count}" } else { "×" }
+  </b>
+}
+
+view Thresholds() {
+  live count = @stretches[@current].finding.crossings
+  live older = @stretches[@current..].find_where(it => it.finding.crossings != @count)
+  live younger = @stretches[..@current].find_last_where(it => it.finding.crossings != @count)
+
+  <ul class="thresholds">
+    if @older is some(distance) {
+      stretch = @stretches[@current + distance]
+      <Threshold direction={:older} stretch={stretch} turning_points={stretch.turning_points}/>
+    }
+    if @younger is some(index) {
+      <Threshold
+        direction={:younger}
+        stretch={@stretches[index]}
+        turning_points={@stretches[index + 1].turning_points}
+      />
+    }
+    if @older is none and @younger is none { <li>"No date for this fork changes the count."</li> }
+  </ul>
+}
+
+// The nearest date in one direction that changes the count, and what's different there.
+view Threshold(direction: Direction, stretch: Stretch, turning_points: [Age]) {
+  live date = if direction == :older { stretch.youngest } else { stretch.oldest }
+
+  <li>
+    <button class="link" on.click={redate(@date)}>
+      if direction == :older { "Move it back to " } else { "Move it forward to " }
+      {desk.scale.label(@date)}
+    </button>
+    if stretch.finding.crossings is some(count) {
+      " for " <b>{words.crossings(count).lower_ascii()}</b> "."
+    } else {
+      " and there's " <b>"no possible history"</b> "."
+    }
+    for point in turning_points { " {reason(point, direction)}" }
+  </li>
+}
+
+fn reason(turning_point: Int, direction: Direction) -> Text {
+  (from, to) = if direction == :older {
+    (turning_point - 1, turning_point)
+  } else {
+    (turning_point, turning_point - 1)
+  }
+
+  found = changes(desk.eras[from], desk.eras[to], direction, desk.lands)
+  "{if to == 0 { "Today" } else { "At {desk.scale.label(to)}" }}, {found.join(", and ")}."
+}

@@ -1,0 +1,42 @@
+import test_tabs { css, open_tab }
+import ../helpers { date_of, hold, open_study, point_at_age, verdict }
+import ../rules/fixtures { parted }
+
+with test_tabs
+
+test "the first screen says which date would save a crossing, and that date does" {
+  tab = open_tab("/")
+  expect tab.texts(css(".what-if h3")) == ["What if N. gunnii + N. solandri split at another date?"]
+  expect tab.texts(css(".thresholds li"))[0]
+    == "Move it back to 81 Ma for 2 sea crossings. At 81 Ma, Australia and New Zealand still touch."
+  tab.click("Move it back to 81 Ma")
+  expect verdict(tab) == "2 sea crossings"
+    and date_of(tab, "Date of N. gunnii + N. solandri") == "81 Ma"
+  expect tab.texts(css(".thresholds li")) == [
+    "Move it forward to 80 Ma for 3 sea crossings. At 80 Ma, Australia and New Zealand have parted.",
+  ]
+}
+
+test "each bar spans its dates, and pressing one takes the nearest of them" {
+  tab = open_study(parted(30, 5, [2, 2, 0]))
+  tab.click("Date of a + b")
+  expect tab.texts(css(".count")) == ["1", "2"]
+  older = "39 to 11 Ma: 2 sea crossings, from West or East"
+  (bar, scale) = (tab.bounding_box(older), tab.bounding_box(css("#axis")))
+  expect (bar.x + bar.width - scale.x).is_near(scale.width * 29.5 / 40.0, 1.0)
+  expect bar.height > tab.bounding_box("10 to 1 Ma: 1 sea crossing, from Isle").height
+  tab.click(older)
+  expect date_of(tab, "Date of a + b") == "11 Ma" and verdict(tab) == "2 sea crossings"
+}
+
+test "the chart holds still during a drag, while the advice follows the date" {
+  tab = open_study(parted(30, 25, [0, 1, 0]))
+  hold(tab, "Date of a + c")
+  point_at_age(tab, 10)
+  expect tab.texts(css(".count")) == ["1", "0"] and tab.is_visible("Move it back to 21 Ma")
+}
+
+test "it says so when no date makes a difference" {
+  tab = open_study(parted(30, 25, [0, 0, 0]))
+  expect tab.is_visible("No date for this fork changes the count.")
+}
