@@ -1,9 +1,11 @@
 // Phrases that several parts of the page share.
 
-// "A, B or C".
-pub fn either(names: [Text]) -> Text {
+pub fn either(names: [Text]) -> Text { listed(names, "or") }
+pub fn both(names: [Text]) -> Text { listed(names, "and") }
+
+fn listed(names: [Text], joint: Str) -> Text {
   last = names.last() else return ""
-  if names.size == 1 { last } else { "{names[..names.size - 1].join(", ")} or {last}" }
+  if names.size == 1 { last } else { "{names[..names.size - 1].join(", ")} {joint} {last}" }
 }
 
 pub fn crossings(count: Int) -> Text {

@@ -11,7 +11,7 @@ const slack = 3.0
 
 data Grip { client_x: F64, age: Int, has_moved: Bool = false }
 
-pub view Handle(date: Date, label: Str, children: view(), ...div) {
+pub view Handle(date: Date, label: Str, tip: Str, children: view(), ...div) {
   var grip: Grip? = none
   live age = desk.study.age_of(date) else 0
 
@@ -63,6 +63,7 @@ pub view Handle(date: Date, label: Str, children: view(), ...div) {
     aria-valuemax={desk.span}
     aria-valuenow={@age}
     aria-valuetext={desk.scale.label(@age)}
+    data-tip={if desk.is_dragging { none } else { "{tip}, {desk.scale.label(@age)}" }}
     style.left="{left_of(@age)}%"
     on.pointerdown={grab(event)}
     on.pointermove={follow(event)}

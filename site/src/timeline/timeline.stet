@@ -3,6 +3,7 @@ import icons { Icon }
 import ../state/desk
 import ../state/playhead
 import ./axis { across, left_of }
+import ./lanes { Lanes }
 import ./tree { Tree }
 import ./what_if { WhatIf }
 
@@ -13,6 +14,7 @@ pub view Timeline() {
       <Grid/>
       <Tree/>
       <WhatIf/>
+      <Lanes/>
     </div>
   </section>
 }

@@ -117,14 +117,13 @@ view Species(id: Size) {
 
 view Fork(id: Size) {
   live homes = answer.homes_of(id)
-  live age = desk.scale.label(desk.family.nodes[id].age)
 
   <Handle
     class="fork"
     class.is-selected={selection.node == id}
     date={:fork(id)}
     label="Date of {desk.family.title(id)}"
-    data-tip={if @homes.is_empty() { @age } else { "{@age}, on {answer.home_names(id)}" }}
+    tip={if @homes.is_empty() { "Splits" } else { "Splits on {answer.home_names(id)}" }}
     style.top="{@levels[id]}px"
   >
     <Pie homes={@homes}/>

@@ -45,7 +45,7 @@ pub view WhatIf() {
         }
       }
       <div class="marker" style.left="{left_of(@age)}%"></div>
-      <p class="key">"Height is crossings. Colors are this ancestor's possible homes."</p>
+      <p class="key">"Crossings, colored by the fork's possible homes"</p>
     </div>
     <Thresholds/>
   </section>
