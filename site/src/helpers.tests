@@ -35,3 +35,16 @@ pub fn verdict(tab: BrowserTab) -> Text { tab.texts(css(".verdict h2")).join("")
 pub fn attribute_of(tab: BrowserTab, selector: Str, name: Str) -> Text {
   tab.attribute(css(selector), name) else panic("{selector} has no {name}")
 }
+
+// Presses on the map at the first point, and drags through the rest, without letting go.
+pub fn drag_on_map(tab: BrowserTab, points: [(Int, Int)]) {
+  for i, (x, y) in points {
+    tab.point_at(css("#map"), F64(x), F64(y))
+    if i == 0 { tab.pointer_down() }
+  }
+}
+
+// A land's saved keyframes, each as its age, x, y and turn.
+pub fn keyframes_of(tab: BrowserTab, land: Int) -> List<(Int, Int, Int, Int)> {
+  saved_study(tab).lands[land].drift.keyframes.map(it => (Int(it.age), it.x, it.y, it.turn))
+}

@@ -6,6 +6,7 @@ import ../state/answer
 import ../state/desk
 import ../state/playhead
 import ../state/selection
+import ./moving { Movable }
 import ./placing { moved_to, posed }
 
 // A move takes this share of the timeline to fly, and a walk's trail as long again to fade.
@@ -31,14 +32,14 @@ view Flora(land: LandId) {
   live living = residents(land)
   live pose = placing.poses[land]
 
-  <g class="flora" data-on={desk.lands[land].name} transform={posed(@pose)}>
+  <Movable land={land} data-on={desk.lands[land].name} transform={posed(@pose)}>
     for rank, resident in @living {
       site = placing.site(land, rank)
       <g class="site" style.translate="{site.x.round()}px {site.y.round()}px">
         <g transform="rotate({(-@pose.turn).to_fixed(1)})"><Sprout resident={resident}/></g>
       </g>
     }
-  </g>
+  </Movable>
 }
 
 view Sprout(resident: Resident) {

@@ -1,5 +1,5 @@
 .map { position: relative; overflow: hidden; background: var(--sea); border-radius: var(--radius) }
-#map { display: block; width: 100%; height: auto; user-select: none }
+#map { display: block; width: 100%; height: auto; user-select: none; touch-action: none }
 
 .graticule { fill: none; stroke: #ffffff14; stroke-width: 2 }
 .shelf { fill: none; stroke: #7fd0d91f; stroke-width: 22; stroke-linejoin: round }
@@ -10,10 +10,13 @@
   stroke-linejoin: round;
 }
 
+.landmass.is-selected, :global(:focus-visible) > .landmass { stroke: #fff; filter: drop-shadow(0 0 5px #fff) }
+.landmass.is-under { fill-opacity: 0.2; stroke-dasharray: 8 8; filter: none }
+
 .landmass, .shelf, .name { animation: emerge 300ms }
 @keyframes emerge { from { opacity: 0 } }
 
-.contact { fill: #fff; stroke: #0d3042; stroke-width: 2.5 }
+.contact { pointer-events: none; fill: #fff; stroke: #0d3042; stroke-width: 2.5 }
 
 .name {
   font: 600 22px var(--font-heading);
@@ -35,3 +38,6 @@
   color: #f4efe0;
   pointer-events: none;
 }
+
+/* The zoom buttons would cover the examples' islands in their usual corner. */
+.map :global(div:has(> [aria-label="Zoom in"])) { inset: auto auto 0.5rem 0.5rem }

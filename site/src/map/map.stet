@@ -4,7 +4,9 @@ import ../rules/eras { meetings }
 import ../rules/lands { Coast, Land, LandId, coast_width, map_height, map_width }
 import ../state/desk
 import ../state/playhead
+import ../state/selection
 import ./lineages { Journeys, Lineages }
+import ./moving { Movable, Rigging }
 import ./placing { moved_to, posed }
 
 pub view MapView() {
@@ -22,7 +24,8 @@ pub view MapView() {
           }
         }
         for id, land in desk.lands key id {
-          if land.is_dry(playhead.age) { <Landmass id={id} land={land}/> }
+          // A land that's under the sea is outlined while it's selected, so that it can be moved.
+          if land.is_dry(playhead.age) or selection.land == id { <Landmass id={id} land={land}/> }
         }
         <Contacts/>
         <Journeys/>
@@ -32,6 +35,7 @@ pub view MapView() {
             <text class="name" transform={moved_to(placing.label_point(id))}>{land.name}</text>
           }
         }
+        if selection.land is some(id) { <Rigging land={id}/> }
       </svg>
     </Zoomable>
     <p class="when">{desk.scale.label(playhead.age)}</p>
@@ -55,19 +59,23 @@ view Sea() {
 fn points_of(coast: Coast) -> Text { coast.map(((x, y)) => "{x},{y}").join(" ") }
 
 view Landmass(id: LandId, land: Land) {
-  <polygon
-    class="landmass land-{land.color}"
-    data-land={land.name}
-    points={points_of(land.coast)}
-    stroke-width={coast_width}
-    transform={posed(placing.poses[id])}
-  />
+  <Movable land={id} role="button" tabindex="0" aria-label="Move {land.name}">
+    <polygon
+      class="landmass land-{land.color}"
+      class.is-selected={selection.land == id}
+      class.is-under={not land.is_dry(playhead.age)}
+      data-land={land.name}
+      points={points_of(land.coast)}
+      stroke-width={coast_width}
+      transform={posed(placing.poses[id])}
+    />
+  </Movable>
 }
 
 view Contacts() {
   live found = meetings(desk.lands, playhead.age)
 
-  for i, (contact, point) in @found key i {
+  for i, (_, point) in @found key i {
     <rect
       class="contact"
       x="-6"
@@ -75,8 +83,6 @@ view Contacts() {
       width="12"
       height="12"
       transform="{moved_to(point)} rotate(45)"
-    >
-      <title>"{desk.lands[contact.first].name} touches {desk.lands[contact.second].name}"</title>
-    </rect>
+    />
   }
 }

@@ -1,4 +1,5 @@
 // Where things go on the map at the playhead's time.
+import page
 import ../rules/family { max_species }
 import ../rules/geometry { Point, Polygon }
 import ../rules/lands { LandId, Pose, coast_width, map_height, map_width }
@@ -50,6 +51,13 @@ fn is_on_land(point: Point) -> Bool {
   }
 
   false
+}
+
+// The point of the map that's under the pointer, however far the map is zoomed.
+pub fn under_pointer(event: PointerEvent) -> Point {
+  box = page.rect("#map") else return Point {}
+  Point { x: event.client_x - box.x, y: event.client_y - box.y }
+    * (F64(map_width) / max(box.width, 1.0))
 }
 
 pub fn moved_to(point: Point) -> Text { "translate({point.x.to_fixed(1)} {point.y.to_fixed(1)})" }
