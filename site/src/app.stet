@@ -1,6 +1,7 @@
 // The page's frame: the map on one side, and the timeline on the other.
 import extra/panes { Pane, Panes }
 import widgets/shortcuts
+import widgets/toasts
 import widgets/tooltips
 import ./commands
 import ./map/map { MapView }
@@ -31,6 +32,7 @@ view Page() {
         }
       </Panes>
     </main>
+    <toasts.ToastList/>
     <tooltips.Tooltips/>
   </div>
 }

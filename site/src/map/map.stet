@@ -8,6 +8,7 @@ import ../state/selection
 import ./lineages { Journeys, Lineages }
 import ./moving { Movable, Rigging }
 import ./placing { moved_to, posed }
+import ./sketching { SketchButtons, SketchPad }
 
 pub view MapView() {
   <div class="map">
@@ -36,9 +37,11 @@ pub view MapView() {
           }
         }
         if selection.land is some(id) { <Rigging land={id}/> }
+        if sketching.is_on { <SketchPad/> }
       </svg>
     </Zoomable>
     <p class="when">{desk.scale.label(playhead.age)}</p>
+    <SketchButtons/>
   </div>
 }
 

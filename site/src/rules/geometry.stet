@@ -7,7 +7,7 @@ pub fn Point.length(self) -> F64 { @dot(self).sqrt() }
 pub fn Point.degrees(self) -> F64 { @y.atan2(@x).to_degrees() }
 
 fn Point.dot(self, other: Point) -> F64 { @x * other.x + @y * other.y }
-fn Point.cross(self, other: Point) -> F64 { @x * other.y - @y * other.x }
+pub fn Point.cross(self, other: Point) -> F64 { @x * other.y - @y * other.x }
 
 // Turns the point clockwise about the origin.
 pub fn Point.turned(self, degrees: F64) -> Point {

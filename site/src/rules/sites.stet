@@ -22,6 +22,11 @@ pub fn sites(outline: Polygon, count: Size) -> List<Point> {
   chosen
 }
 
+// Roughly how far from the sea one can get.
+pub fn depth_of(outline: Polygon) -> F64 {
+  inland_points(outline).map(it => it.depth).max() else 0.0
+}
+
 fn Candidate.appeal(self, heart: Point) -> F64 {
   2.0 * @room + min(@depth, margin) - (@point - heart).length() / 10.0
 }
