@@ -1,18 +1,23 @@
 // The history that the page shows, which is worked out afresh whenever the study changes.
 import ../rules/course { Stranded }
-import ../rules/explanation { Explanation, Move, explain }
+import ../rules/explanation { Explanation, Move, Pin, explain }
 import ../rules/lands { LandId }
 import ../words
 import ./desk
 
 pub type Outcome = explained(Explanation) | stranded(Stranded)
 
+var pin: Pin? = none
+
 pub live outcome = work_out()
 pub live moves: List<Move> = if @outcome is :explained(shown) { shown.moves() } else { [] }
 
 fn work_out() -> Outcome {
-  :explained(explain(desk.family, desk.eras) catch lineage { return :stranded(lineage) })
+  :explained(explain(desk.family, desk.eras, pin: @pin) catch lineage { return :stranded(lineage) })
 }
+
+// Shows one of the best histories that has this node on this land.
+pub fn prefer(node: Size, land: LandId) { @pin = Pin { node, land } }
 
 // Where the shown history has a branch at some age. It's none if there's no history.
 pub fn home_at(node: Size, age: Int) -> LandId? {

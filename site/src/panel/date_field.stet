@@ -1,0 +1,43 @@
+// A field for a date, in millions of years.
+import widgets/toasts
+import ../rules/ages { Age, max_age }
+import ../rules/study { Date }
+import ../state/desk
+import ../state/playhead
+
+// With `blank`, the field may be left empty, and that's what it then says.
+pub view DateField(label: Str, age: Age?, blank: Str? = none, on.enter: Age?) {
+  fn enter(text: Str) {
+    if text.is_blank() and blank is not none { return on.enter(none) }
+    millions = text.trim().replace(",", ".").to_float() else -1.0
+    if not (millions >= 0.0) {
+      return toasts.show(
+        "Enter a number of millions of years, such as {desk.scale.number(25)}.",
+        kind: :warning,
+      )
+    }
+
+    on.enter(desk.scale.age_of(millions) else max_age)
+  }
+
+  <label>
+    {label}
+    <input
+      inputmode="decimal"
+      autocomplete="off"
+      placeholder={blank}
+      value={age.map(it => desk.scale.number(it)) else ""}
+      on.change={enter(value)}
+    />
+  </label>
+}
+
+// Moves a date and the playhead, and says so if the rules stopped it short.
+pub fn set_date(date: Date, wanted: Age) {
+  desk.change(it => it.set_date(date, wanted))
+  kept = desk.study.age_of(date) else return
+  playhead.go_to(kept)
+  if kept != wanted {
+    toasts.show("The nearest date that fits is {desk.scale.label(kept)}.")
+  }
+}
