@@ -5,7 +5,7 @@ import widgets/toasts
 import widgets/tooltips
 import ./commands
 import ./map/map { MapView }
-import ./panel/details { Details }
+import ./panel/panel { Panel }
 import ./state/desk
 import ./timeline/timeline { Timeline }
 import ./toolbar { Toolbar }
@@ -28,7 +28,7 @@ view Page() {
       <Panes panes={layout}>
         view pane(index) {
           <div class="side">
-            if index == 0 { <MapView/><Details/> } else { <Verdict/><Timeline/> }
+            if index == 0 { <MapView/><Panel/> } else { <Verdict/><Timeline/> }
           </div>
         }
       </Panes>

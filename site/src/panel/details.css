@@ -1,4 +1,4 @@
-.details { display: grid; gap: 0.6rem; outline: none }
+.details { display: grid; gap: 0.6rem }
 .details p { margin: 0 }
 .row { --gap: 0.4rem }
 

@@ -10,18 +10,17 @@ import ../state/playhead
 import ../state/selection
 import ./date_field { DateField, set_date }
 
-pub view Details() {
-  <div class="details" tabindex="-1">
-    match selection.item {
-      some(:land(id)) => <LandDetails key={id} id={id}/>
-      some(:node(id)) => {
+pub view Details(item: selection.Item) {
+  <div class="details">
+    match item {
+      :land(id) => <LandDetails key={id} id={id}/>
+      :node(id) => {
         if desk.family.nodes[id].is_species() {
           <SpeciesDetails key={id} id={id}/>
         } else {
           <ForkDetails key={id} id={id}/>
         }
       }
-      none => {}
     }
   </div>
 }
