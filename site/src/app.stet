@@ -1,5 +1,6 @@
 // The page's frame: the map on one side, and the timeline on the other.
 import extra/panes { Pane, Panes }
+import widgets/dialog
 import widgets/shortcuts
 import widgets/toasts
 import widgets/tooltips
@@ -8,7 +9,7 @@ import ./map/map { MapView }
 import ./panel/panel { Panel }
 import ./state/desk
 import ./timeline/timeline { Timeline }
-import ./toolbar { Toolbar }
+import ./toolbar/toolbar { Toolbar }
 import ./verdict { Verdict }
 
 const layout = [Pane { label: "Map", least: 360 }, Pane { label: "Timeline", least: 480 }]
@@ -33,6 +34,7 @@ view Page() {
         }
       </Panes>
     </main>
+    <dialog.ConfirmDialog/>
     <toasts.ToastList/>
     <tooltips.Tooltips/>
   </div>

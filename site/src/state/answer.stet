@@ -19,6 +19,8 @@ fn work_out() -> Outcome {
 // Shows one of the best histories that has this node on this land.
 pub fn prefer(node: Size, land: LandId) { @pin = Pin { node, land } }
 
+pub fn forget_preference() { @pin = none }
+
 // Where the shown history has a branch at some age. It's none if there's no history.
 pub fn home_at(node: Size, age: Int) -> LandId? {
   if @outcome is :explained(shown) { shown.home_at(node, age) } else { none }

@@ -7,4 +7,6 @@ header {
 }
 
 h1 { margin: 0 0.75rem 0 0; font-size: 1.4rem; white-space: nowrap }
-.end { margin-inline-start: auto }
+.tools { display: flex; margin-inline-start: auto }
+.study { min-width: 0 }
+.study span { overflow: hidden; text-overflow: ellipsis; white-space: nowrap }

@@ -1,0 +1,96 @@
+import test_tabs { BrowserTab, css, open_blank_tab, open_tab }
+import ../helpers { date_of, drag_on_map, open_study, saved_study, verdict }
+import ../rules/fixtures { parted }
+
+with test_tabs
+
+fn choose(tab: BrowserTab, item: Str) {
+  tab.click(css(".study"))
+  tab.click(item)
+}
+
+test "each example opens at the present, with its own count" {
+  tab = open_tab("/")
+  tab.type("Time", "120")
+  choose(tab, "Example: Hawaiian silverswords")
+
+  // One branch hops down four islands. The other takes three, since Nihoa sinks before Maui rises.
+  expect tab.texts(css(".when")) == ["today"] and verdict(tab) == "7 sea crossings"
+  expect date_of(tab, "Date of Silversword alliance") == "5.4 Ma"
+  choose(tab, "Example: Baobabs")
+  expect verdict(tab) == "2 sea crossings"
+}
+
+test "it asks before replacing work that's in no file, and Undo brings that back" {
+  tab = open_study(parted(30, 10, [0, 1, 0]))
+  choose(tab, "Example: Baobabs")
+  tab.click("Cancel")
+  expect saved_study(tab).title == "Parted"
+  choose(tab, "Example: Baobabs")
+  tab.click("Replace")
+  expect saved_study(tab).title == "Baobabs"
+  tab.click("Undo")
+  expect saved_study(tab) == parted(30, 10, [0, 1, 0])
+}
+
+test "a study is built from nothing" {
+  tab = open_tab("/")
+  choose(tab, "New, in steps of a million years")
+  expect tab.is_visible("There's no land yet. Sketch some on the map.")
+  for x in [200, 600] {
+    tab.click("Sketch a land")
+    drag_on_map(tab, [(x, 300), (x + 100, 300), (x + 100, 400), (x, 400)])
+    tab.pointer_up()
+  }
+
+  for number in [1, 2] {
+    tab.click("Species {number}")
+    tab.type("Present home", "Land {number}")
+  }
+
+  expect verdict(tab) == "1 sea crossing"
+  tab.type("Time", "50")
+  drag_on_map(tab, [(680, 380), (380, 380)])
+  tab.pointer_up()
+  expect verdict(tab) == "No sea crossings"
+}
+
+test "a download opens in another browser, and a file that isn't a study changes nothing" {
+  tab = open_study(parted(30, 10, [0, 1, 0]))
+  tab.click("Download")
+  file = tab.downloads()[0]
+  expect file.name == "Parted.json"
+  choose(tab, "Example: Baobabs")
+  expect saved_study(tab).title == "Baobabs"
+
+  other = open_tab("/", browser: "colleague")
+  other.add_file("bad.json", "application/json", file.text().replace(`"age":30`, `"age":9`).bytes)
+  other.type(css("input[type=file]"), "bad.json")
+  expect other.has_text(css(".toasts"), "bad.json isn't a study") and other.is_disabled("Undo")
+  other.add_file(file.name, "application/json", file.body)
+  other.type(css("input[type=file]"), file.name)
+  expect saved_study(other) == parted(30, 10, [0, 1, 0])
+}
+
+test "saved text that can't be read gives the first example" {
+  tab = open_blank_tab()
+  tab.store(:local, "study", "\{")
+  tab.visit("/")
+  expect tab.is_visible("Study: Southern beeches")
+}
+
+test "the timeline can be shortened to its oldest date, and Cancel keeps nothing" {
+  tab = open_study(parted(30, 10, [0, 1, 0]))
+  tab.type("Time", "40")
+  choose(tab, "Study settings…")
+  tab.type("Title", "Never mind")
+  tab.click("Cancel")
+  choose(tab, "Study settings…")
+  expect tab.value("Title") == "Parted"
+  tab.type("Timeline starts (Ma)", "29")
+  expect tab.is_disabled("Save")
+  tab.type("Timeline starts (Ma)", "30")
+  tab.type("Title", "Shorter")
+  tab.click("Save")
+  expect tab.is_visible("Study: Shorter") and tab.texts(css(".when")) == ["30 Ma"]
+}
