@@ -72,6 +72,20 @@ pub fn Study.set_home(edit self, species: Size, home: LandId?) {
   @family = @family.rehomed((id, present) => if id == species { home } else { present })
 }
 
+// A species that comes with no home gets that of its namesake in the old tree.
+pub fn Study.replace_family(edit self, next: Family) {
+  housed = next.rehomed((id, home) => {
+    if home is not none {
+      home
+    } else {
+      @family.nodes.first_where(node => node.name == next.nodes[id].name)?.home
+    }
+  })
+
+  @span = max(@span, housed.root_age())
+  @family = housed
+}
+
 // Does nothing if the family is full.
 pub fn Study.add_relative(edit self, node: Size) {
   name = unused_name("Species", @family.nodes.map(other => other.name))

@@ -40,7 +40,12 @@ pub view SettingsDialog(on.close) {
       <label>"The question it asks" <textarea value={edit @note} maxlength="400"></textarea></label>
       <label>
         "Timeline starts (Ma)"
-        <input aria-label="Timeline starts (Ma)" inputmode="decimal" value={edit @start} aria-invalid={@span is none}/>
+        <input
+          aria-label="Timeline starts (Ma)"
+          inputmode="decimal"
+          value={edit @start}
+          aria-invalid={@span is none}
+        />
         <small>
           "From {desk.scale.number(@shortest)}, which leaves room for every date, to {desk.scale.number(max_age)}."
         </small>

@@ -7,8 +7,9 @@ import ../rules/study { Study }
 import ../state/desk
 import ./settings { SettingsDialog }
 import ./studies
+import ./tree_text { TreeDialog }
 
-type Opened = settings
+type Opened = settings | tree
 
 var opened: Opened? = none
 
@@ -17,6 +18,9 @@ pub view Toolbar() {
     <h1>"Plants on Drifting Lands"</h1>
     <StudyMenu/>
     <div class="tools">
+      <button class="ghost" on.click={@opened = :tree}>
+        <Icon name={icons.clipboard_paste}/><span>"Paste a tree"</span>
+      </button>
       <uploads.FileButton
         class="ghost"
         accept=".json,application/json"
@@ -44,6 +48,7 @@ pub view Toolbar() {
   </header>
   match @opened {
     some(:settings) => <SettingsDialog on.close={@opened = none}/>
+    some(:tree) => <TreeDialog on.close={@opened = none}/>
     none => {}
   }
 }

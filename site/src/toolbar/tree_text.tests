@@ -1,0 +1,31 @@
+import test_tabs { css }
+import ../helpers { date_of, open_study, saved_study, verdict }
+import ../rules/fixtures { parted }
+
+with test_tabs
+
+test "a pasted tree keeps the homes of species that it shares, and lengthens the timeline" {
+  tab = open_study(parted(30, 10, [0, 1, 2]))
+  tab.click("Paste a tree")
+  expect tab.value("Newick") == `((a[&home="West"]:10,b[&home="East"]:10):20,c[&home="Isle"]:30);`
+  tab.type("Newick", `((b:5,d[&home="West"]:5):55,e[&home="Mu"]:60);`)
+  expect tab.texts(css(".remarks"))
+    == ["3 species, from 60 Ma. The timeline will be lengthened to fit. No land is called Mu."]
+  tab.click("Use this tree")
+  expect saved_study(tab).family.nodes[2..].map(node => node.home else -1) == [1, 0, -1]
+  expect date_of(tab, "Date of b + e") == "60 Ma" and verdict(tab) == "1 sea crossing"
+  tab.click("Undo")
+  expect saved_study(tab) == parted(30, 10, [0, 1, 2])
+}
+
+test "a tree with a mistake can't be used, and using one that's unchanged changes nothing" {
+  tab = open_study(parted(30, 10, [0, 1, 2]))
+  tab.click("Paste a tree")
+  tab.type("Newick", "(a,b);")
+  expect tab.is_visible("Every branch needs a length, as in (a:5,b:5).")
+    and tab.is_disabled("Use this tree")
+  tab.click("Cancel")
+  tab.click("Paste a tree")
+  tab.click("Use this tree")
+  expect tab.is_disabled("Undo")
+}
