@@ -9,7 +9,7 @@ fn rows(tab: BrowserTab) -> List<Text> { tab.texts(css("tbody tr")) }
 test "the moves list crossings first, and a date shows that move on the map" {
   tab = open_study(parted(30, 26, [0, 1, 2]))
   tab.click("Moves")
-  expect rows(tab) == ["By sea c West → Isle 10 Ma to today", "Over land b West → East 26 to 20 Ma"]
+  expect rows(tab) == ["By sea c East → Isle 10 Ma to today", "Over land a East → West 26 to 20 Ma"]
   tab.click("26 to 20 Ma")
   expect tab.texts(css(".when")) == ["20 Ma"]
 }

@@ -3,6 +3,7 @@ import ./ages { Age }
 import ./course { Course, is_unrolled }
 import ./eras { Era }
 import ./family { Family }
+import ./geometry { Point }
 import ./lands { LandId, max_lands }
 import ./parsimony { LandSet, Parsimony, is_history, is_history_with }
 
@@ -44,8 +45,9 @@ pub type Explanation {
     }
   }
 
-// Fails with Stranded if a lineage would have nowhere to live.
-pub fn explain(family: Family, eras: [Era], pin: Pin? = none) -> Explanation {
+// Fails with Stranded if a lineage would have nowhere to live. `places` say where each land is
+// today, and only help to choose among histories that tie.
+pub fn explain(family: Family, eras: [Era], pin: Pin? = none, places: [Point] = []) -> Explanation {
   require family.root_age() < eras.size
   claim if succeeds {
     result.course.eras == eras
@@ -63,19 +65,20 @@ pub fn explain(family: Family, eras: [Era], pin: Pin? = none) -> Explanation {
   }
 
   best = Parsimony(Course(family.nodes, eras))
-  taste = Taste { family, pin }
+  taste = Taste { family, pin, places }
   fuss = taste.fuss_after(best)
   homes =
     best.history((stage, from, to) => taste.fuss_of(best.course, stage, from, to) + fuss[stage][to])
   Explanation { crossings: best.fewest, course: best.course, homes, tied: best.tied_homes() }
 }
 
-// Among histories that tie, the one to show meets the pin, then wanders least, and then makes its
-// moves near the middle of each branch, where they're easy to see.
-type Taste { family: read Family, pin: Pin? }
+// Among histories that tie, the one to show meets the pin, then has the fewest moves, then the
+// shortest, and then makes them near the middle of each branch, where they're easy to see.
+type Taste { family: read Family, pin: Pin?, places: [Point] }
 
-const missed_pin = 1_000_000_000_000
-const extra_move = 1_000_000
+const missed_pin = 1_000_000_000_000_000
+const extra_move = 1_000_000_000
+const extra_distance = 1000
 
 fn Taste.fuss_of(self, course: Course, index: Size, from: LandId, to: LandId) -> Int {
   stage = course.stages[index]
@@ -88,7 +91,13 @@ fn Taste.fuss_of(self, course: Course, index: Size, from: LandId, to: LandId) ->
   // Passing through a third land within one step is worse than stopping on it, where it's seen.
   era = course.eras[stage.age]
   passes_through = not era.is_crossing(from, to) and not era.touch(from, to)
-  pin_fuss + off_middle + extra_move * if passes_through { max_lands } else { 1 }
+  moves = if passes_through { max_lands } else { 1 }
+  pin_fuss + extra_move * moves + extra_distance * @distance(from, to) + off_middle
+}
+
+fn Taste.distance(self, from: LandId, to: LandId) -> Int {
+  if max(from, to) >= @places.size { return 0 }
+  (@places[from] - @places[to]).length().to_int_clamped(0, 2000)
 }
 
 // The least fuss that follows each stage on each land, by best moves alone.

@@ -3,7 +3,8 @@ import ./fixtures { grown, parted, square }
 import ./study { Study }
 
 fn explained(study: Study, pin: Pin? = none) -> Explanation {
-  explain(study.family, survey(study.lands, study.span), pin: pin)
+  places = study.lands.map(land => land.drift.pose_at(0.0).center)
+  explain(study.family, survey(study.lands, study.span), pin: pin, places: places)
 }
 
 test "a lineage that rides apart walks once, while the lands still touch" {
@@ -27,6 +28,11 @@ test "a lineage that walks through a third land is shown on it" {
   shown = explained(Study { ..parted(30, 20, [0, 1, 0]), lands })
   expect shown.crossings == 0
   expect shown.moves().map(move => "{move.from} to {move.to}") == ["0 to 2", "2 to 1"]
+}
+
+test "among histories that tie, the one with the shortest voyages is shown" {
+  shown = explained(parted(8, 4, [1, 2, 0]))
+  expect shown.tied_at(1, 4) == [0, 1, 2] and shown.home_at(1, 4) == 1
 }
 
 test "a pin chooses among the histories that tie, and never a worse one" {

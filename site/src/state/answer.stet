@@ -13,7 +13,10 @@ pub live outcome = work_out()
 pub live moves: List<Move> = if @outcome is :explained(shown) { shown.moves() } else { [] }
 
 fn work_out() -> Outcome {
-  :explained(explain(desk.family, desk.eras, pin: @pin) catch lineage { return :stranded(lineage) })
+  places = desk.lands.map(land => land.drift.pose_at(0.0).center)
+  :explained(explain(desk.family, desk.eras, pin: @pin, places: places) catch lineage {
+    return :stranded(lineage)
+  })
 }
 
 // Shows one of the best histories that has this node on this land.
