@@ -27,3 +27,5 @@ body { background: var(--paper) }
 .land-9 { --land: #c3cc52 }
 .land-10 { --land: #d37fd6 }
 .land-11 { --land: #e0655f }
+
+dialog.roomy { width: 42rem }

@@ -14,28 +14,52 @@ import ./verdict { Verdict }
 
 const layout = [Pane { label: "Map", least: 360 }, Pane { label: "Timeline", least: 480 }]
 
+const wide_screen = "(min-width: 56rem)"
+
+var is_wide = true
+
+task watch_width {
+  loop {
+    @is_wide = Window.matches_media(wide_screen)
+    await Window.wait_for(["resize"])
+  }
+}
+
 view Page() {
   var listener = shortcuts.Listener()
 
   // Every drag ends here, so none is left hanging if the thing that was held has gone.
   <div
     class="app"
+    class.is-wide={@is_wide}
     on.keydown={if @listener.press(event, commands.all) is some(command) { commands.run(command) }}
     on.pointerup={if desk.is_held_by(event) { desk.finish_drag() }}
     on.pointercancel={if desk.is_held_by(event) { desk.abandon_drag() }}
   >
     <Toolbar/>
-    <main>
-      <Panes panes={layout}>
-        view pane(index) {
-          <div class="side">
-            if index == 0 { <MapView/><Panel/> } else { <Verdict/><Timeline/> }
-          </div>
-        }
-      </Panes>
-    </main>
+    if @is_wide { <SideBySide/> } else { <Stacked/> }
     <dialog.ConfirmDialog/>
     <toasts.ToastList/>
     <tooltips.Tooltips/>
   </div>
+}
+
+view SideBySide() {
+  <main>
+    <Panes panes={layout}>
+      view pane(index) {
+        if index == 0 {
+          <div class="side"><div class="atlas"><MapView/></div><Panel/></div>
+        } else {
+          <div class="history"><Verdict/><div class="side"><Timeline/></div></div>
+        }
+      }
+    </Panes>
+  </main>
+}
+
+view Stacked() {
+  <main class="stacked" class.is-still={not desk.is_dragging}>
+    <MapView/><Verdict/><Timeline/><Panel/>
+  </main>
 }

@@ -1,4 +1,4 @@
-import test_tabs { css, open_tab, wait }
+import test_tabs { BrowserTab, css, open_blank_tab, open_tab, role, wait }
 
 with test_tabs
 
@@ -29,4 +29,42 @@ test "playing starts from the oldest age, can be paused, and stops at the presen
   tab.click("Play")
   wait(9s)
   expect tab.texts(css(".when")) == ["today"] and tab.is_visible("Play")
+}
+
+test "the keys step through time, and the help lists them" {
+  tab = open_tab("/")
+  for key in [",", ",", ",", "."] { tab.press(key) }
+  expect tab.texts(css(".when")) == ["2 Ma"]
+  tab.click("How it works")
+  expect tab.has_text(role(:dialog), "A step further back")
+}
+
+fn open_phone(width: Int, height: Int) -> BrowserTab {
+  tab = open_blank_tab()
+  tab.add_touch_screen()
+  tab.resize(width, height)
+  tab.visit("/")
+  tab
+}
+
+test "a tap on a fork doesn't press the buttons that it brings up" {
+  tab = open_phone(390, 800)
+  tab.tap("Date of Fuscospora")
+  expect tab.value("Ancestor") == "Fuscospora" and tab.is_disabled("Undo")
+}
+
+test "it fits a phone" {
+  tab = open_phone(360, 740)
+  expect tab.count(css(".stacked")) == 1 and not tab.overflows_horizontally(css("html"))
+  tab.tap("New Zealand")
+  expect tab.value("Land") == "New Zealand" and not tab.overflows_horizontally(css("html"))
+  wait(1s)
+  expect tab.bounding_box("Delete land").y < 740.0
+  tab.tap("Done")
+  expect tab.count(css(".details")) == 0
+}
+
+test "nothing that someone does at random makes it panic" {
+  set_time_limit(120s)
+  open_tab("/").run_random_steps(80)
 }

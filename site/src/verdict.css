@@ -1,5 +1,5 @@
-/* Its height is fixed, so that the timeline doesn't shift under a drag when the words change. */
-.verdict { display: flex; align-items: center; gap: 1rem; height: 3.25rem }
+/* It has room to spare, so that the timeline seldom shifts when the words change. */
+.verdict { display: flex; align-items: center; gap: 1rem; min-height: 3.25rem }
 
 h2 {
   flex: none;
@@ -11,3 +11,7 @@ h2 {
 
 h2.is-free { color: var(--primary-text) }
 p { margin: 0; line-height: 1.25; color: var(--muted-foreground) }
+
+@media (width < 36rem) {
+  .verdict { display: block; min-height: 5rem }
+}

@@ -41,3 +41,8 @@
 
 /* The zoom buttons would cover the examples' islands in their usual corner. */
 .map :global(div:has(> [aria-label="Zoom in"])) { inset: auto auto 0.5rem 0.5rem }
+
+@media (width < 30rem) {
+  .name { font-size: 28px }
+  .when { inset: 0.3rem auto auto 0.6rem; font-size: 1.5rem }
+}

@@ -79,13 +79,6 @@ view Contacts() {
   live found = meetings(desk.lands, playhead.age)
 
   for i, (_, point) in @found key i {
-    <rect
-      class="contact"
-      x="-6"
-      y="-6"
-      width="12"
-      height="12"
-      transform="{moved_to(point)} rotate(45)"
-    />
+    <circle class="contact" r="7" transform={moved_to(point)}/>
   }
 }

@@ -28,29 +28,34 @@ pub fn bridge(first: LandId, second: LandId) -> Point? {
   @shapes[first].meeting(@shapes[second], coast_width)
 }
 
-// A large land has its name on it, below its lineages. A small one has it off the coast, on
-// whichever side is open sea.
+// A large land has its name on it, below its lineages. A small one has it off the coast, on the
+// first side that's open sea.
 pub fn label_point(land: LandId) -> Point {
   (middle, bounds) = (heart(land), @shapes[land].bounds)
-  x = middle.x.clamp(80.0, F64(map_width) - 80.0)
-  below = Point { x, y: bounds.bottom + 24.0 }
-  point = if @shapes[land].distance_to(middle) > 40.0 {
-    Point { x, y: middle.y + 63.0 }
-  } else if below.y > F64(map_height) - 8.0 or is_on_land(below) {
-    Point { x, y: bounds.top - 10.0 }
-  } else {
-    below
-  }
+  if @shapes[land].distance_to(middle) > 40.0 { return middle + Point { y: 63.0 } }
+  reach = Point { x: 5.5 * F64(desk.lands[land].name.char_count()) }
+  sides = [
+    Point { x: middle.x, y: bounds.bottom + 24.0 },
+    Point { x: middle.x, y: bounds.top - 10.0 },
+    Point { x: bounds.right + 8.0, y: middle.y + 7.0 } + reach,
+    Point { x: bounds.left - 8.0, y: middle.y + 7.0 } - reach,
+  ]
 
-  Point { x, y: point.y.clamp(24.0, F64(map_height) - 8.0) }
+  sides.first_where(side => [side - reach, side, side + reach].all(point => is_open_sea(point)))
+    else sides[0]
 }
 
-fn is_on_land(point: Point) -> Bool {
-  for id, land in desk.lands {
-    if land.is_dry(playhead.age) and @shapes[id].has(point) { return true }
+// Whether there's room for a word whose baseline passes through this point.
+fn is_open_sea(point: Point) -> Bool {
+  if not (0.0 <= point.x <= F64(map_width) and 20.0 <= point.y <= F64(map_height) - 8.0) {
+    return false
   }
 
-  false
+  for id, land in desk.lands {
+    if land.is_dry(playhead.age) and @shapes[id].has(point - Point { y: 7.0 }) { return false }
+  }
+
+  true
 }
 
 // The point of the map that's under the pointer, however far the map is zoomed.

@@ -117,7 +117,9 @@ pub view SketchButtons() {
       }
       <button class="small" on.click={stop()}>"Cancel"</button>
     } else if desk.lands.size < max_lands {
-      <button on.click={start(:new_land)}><Icon name={icons.pencil_line}/>"Sketch a land"</button>
+      <button class="small" on.click={start(:new_land)}>
+        <Icon name={icons.pencil_line}/>"Sketch a land"
+      </button>
     } else {
       <p>"The map holds {max_lands} lands at most."</p>
     }

@@ -5,7 +5,7 @@ p { margin: 0 }
 .legend {
   display: grid;
   grid-template-columns: repeat(auto-fit, minmax(17rem, 1fr));
-  gap: 0.3rem 1rem;
+  gap: 0.2rem 1rem;
   margin: 0.1rem 0 0;
   padding: 0;
   font-size: 0.9rem;
@@ -27,3 +27,5 @@ p { margin: 0 }
 }
 
 .keyframe { border: 3px solid var(--foreground); rotate: 45deg; scale: 0.48 }
+.touch { border: 3px solid var(--sea); border-radius: 50%; background: #fff; scale: 0.6 }
+.ramp { background: currentColor; clip-path: polygon(25% 85%, 75% 85%, 75% 15%) }

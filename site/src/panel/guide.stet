@@ -29,6 +29,8 @@ pub view Guide() {
       </li>
       <li><span class="swatch joined"></span>"A land, thick while it touches another"</li>
       <li><span class="swatch keyframe"></span>"A keyframe of a land's drift"</li>
+      <li><span class="swatch touch"></span>"A place where two lands touch"</li>
+      <li><span class="swatch ramp"></span>"When a land emerges or sinks"</li>
     </ul>
   </div>
 }

@@ -34,6 +34,9 @@ pub view Panel() {
     >
       view label(item) { {item.label} }
     </tabs.Tabs>
+    if selection.item is not none {
+      <button class="ghost small done" on.click={selection.clear()}>"Done"</button>
+    }
     <tabs.Panel id="sheets" class="sheet">
       match @sheet {
         :details => if selection.item is some(item) { <Details item={item}/> } else { <Guide/> }

@@ -27,7 +27,7 @@ pub fn changes(from: Era, to: Era, direction: Direction, lands: [Land]) -> List<
   for contact in to.contacts + from.contacts {
     (first, second) = (contact.first, contact.second)
     is_new = not from.touch(first, second)
-    stays_dry = [from, to].all(era => era.is_dry(first) and era.is_dry(second))
+    stays_dry = [first, second].all(land => from.is_dry(land) and to.is_dry(land))
     if stays_dry and from.touch(first, second) != to.touch(first, second) {
       event: Event = if is_new { :joined } else { :parted }
       found.push("{lands[first].name} and {lands[second].name} {event.words(direction)}")

@@ -13,8 +13,10 @@ pub view Timeline() {
     <div class="tracks">
       <Grid/>
       <Tree/>
-      <WhatIf/>
-      <Lanes/>
+      if desk.lands.size > 0 {
+        <WhatIf/>
+        <Lanes/>
+      }
     </div>
   </section>
 }

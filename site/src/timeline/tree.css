@@ -60,3 +60,7 @@
 }
 
 .species.is-homeless::before { border: 1.5px dashed var(--foreground); background: var(--paper) }
+
+@media (width < 30rem) {
+  .species { gap: 0.25rem; font-size: 0.95rem }
+}

@@ -5,11 +5,12 @@ import widgets/menus { Menu, MenuItem }
 import ../examples/examples
 import ../rules/study { Study }
 import ../state/desk
+import ./help { HelpDialog }
 import ./settings { SettingsDialog }
 import ./studies
 import ./tree_text { TreeDialog }
 
-type Opened = settings | tree
+type Opened = settings | tree | help
 
 var opened: Opened? = none
 
@@ -44,11 +45,13 @@ pub view Toolbar() {
         disabled={not desk.can_redo}
         on.click={desk.step_forward()}
       />
+      <Tool label="How it works" icon={icons.circle_question_mark} on.click={@opened = :help}/>
     </div>
   </header>
   match @opened {
     some(:settings) => <SettingsDialog on.close={@opened = none}/>
     some(:tree) => <TreeDialog on.close={@opened = none}/>
+    some(:help) => <HelpDialog on.close={@opened = none}/>
     none => {}
   }
 }

@@ -42,7 +42,7 @@ pub view TreeDialog(on.close) {
     on.close()
   }
 
-  <dialog.Dialog aria-label="Tree as text" on.close={on.close()}>
+  <dialog.Dialog class="roomy" aria-label="Tree as text" on.close={on.close()}>
     <h2>"Tree as text"</h2>
     <form on.submit={use_tree()}>
       <p>
