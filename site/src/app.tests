@@ -1,4 +1,7 @@
 import test_tabs { BrowserTab, css, open_blank_tab, open_tab, role, wait }
+import ./helpers { open_study, verdict }
+import ./rules/fixtures { grown, square }
+import ./rules/study { Study }
 
 with test_tabs
 
@@ -62,6 +65,32 @@ test "it fits a phone" {
   expect tab.bounding_box("Delete land").y < 740.0
   tab.tap("Done")
   expect tab.count(css(".details")) == 0
+}
+
+test "the largest study can be shown, and takes no more species" {
+  set_time_limit(120s)
+  world = List.filled_by(
+    12,
+    i => square(
+      "L{i}",
+      i,
+      [(0, 100 + i % 4 * 260), (500 - i * 30, 300 + i % 4 * 100)],
+      y: 250 + i / 4 * 100,
+    ),
+  )
+  tree = grown(List.filled_by(37, i => u8(i * 37 % 251)), 500, 12)
+  tab = open_study(Study {
+    title: "Largest",
+    scale: :continents,
+    span: 500,
+    lands: world,
+    family: tree,
+  })
+
+  expect tab.count(css(".sprout")) == 40
+    and verdict(tab) == "{tab.count(css(".crossing"))} sea crossings"
+  tab.click("a")
+  expect tab.is_disabled("40 species at most")
 }
 
 test "nothing that someone does at random makes it panic" {

@@ -12,10 +12,7 @@ live sites_by_land = @outlines.map(corners => sites(Polygon(corners), max_specie
 
 pub live poses = desk.lands.map(land => land.drift.pose_at(playhead.time))
 
-live shapes = List.filled_by(
-  @outlines.size,
-  id => Polygon(@outlines[id].map(corner => @poses[id].place(corner))),
-)
+live shapes = desk.lands.map(land => land.outline_at(playhead.time))
 
 // Where the lineage that's `rank`th on a land stands, before the land has been moved and turned.
 pub fn site(land: LandId, rank: Size) -> Point { @sites_by_land[land][rank] }

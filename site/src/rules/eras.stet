@@ -76,7 +76,7 @@ pub fn Era.touch(self, a: LandId, b: LandId) -> Bool {
 pub fn meetings(lands: [Land], age: Int) -> List<(Contact, Point)> {
   require lands.size <= max_lands
 
-  outlines = lands.map(land => land.outline_at(age))
+  outlines = lands.map(land => land.outline_at(F64(age)))
   var found = List<(Contact, Point)>()
   for first in 0..lands.size {
     for second in first + 1..lands.size {

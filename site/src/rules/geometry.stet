@@ -10,9 +10,15 @@ fn Point.dot(self, other: Point) -> F64 { @x * other.x + @y * other.y }
 pub fn Point.cross(self, other: Point) -> F64 { @x * other.y - @y * other.x }
 
 // Turns the point clockwise about the origin.
-pub fn Point.turned(self, degrees: F64) -> Point {
-  (sine, cosine) = (degrees.to_radians().sin(), degrees.to_radians().cos())
-  Point { x: @x * cosine - @y * sine, y: @x * sine + @y * cosine }
+pub fn Point.turned(self, degrees: F64) -> Point { @turned_toward(heading(degrees)) }
+
+// To turn many points by one angle, work out its heading once.
+pub fn heading(degrees: F64) -> Point {
+  Point { x: degrees.to_radians().cos(), y: degrees.to_radians().sin() }
+}
+
+pub fn Point.turned_toward(self, way: Point) -> Point {
+  Point { x: @x * way.x - @y * way.y, y: @x * way.y + @y * way.x }
 }
 
 data Edge { from: Point, to: Point }

@@ -1,7 +1,7 @@
 // A landmass: its coast, where it drifts, and when it's above the sea.
 import json { Json }
 import ./ages { Age }
-import ./geometry { Point, Polygon }
+import ./geometry { Point, Polygon, heading }
 
 pub const map_width = 1000
 pub const map_height = 800
@@ -115,7 +115,8 @@ pub fn Land.is_dry(self, age: Int) -> Bool {
 
 pub fn Land.corners(self) -> List<Point> { @coast.map(((x, y)) => Point { x: F64(x), y: F64(y) }) }
 
-pub fn Land.outline_at(self, age: Int) -> Polygon {
-  pose = @drift.pose_at(F64(age))
-  Polygon(@corners().map(corner => pose.place(corner)))
+pub fn Land.outline_at(self, time: F64) -> Polygon {
+  pose = @drift.pose_at(time)
+  way = heading(pose.turn)
+  Polygon(@corners().map(corner => pose.center + corner.turned_toward(way)))
 }

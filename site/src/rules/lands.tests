@@ -10,7 +10,8 @@ test "a land turns steadily too, and its coast turns with it" {
   var land = square("Isle", 0, [(0, 500)])
   land.drift.set(Keyframe { age: 20, x: 500, y: 400, turn: 90 })
   beyond_the_side = Point { x: 565.0, y: 400.0 }
-  expect land.outline_at(10).has(beyond_the_side) and not land.outline_at(0).has(beyond_the_side)
+  expect land.outline_at(10.0).has(beyond_the_side)
+    and not land.outline_at(0.0).has(beyond_the_side)
 }
 
 test "a keyframe replaces one of the same age, and the last can't be removed" {
