@@ -43,6 +43,17 @@ pub spec fn follows(nodes: [Node], stage: Stage, previous: Stage) -> Bool {
   }
 }
 
+// Every lineage has somewhere to live, at every age back to the root's.
+pub spec fn has_room(nodes: [Node], eras: [Era]) -> Bool {
+  every node in nodes {
+    every age, era in eras {
+      if node.age <= age <= nodes[0].age {
+        any land: LandId { may_live(node, age, era, land) }
+      }
+    }
+  }
+}
+
 // A node may be as old as its parent here, since a sweep counts time in whole periods.
 pub fn Course.new(nodes: [Node], eras: [Era]) -> Course {
   require nodes.size > 0 and nodes.all(node => node.age < eras.size and node.parent < nodes.size)
@@ -55,7 +66,9 @@ pub fn Course.new(nodes: [Node], eras: [Era]) -> Course {
   }
 
   claim if succeeds { result.ends.size == nodes.size }
+  claim if has_room(nodes, eras) { succeeds }
 
+  prove every id in 0..nodes.size { nodes[id].age <= nodes[0].age }
   var stages: List<Stage> = [stage_of(nodes, eras, 0, nodes[0].age, 0)], ends: List<Size> = [0]
   for id in 1..nodes.size {
     invariant stages.size > 0 and ends.size == id and is_unrolled(nodes, eras, stages, ends)
@@ -123,6 +136,7 @@ fn stage_of(nodes: [Node], eras: [Era], id: Size, age: Age, previous: Size) -> S
 // How many sea crossings it takes to arrive at a stage, which is 0 or 1.
 pub fn Course.toll(self, stage: Size, from: LandId, to: LandId) -> Int {
   require stage < @stages.size
+  claim 0 <= result <= 1 and (result == 1) == @eras[@stages[stage].age].is_crossing(from, to)
 
   if @eras[@stages[stage].age].is_crossing(from, to) { 1 } else { 0 }
 }

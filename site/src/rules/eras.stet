@@ -66,7 +66,14 @@ fn merged(regions: [LandId; max_lands], contact: Contact) -> [LandId; max_lands]
 pub fn Era.is_dry(self, land: LandId) -> Bool { @dry[land] }
 
 // Whether there's no way over land from one to the other.
-pub fn Era.is_crossing(self, from: LandId, to: LandId) -> Bool { @regions[from] != @regions[to] }
+pub fn Era.is_crossing(self, from: LandId, to: LandId) -> Bool {
+  claim if from == to or @touch(from, to) { not result }
+  claim every shore: [Bool; max_lands] {
+    if is_strait(@contacts, shore) and shore[from] != shore[to] { result }
+  }
+
+  @regions[from] != @regions[to]
+}
 
 pub fn Era.touch(self, a: LandId, b: LandId) -> Bool {
   @contacts.has(Contact { first: min(a, b), second: max(a, b) })

@@ -1,6 +1,6 @@
 // The answer that the page shows: one of the best histories, its moves, and the homes that tie.
 import ./ages { Age }
-import ./course { Course, is_unrolled }
+import ./course { Course, has_room, is_unrolled }
 import ./eras { Era }
 import ./family { Family }
 import ./geometry { Point }
@@ -54,6 +54,8 @@ pub fn explain(family: Family, eras: [Era], pin: Pin? = none, places: [Point] = 
       and result.course.ends.size == family.nodes.size
       and is_unrolled(family.nodes, eras, result.course.stages, result.course.ends)
   }
+
+  claim if has_room(family.nodes, eras) { succeeds }
 
   // The harm to avoid: showing a lineage, even as a tie, on land that's under the sea.
   claim if succeeds {

@@ -109,8 +109,11 @@ pub data Land is Json {
 pub fn Land.is_dry(self, age: Int) -> Bool {
   claim if @emerged is some(emerged) and age > emerged { not result }
   claim if @sank is some(sank) and age <= sank { not result }
+  claim if (@emerged else age) >= age and (@sank else age - 1) < age { result }
+  claim never panics
 
-  age <= (@emerged else age) and age > (@sank else age - 1)
+  if @emerged is some(emerged) and age > emerged { return false }
+  if @sank is some(sank) { age > sank } else { true }
 }
 
 pub fn Land.corners(self) -> List<Point> { @coast.map(((x, y)) => Point { x: F64(x), y: F64(y) }) }
