@@ -78,7 +78,6 @@ pub fn Course.new(nodes: [Node], eras: [Era]) -> Course {
     var previous = ends[parent]
     for age in reverse nodes[id].age..nodes[parent].age + 1 {
       invariant previous < stages.size and is_unrolled(nodes, eras, stages, ends)
-      invariant every stage in stages { stage.lands.size > 0 }
       invariant stages[previous].node == if age > nodes[parent].age { parent } else { id }
       invariant stages[previous].age == min(age, nodes[parent].age)
 

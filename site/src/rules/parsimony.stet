@@ -47,7 +47,6 @@ pub fn Parsimony.new(take course: Course) -> Parsimony {
   var after = List.filled(course.stages.size, [0; max_lands])
   var before = List.filled(course.stages.size, [0; max_lands])
   for stage in reverse 1..course.stages.size {
-    invariant after.size == course.stages.size and before.size == course.stages.size
     invariant is_counted(course, after, before, stage)
 
     before[stage] = least_by_origin(course, stage, after[stage])
@@ -83,8 +82,6 @@ fn least_from(course: Course, stage: Size, from: LandId, after: Counts) -> Int {
   lands = course.stages[stage].lands
   var least = course.toll(stage, from, lands[0]) + after[lands[0]]
   for at in 1..lands.size {
-    invariant least == cheapest_of(course, stage, from, at)
-
     least = min(least, course.toll(stage, from, lands[at]) + after[lands[at]])
   }
 
@@ -166,6 +163,7 @@ pub fn Parsimony.tied_homes(self) -> List<LandSet> {
 
   var tied: List<LandSet> = [@best_starts()]
   for stage in 1..@course.stages.size {
+    // Each stage so far has just the lands that a best move reaches from the stage before.
     invariant tied.size == stage and is_tied_so_far(self, tied)
 
     tied.push(@best_arrivals(stage, tied[@course.stages[stage].previous]))

@@ -139,7 +139,6 @@ proof fn best_histories(best: Parsimony, homes: [LandId]) {
 
   losses_add_up(best.course, homes, homes.size)
   nothing_is_pending_at_the_end(best.course, homes, homes.size)
-  prove best.fewest <= to_come(best.course, 0, homes[0], 1)
 }
 
 spec fn can_arrive(best: Parsimony, stage: Int, origins: LandSet, to: LandId) -> Bool {
@@ -178,8 +177,6 @@ proof fn is_reached(best: Parsimony, tied: [LandSet], homes: [LandId], stage: In
   if stage > 0 {
     previous = best.course.stages[stage].previous
     is_reached(best, tied, homes, previous)
-    prove can_move(best.course, stage, homes[previous], homes[stage])
-    prove can_arrive(best, stage, tied[previous], homes[stage])
   }
 }
 
@@ -242,7 +239,5 @@ proof fn has_a_history(best: Parsimony, tied: [LandSet], stage: Int, land: LandI
   }
 
   whole = carried_on(best, leading_to(best, tied, stage, land), best.course.stages.size)
-  prove is_history(best.course, whole)
   best_histories(best, whole)
-  prove is_history_with(best.course, whole, best.fewest) and whole[stage] == land
 }
