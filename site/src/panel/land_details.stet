@@ -1,0 +1,83 @@
+// The fields and buttons for the selected land.
+import icons { Icon }
+import widgets/toasts
+import ../map/sketching
+import ../rules/lands { LandId, Name }
+import ../state/desk
+import ../state/playhead
+import ./date_field { DateField, set_date }
+
+fn rename_land(id: LandId, typed: Str) {
+  name = Name.of(typed.trim())
+    else return toasts.show("A land needs a name, and a short one.", kind: :warning)
+  if desk.lands.find_where(land => land.name == name) is some(other) and other != id {
+    return toasts.show("Another land is already called {name}.", kind: :warning)
+  }
+
+  desk.change(study => study.lands[id].name = name)
+}
+
+pub view LandDetails(id: LandId) {
+  live land = desk.lands[id]
+
+  <div class="fields">
+    <label class="grows">
+      "Land" <input value={Text(@land.name)} on.change={rename_land(id, value)}/>
+    </label>
+    <DateField
+      label="Emerges (Ma)"
+      age={@land.emerged}
+      blank="Before the start"
+      on.enter={
+        if value is some(age) {
+          set_date(:emergence(id), age)
+        } else {
+          desk.change(study => study.lands[id].emerged = none)
+        }
+      }
+    />
+    <DateField
+      label="Sinks (Ma)"
+      age={@land.sank}
+      blank="Never"
+      on.enter={
+        if value is some(age) {
+          set_date(:sinking(id), age)
+        } else {
+          desk.change(study => study.lands[id].sank = none)
+        }
+      }
+    />
+  </div>
+  <p class="muted">"Scrub to a time, then drag the land or turn its knob. That sets a keyframe."</p>
+  <div class="row">
+    <KeyframeButton id={id}/>
+    <button on.click={sketching.start(:new_coast)}>
+      <Icon name={icons.pencil_line}/>"Redraw coast"
+    </button>
+    <button class="ghost end" on.click={desk.change(study => study.remove_land(id))}>
+      <Icon name={icons.trash_2}/>"Delete land"
+    </button>
+  </div>
+}
+
+view KeyframeButton(id: LandId) {
+  live drift = desk.lands[id].drift
+  live is_on_keyframe = @drift.has(playhead.age)
+
+  fn toggle() {
+    playhead.pause()
+    age = playhead.age
+    if @is_on_keyframe {
+      return desk.change(study => study.lands[id].drift.remove(age))
+    }
+
+    keyframe = @drift.pose_at(F64(age)).keyframe(age)
+    desk.change(study => study.lands[id].drift.set(keyframe))
+  }
+
+  <button disabled={@is_on_keyframe and @drift.keyframes.size == 1} on.click={toggle()}>
+    <Icon name={icons.diamond}/>
+    if @is_on_keyframe { "Remove this keyframe" } else { "Add a keyframe here" }
+  </button>
+}
