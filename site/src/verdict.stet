@@ -23,7 +23,7 @@ fn summary() -> Text {
   uncertain = desk.family.forks().count(id => answer.homes_of(id).size > 1)
   var text = "No history needs fewer. "
   text.add(match uncertain {
-    0 => "Every ancestor's home is certain."
+    0 => "No ancestor has a second possible home."
     1 => "1 ancestor has more than one possible home."
     else => "{uncertain} ancestors have more than one possible home."
   })

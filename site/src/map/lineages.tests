@@ -1,4 +1,6 @@
 import test_tabs { BrowserTab, css, open_tab }
+import ../helpers { attribute_of, open_study }
+import ../rules/fixtures { parted }
 
 with test_tabs
 
@@ -29,4 +31,10 @@ test "a lineage reaches an island when its crossing lands" {
   expect living_on(tab, "New Zealand") == 0
   tab.type("Time", "20")
   expect living_on(tab, "New Zealand") == 1
+}
+
+test "a crossing's arrow runs from the middle of the old home to the middle of the new" {
+  tab = open_study(parted(30, 16, [0, 1, 0]))
+  numbers = attribute_of(tab, ".trail", "d").words().list().filter_map(word => word.to_float())
+  expect numbers[0].is_near(200.0, 1.0) and numbers[4].is_near(500.0, 1.0)
 }

@@ -12,6 +12,10 @@ test "a lane says when its land touches another, and when it's alone" {
     == "Alone, 19 Ma to today"
   expect attribute_of(tab, `[data-lane="Isle"] .spell`, "data-tip") == "Alone, 10 Ma to today"
   expect tab.count(css(`[data-lane="East"] .keyframe`)) == 2
+
+  // It covers the steps from 10 to 0, on a timeline of 40.
+  style = attribute_of(tab, `[data-lane="Isle"] .spell`, "style").replace(" ", "")
+  expect style.contains("left:73.75%") and style.contains("width:26.25%")
 }
 
 test "dragging a keyframe delays the parting, which saves a crossing" {

@@ -21,6 +21,7 @@ test "each bar spans its dates, and pressing one takes the nearest of them" {
   tab = open_study(parted(30, 5, [2, 2, 0]))
   tab.click("Date of a + b")
   expect tab.texts(css(".count")) == ["1", "2"]
+  expect [0, 1, 2].map(color => tab.count(css(".bar .land-{color}"))) == [1, 1, 1]
   older = "39 to 11 Ma: 2 sea crossings, from West or East"
   (bar, scale) = (tab.bounding_box(older), tab.bounding_box(css("#axis")))
   expect (bar.x + bar.width - scale.x).is_near(scale.width * 29.5 / 40.0, 1.0)
