@@ -129,17 +129,19 @@ view Threshold(direction: Direction, stretch: Stretch, turning_points: [Age]) {
     } else {
       " and there's " <b>"no possible history"</b> "."
     }
-    for point in turning_points { " {reason(point, direction)}" }
+    for point in turning_points { " {reason(point, direction, @date)}" }
   </li>
 }
 
-fn reason(turning_point: Int, direction: Direction) -> Text {
+// What's different just past a turning point, which this fork at `date` may only reach by a push.
+fn reason(turning_point: Int, direction: Direction, date: Int) -> Text {
   (from, to) = if direction == :older {
     (turning_point - 1, turning_point)
   } else {
     (turning_point, turning_point - 1)
   }
 
-  found = changes(desk.eras[from], desk.eras[to], direction, desk.lands)
-  "{if to == 0 { "Today" } else { "At {desk.scale.label(to)}" }}, {found.join(", and ")}."
+  found = changes(desk.eras[from], desk.eras[to], direction, desk.lands).join(", and ")
+  when = desk.scale.label(to)
+  if to == date { "At {when}, {found}." } else { "That puts another fork at {when}, when {found}." }
 }

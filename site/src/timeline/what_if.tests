@@ -34,7 +34,10 @@ test "the chart holds still during a drag, while the advice follows the date" {
   tab = open_study(parted(30, 25, [0, 1, 0]))
   hold(tab, "Date of a + c")
   point_at_age(tab, 10)
-  expect tab.texts(css(".count")) == ["1", "0"] and tab.is_visible("Move it back to 21 Ma")
+  expect tab.texts(css(".count")) == ["1", "0"]
+  expect tab.texts(css(".thresholds li")) == [
+    "Move it back to 21 Ma for no sea crossings. That puts another fork at 20 Ma, when West and East still touch.",
+  ]
 }
 
 test "it says so when no date makes a difference" {
