@@ -14,6 +14,21 @@ pub fn saved_study(tab: BrowserTab) -> Study {
   Study.parse(tab.stored(:local, "study") else "") else panic("no readable study is saved")
 }
 
+pub fn enter(tab: BrowserTab, field: Str, text: Str) {
+  tab.type(field, text)
+  tab.press("enter")
+}
+
+// Asks for another start in the study's settings. Returns false if they refuse it.
+pub fn set_start(tab: BrowserTab, millions: Str) -> Bool {
+  tab.click(css(".study"))
+  tab.click("Study settings…")
+  tab.type("Timeline starts (Ma)", millions)
+  is_allowed = not tab.is_disabled("Save")
+  tab.click(if is_allowed { "Save" } else { "Cancel" })
+  is_allowed
+}
+
 // The date that a handle on the timeline shows, such as "20 Ma".
 pub fn date_of(tab: BrowserTab, label: Str) -> Text {
   tab.attribute(label, "aria-valuetext") else panic("{label} has no date")

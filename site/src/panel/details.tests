@@ -1,13 +1,8 @@
-import test_tabs { BrowserTab, css, role }
-import ../helpers { date_of, drag_on_map, keyframes_of, open_study, saved_study, verdict }
+import test_tabs { css, role }
+import ../helpers { date_of, drag_on_map, enter, keyframes_of, open_study, saved_study, verdict }
 import ../rules/fixtures { parted }
 
 with test_tabs
-
-fn enter(tab: BrowserTab, field: Str, text: Str) {
-  tab.type(field, text)
-  tab.press("enter")
-}
 
 test "a new home changes the count, and a species with none isn't counted" {
   tab = open_study(parted(30, 10, [0, 1, 0]))

@@ -48,3 +48,9 @@ pub fn parted(root_age: Age, fork_age: Age, homes: [LandId]) -> Study {
     family: trio(root_age, fork_age, homes),
   }
 }
+
+// A new study of islands, whose timeline starts at 10.0 Ma, with two lands that never touch.
+pub fn canaries() -> Study {
+  lands: List<Land> = [square("Africa", 0, [(0, 700)]), square("Tenerife", 1, [(0, 200)])]
+  Study { ..Study.blank(:islands), lands }
+}

@@ -1,6 +1,8 @@
 import test_tabs { becomes_true, css, open_tab, wait }
-import ../helpers { date_of, hold, open_study, point_at_age, saved_study, verdict }
-import ../rules/fixtures { parted }
+import ../helpers {
+  date_of, enter, hold, open_study, point_at_age, saved_study, set_start, verdict,
+}
+import ../rules/fixtures { canaries, parted }
 
 with test_tabs
 
@@ -63,6 +65,30 @@ test "a click only selects a fork, and the arrow keys move it" {
   expect date_of(tab, fork) == "19 Ma"
   for _ in 0..4 { tab.press_in(root, "shift+right") }
   expect date_of(tab, root) == "2 Ma" and date_of(tab, fork) == "1 Ma"
+}
+
+test "Enter keeps an emergence that's at the very start of the timeline" {
+  tab = open_study(canaries())
+  tab.click("Tenerife")
+  enter(tab, "Emerges (Ma)", "8")
+  expect set_start(tab, "8")
+  tab.press_in("Tenerife emerges", "enter")
+  expect set_start(tab, "20")
+  expect tab.value("Emerges (Ma)") == "8.0"
+  tab.click("Done")
+  tab.type("Time", "80")
+  expect tab.count(css(`[data-land="Tenerife"]`)) == 1
+  tab.type("Time", "81")
+  expect tab.count(css(`[data-land="Tenerife"]`)) == 0
+}
+
+test "Enter keeps a sinking that's at the very start of the timeline" {
+  tab = open_study(canaries())
+  tab.click("Tenerife")
+  enter(tab, "Sinks (Ma)", "8")
+  expect set_start(tab, "8")
+  tab.press_in("Tenerife sinks", "enter")
+  expect tab.value("Sinks (Ma)") == "8.0"
 }
 
 test "a change in another tab ends a drag here, and can't be erased by Undo" {
