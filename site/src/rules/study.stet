@@ -68,6 +68,15 @@ pub fn Study.set_date(edit self, date: Date, wanted: Int) {
   }
 }
 
+// Moves a date's handle some steps further back along the timeline, or forward if they're negative.
+pub fn Study.slide_date(edit self, date: Date, steps: Int) {
+  claim if steps == 0 { identical(self, old self) }
+
+  if steps == 0 { return }
+  age = @age_of(date) else return
+  @set_date(date, age + steps)
+}
+
 pub fn Study.set_home(edit self, species: Size, home: LandId?) {
   @family = @family.rehomed((id, present) => if id == species { home } else { present })
 }

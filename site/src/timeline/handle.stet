@@ -9,7 +9,7 @@ import ./axis { left_of }
 // A press that moves no further than this many pixels is only a click.
 const slack = 3.0
 
-data Grip { client_x: F64, age: Int, has_moved: Bool = false }
+data Grip { client_x: F64, has_moved: Bool = false }
 
 pub view Handle(date: Date, label: Str, tip: Str, children: view(), ...div) {
   var grip: Grip? = none
@@ -26,7 +26,7 @@ pub view Handle(date: Date, label: Str, tip: Str, children: view(), ...div) {
 
   fn grab(event: PointerEvent) {
     if not desk.begin_drag(event) { return }
-    @grip = Grip { client_x: event.client_x, age: @age }
+    @grip = Grip { client_x: event.client_x }
     choose()
   }
 
@@ -35,8 +35,8 @@ pub view Handle(date: Date, label: Str, tip: Str, children: view(), ...div) {
     pixels = event.client_x - held.client_x
     if not desk.is_held_by(event) or (not held.has_moved and pixels.abs() <= slack) { return }
     @grip = Grip { ..held, has_moved: true }
-    wanted = held.age - axis.steps_in(pixels)
-    desk.preview(study => study.set_date(date, wanted))
+    steps = -axis.steps_in(pixels)
+    desk.preview(study => study.slide_date(date, steps))
     playhead.go_to(@age)
   }
 
@@ -49,8 +49,7 @@ pub view Handle(date: Date, label: Str, tip: Str, children: view(), ...div) {
     }
 
     event.prevent_default()
-    wanted = @age + steps * if event.shift { 10 } else { 1 }
-    desk.change(study => study.set_date(date, wanted))
+    desk.change(study => study.slide_date(date, steps * if event.shift { 10 } else { 1 }))
     choose()
   }
 

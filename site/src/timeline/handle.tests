@@ -2,6 +2,7 @@ import test_tabs { becomes_true, css, open_tab, wait }
 import ../helpers {
   date_of, enter, hold, open_study, point_at_age, saved_study, set_start, verdict,
 }
+import ../rules/ages { Age }
 import ../rules/fixtures { canaries, parted, square, trio }
 import ../rules/lands { Land }
 import ../rules/study { Study }
@@ -93,18 +94,14 @@ test "Enter keeps a sinking that's at the very start of the timeline" {
   expect tab.value("Sinks (Ma)") == "8.0"
 }
 
-// With so few ages, a date is often at the timeline's start, or a step from another date.
-type Near = Int where 10 <= it <= 12
-
-test "choosing any handle changes nothing" (
-  emerged: Near?,
-  sank: Near?,
-  keyframe: Near,
-  root_age: Near,
-  is_click: Bool,
-) {
+test "choosing any handle changes nothing" {
   set_time_limit(120s)
-  isle = Land { ..square("Isle", 1, [(keyframe, 200)]), emerged, sank }
+
+  // Each date in turn is at the timeline's start, or a step from it.
+  emerged: Age? = each(none, some(10), some(11))
+  sank: Age? = each(none, some(10), some(11))
+  (keyframe, root_age) = each((10, 10), (10, 11), (11, 10))
+  isle = Land { ..square("Isle", 1, [(Age(keyframe), 200)]), emerged, sank }
   lands: List<Land> = [square("Main", 0, [(0, 700)]), isle]
   var study = Study { ..canaries(), lands, family: trio(root_age, 9, [0, 0, 0]) }
   study.span = study.shortest_span()
@@ -112,8 +109,10 @@ test "choosing any handle changes nothing" (
   var handles: List<Text> = [root, fork, "Main emerges", "Isle emerges", "Keyframe 1 of Isle"]
   if sank is not none { handles.push("Isle sinks") }
   for handle in handles {
-    if is_click { tab.click(handle) } else { tab.press_in(handle, "enter") }
+    tab.click(handle)
+    tab.press_in(handle, "enter")
     expect saved_study(tab) == study and tab.is_disabled("Undo")
+    tab.press("escape")  // Its tooltip would cover the next handle.
   }
 }
 
