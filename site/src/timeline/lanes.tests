@@ -35,6 +35,14 @@ test "an island that emerges earlier can hold the ancestor" {
   expect verdict(tab) == "1 sea crossing" and date_of(tab, "Isle emerges") == "11 Ma"
 }
 
+test "the handle of a land that emerges before the start says so, and shows no date" {
+  tab = open_study(parted(30, 10, [0, 1, 0]))
+  expect date_of(tab, "West emerges") == "Before the start"
+  expect tab.attribute("West emerges", "data-tip") == "Emerges before the start"
+  expect date_of(tab, "Isle emerges") == "10 Ma"
+  expect tab.attribute("Isle emerges", "data-tip") == "Emerges, 10 Ma"
+}
+
 test "with no land for the first ancestor there's no history, and the page says why" {
   tab = open_study(parted(35, 11, [0, 1, 0]))
   tab.press_in("West emerges", "shift+right")
