@@ -50,6 +50,13 @@ pub type Date = fork(Size) | emergence(LandId) | sinking(LandId) | keyframe(Land
 
 // It's none if the study has no such thing. A land that was always there emerges at the very start.
 pub fn Study.age_of(self, date: Date) -> Age? {
+  // A land is never said to emerge at a date if it's dry before then.
+  claim if date is :emergence(land) and result is some(emerged) {
+    land < @lands.size and every age: Int {
+      if age > emerged { not @lands[land].is_dry(age) }
+    }
+  }
+
   match date {
     :fork(node) => @family.nodes.get(node)?.age
     :emergence(land) => (try @lands.get(land)).emerged else @span
