@@ -48,7 +48,7 @@ pub fn Study.homeless_count(self) -> Size {
 // Something that has a date. A keyframe is known by its land, and its position in that land's list.
 pub type Date = fork(Size) | emergence(LandId) | sinking(LandId) | keyframe(LandId, Size)
 
-// It's none if the study has no such thing. A land that was always there emerges at the very start.
+// It's none if the study has no such thing, as when a land emerges before the start.
 pub fn Study.age_of(self, date: Date) -> Age? {
   // A land is never said to emerge at a date if it's dry before then.
   claim if date is :emergence(land) and result is some(emerged) {
@@ -59,7 +59,7 @@ pub fn Study.age_of(self, date: Date) -> Age? {
 
   match date {
     :fork(node) => @family.nodes.get(node)?.age
-    :emergence(land) => (try @lands.get(land)).emerged else @span
+    :emergence(land) => (try @lands.get(land)).emerged
     :sinking(land) => (try @lands.get(land)).sank
     :keyframe(land, index) => (try @lands.get(land)).drift.keyframes.get(index)?.age
   }
@@ -80,8 +80,7 @@ pub fn Study.slide_date(edit self, date: Date, steps: Int) {
   claim if steps == 0 { identical(self, old self) }
 
   if steps == 0 { return }
-  age = @age_of(date) else return
-  @set_date(date, age + steps)
+  @set_date(date, (@age_of(date) else @span) + steps)
 }
 
 pub fn Study.set_home(edit self, species: Size, home: LandId?) {

@@ -26,7 +26,7 @@ test "a land can't sink before it has emerged" {
   study.set_emergence(2, 3)
   expect study.lands[2].emerged == 10
   study.set_emergence(2, 99)
-  expect study.lands[2].emerged is none and study.age_of(:emergence(2)) == 40
+  expect study.lands[2].emerged is none and study.age_of(:emergence(2)) is none
 }
 
 test "the timeline has to reach the oldest fork, keyframe and emergence" {

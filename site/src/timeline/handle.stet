@@ -13,7 +13,12 @@ data Grip { client_x: F64, has_moved: Bool = false }
 
 pub view Handle(date: Date, label: Str, tip: Str, children: view(), ...div) {
   var grip: Grip? = none
-  live age = desk.study.age_of(date) else 0
+
+  // A land that emerges before the start has no date, and its handle waits at the start.
+  live dated = desk.study.age_of(date)
+  live age = @dated else desk.span
+  live when = @dated.map(it => desk.scale.label(it))
+  live full_tip = if @when is some(when) { "{tip}, {when}" } else { "{tip} before the start" }
 
   fn choose() {
     selection.select(match date {
@@ -61,8 +66,8 @@ pub view Handle(date: Date, label: Str, tip: Str, children: view(), ...div) {
     aria-valuemin="0"
     aria-valuemax={desk.span}
     aria-valuenow={@age}
-    aria-valuetext={desk.scale.label(@age)}
-    data-tip={if desk.is_dragging { none } else { "{tip}, {desk.scale.label(@age)}" }}
+    aria-valuetext={@when else "Before the start"}
+    data-tip={if desk.is_dragging { none } else { @full_tip }}
     style.left="{left_of(@age)}%"
     on.pointerdown={grab(event)}
     on.pointermove={follow(event)}
