@@ -1,0 +1,171 @@
+import test_tabs { BrowserTab, css, open_tab }
+import ../helpers {
+  date_of, drag_on_map, enter, hold, open_study, point_at_age, set_start, verdict,
+}
+import ../rules/fixtures { canaries }
+
+with test_tabs
+
+const emerges = "Emerges (Ma)"
+const handle = "Tenerife emerges"
+
+// What the page says of the pasted tree, by whether Tenerife is there for its ancestors.
+const for_neither: List<Text> = [
+  "2 sea crossings",
+  "Splits on Africa, 14.0 Ma",
+  "Splits on Africa, 18.0 Ma",
+]
+
+const for_one: List<Text> = [
+  "1 sea crossing",
+  "Splits on Tenerife, 14.0 Ma",
+  "Splits on Africa, 18.0 Ma",
+]
+
+const for_both: List<Text> = [
+  "1 sea crossing",
+  "Splits on Tenerife, 14.0 Ma",
+  "Splits on Africa or Tenerife, 18.0 Ma",
+]
+
+fn with_emergence(typed: Str) -> BrowserTab {
+  tab = open_study(canaries())
+  tab.click("Tenerife")
+  enter(tab, emerges, typed)
+  tab
+}
+
+fn paste_tree(tab: BrowserTab) {
+  tab.click("Paste a tree")
+  tab.type("Newick", `((a[&home="Tenerife"]:14,b[&home="Tenerife"]:14):4,c[&home="Africa"]:18);`)
+  tab.click("Use this tree")
+}
+
+fn answer(tab: BrowserTab) -> List<Text> {
+  tips = ["Date of a + b", "Date of a + c"].map(fork => tab.attribute(fork, "data-tip") else "")
+  [verdict(tab), tips[0], tips[1]]
+}
+
+// The step at which the timeline starts.
+fn start(tab: BrowserTab) -> Int? { (try tab.attribute("Time", "max")).to_int() }
+
+fn messages(tab: BrowserTab) -> List<Text> {
+  tab.texts(css(".toasts [data-kind]")).map(text => text.replace(" ×", ""))
+}
+
+test "an emergence that's older than the start is kept, and the timeline lengthens to it" {
+  tab = with_emergence(each("11.6", "11.64", "11,56"))
+  expect tab.value(emerges) == "11.6" and date_of(tab, handle) == "11.6 Ma" and start(tab) == 116
+  expect messages(tab) == ["The timeline was lengthened to start at 11.6 Ma."]
+  expect tab.value("Time") == "116"
+  paste_tree(tab)
+  expect answer(tab) == for_neither
+}
+
+test "an emergence at the very start is kept" {
+  tab = with_emergence("10")
+  expect tab.value(emerges) == "10.0" and start(tab) == 100 and messages(tab).is_empty()
+  tab.press_in(handle, "enter")
+  tab.reload()
+  tab.click("Tenerife")
+  expect tab.value(emerges) == "10.0"
+  paste_tree(tab)
+  expect answer(tab) == for_neither
+}
+
+test "an island can hold an ancestor that's just as old" {
+  tab = with_emergence("14")
+  paste_tree(tab)
+  expect answer(tab) == for_one
+}
+
+test "one Undo takes back the emergence and the lengthening" {
+  tab = with_emergence("11.6")
+  tab.click("Undo")
+  expect tab.value(emerges) == "" and start(tab) == 100 and tab.is_disabled("Undo")
+  expect date_of(tab, handle) == "Before the start"
+  tab.click("Redo")
+  expect tab.value(emerges) == "11.6" and start(tab) == 116
+}
+
+test "an emergence can be as old as the longest timeline" {
+  tab = with_emergence(each("50", "50.04"))
+  expect tab.value(emerges) == "50.0" and start(tab) == 500
+}
+
+test "one that's older still is before the start, and the page says why" {
+  tab = with_emergence(each("", "8"))
+  enter(tab, emerges, each("50.1", "60", "1e30"))
+  expect tab.value(emerges) == "" and start(tab) == 100
+  expect messages(tab)
+    == ["That's older than the longest timeline (50.0 Ma), so the land emerges before the start."]
+  paste_tree(tab)
+  expect answer(tab) == for_both
+}
+
+test "an emptied field is before the start" {
+  tab = with_emergence("8")
+  enter(tab, emerges, "")
+  expect date_of(tab, handle) == "Before the start" and start(tab) == 100
+}
+
+test "a handle that's dragged to the start keeps that date, and off the end it has none" {
+  tab = with_emergence("8")
+  hold(tab, handle)
+
+  // The handle stands 11 pixels to the left of its date.
+  tab.point_at(css("#axis"), -11.0, 5.0)
+  expect date_of(tab, handle) == "10.0 Ma"
+  point_at_age(tab, 110, span: 100)
+  tab.pointer_up()
+  expect tab.value(emerges) == "" and start(tab) == 100
+  paste_tree(tab)
+  expect answer(tab) == for_both
+}
+
+test "the arrow keys stop at the start before they leave it, and never lengthen the timeline" {
+  tab = with_emergence("9.9")
+  tab.press_in(handle, "left")
+  expect tab.value(emerges) == "10.0"
+  for _ in 0..2 {
+    tab.press_in(handle, "left")
+    expect tab.value(emerges) == "" and start(tab) == 100
+  }
+}
+
+test "a study in steps of a million years lengthens too, as far as 500 Ma" {
+  tab = open_tab("/")
+  tab.click(css(".study"))
+  tab.click("New, in steps of a million years")
+  tab.click("Sketch a land")
+  drag_on_map(tab, [(200, 300), (300, 300), (300, 400), (200, 400)])
+  tab.pointer_up()
+  enter(tab, emerges, "120")
+  expect tab.value(emerges) == "120" and start(tab) == 120 and tab.value("Time") == "120"
+  enter(tab, emerges, "501")
+  expect tab.value(emerges) == "" and start(tab) == 120
+  expect tab.has_text(css(".toasts"), "older than the longest timeline (500 Ma)")
+}
+
+test "a typed fork or sinking stops short of the start, and doesn't lengthen the timeline" {
+  typed = each("11.6", "60")
+  tab = with_emergence("")
+  enter(tab, "Sinks (Ma)", typed)
+  expect tab.value("Sinks (Ma)") == "9.9"
+  expect messages(tab) == ["The nearest date that fits is 9.9 Ma."]
+  tab.press_in("Date of Species 1 + Species 2", "enter")
+  enter(tab, "Splits (Ma)", typed)
+  expect tab.value("Splits (Ma)") == "10.0" and start(tab) == 100
+  expect messages(tab).has("The nearest date that fits is 10.0 Ma.")
+}
+
+test "an emergence stays a step older than a sinking, even one at the very start" {
+  tab = with_emergence("")
+  enter(tab, "Sinks (Ma)", "8")
+  expect set_start(tab, "8")
+  tab.press_in(handle, "right")
+  expect tab.value(emerges) == "" and start(tab) == 80
+  enter(tab, emerges, "5")
+  expect tab.value(emerges) == "8.1" and tab.value("Sinks (Ma)") == "8.0" and start(tab) == 81
+  expect messages(tab).has("The nearest date that fits is 8.1 Ma.")
+}
