@@ -1,13 +1,16 @@
 import test_tabs { BrowserTab, css, open_tab }
 import ../helpers {
-  date_of, drag_on_map, enter, hold, open_study, point_at_age, set_start, verdict,
+  date_of, drag_on_map, enter, hold, open_study, point_at_age, saved_study, set_start, verdict,
 }
+import ../rules/ages { Scale }
 import ../rules/fixtures { canaries }
+import ../rules/study { Study }
 
 with test_tabs
 
 const emerges = "Emerges (Ma)"
 const handle = "Tenerife emerges"
+const tree = `((a[&home="Tenerife"]:14,b[&home="Tenerife"]:14):4,c[&home="Africa"]:18);`
 
 // What the page says of the pasted tree, by whether Tenerife is there for its ancestors.
 const for_neither: List<Text> = [
@@ -35,9 +38,9 @@ fn with_emergence(typed: Str) -> BrowserTab {
   tab
 }
 
-fn paste_tree(tab: BrowserTab) {
+fn paste_tree(tab: BrowserTab, newick: Str = tree) {
   tab.click("Paste a tree")
-  tab.type("Newick", `((a[&home="Tenerife"]:14,b[&home="Tenerife"]:14):4,c[&home="Africa"]:18);`)
+  tab.type("Newick", newick)
   tab.click("Use this tree")
 }
 
@@ -168,4 +171,65 @@ test "an emergence stays a step older than a sinking, even one at the very start
   enter(tab, emerges, "5")
   expect tab.value(emerges) == "8.1" and tab.value("Sinks (Ma)") == "8.0" and start(tab) == 81
   expect messages(tab).has("The nearest date that fits is 8.1 Ma.")
+}
+
+// There are few ages, so that dates often meet each other and the timeline's start.
+table Mark    | age: Int {
+  today       | 0
+  young       | 80
+  first_start | 100
+  older       | 116
+  longest     | 500
+  too_old     | 501
+}
+
+type Step = emerge(Mark) | empty | sink(Mark) | start_at(Mark) | paste(Mark) | choose | reload
+type Steps = List<Step> where it.size <= 8
+
+test "in whatever order things are entered, a land keeps its dates, and nothing lives there earlier" (
+  scale: Scale,
+  steps: Steps,
+) {
+  set_time_limit(120s)
+  tab = open_study(Study { ..canaries(), scale })
+  var emerged: Int? = none, sank: Int? = none, span = 100
+  for step in steps {
+    tab.click("Tenerife")
+    match step {
+      :emerge(mark) => {
+        enter(tab, emerges, scale.number(mark.age))
+        emerged = if mark == :too_old { none } else { max(mark.age, (sank else -1) + 1) }
+        span = max(span, emerged else 0)
+      }
+      :empty => {
+        enter(tab, emerges, "")
+        emerged = none
+      }
+      :sink(mark) => {
+        // A field that's given what it already has doesn't change.
+        enter(tab, "Sinks (Ma)", "")
+        enter(tab, "Sinks (Ma)", scale.number(mark.age))
+        sank = min(mark.age, max((emerged else span) - 1, 0))
+      }
+      :start_at(mark) => if set_start(tab, scale.number(mark.age)) { span = mark.age }
+      :paste(mark) => {
+        root_age = mark.age.clamp(1, 500)
+        length = scale.number(root_age)
+        paste_tree(
+          tab,
+          newick: `(a[&home="Tenerife"]:` + length + `,c[&home="Africa"]:` + length + ");",
+        )
+        span = max(span, root_age)
+      }
+      :choose => tab.press_in(handle, "enter")
+      :reload => tab.reload()
+    }
+
+    land = saved_study(tab).lands[1]
+    expect land.emerged == emerged and land.sank == sank and start(tab) == span
+    if emerged is some(age) and age < span {
+      tab.type("Time", "{age + 1}")
+      expect tab.count(css(`[data-on="Tenerife"] .sprout`)) == 0
+    }
+  }
 }

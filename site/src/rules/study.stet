@@ -1,6 +1,6 @@
 // All that a researcher has entered. It's one value, so that it can be saved, undone and shared.
 import json { Json }
-import ./ages { Age, Scale }
+import ./ages { Age, Scale, max_age }
 import ./family { Family, Node }
 import ./lands { Coast, Drift, Keyframe, Land, LandId, Name, max_lands }
 
@@ -89,6 +89,8 @@ pub fn Study.set_home(edit self, species: Size, home: LandId?) {
 
 // A species that comes with no home gets that of its namesake in the old tree.
 pub fn Study.replace_family(edit self, next: Family) {
+  claim @lands == old @lands
+
   housed = next.rehomed((id, home) => {
     if home is not none {
       home
@@ -128,6 +130,20 @@ pub fn Study.remove_land(edit self, removed: LandId) {
 
 // A land emerges at least a step before it sinks, and this is the nearest date that lets it.
 fn Study.set_emergence(edit self, id: LandId, wanted: Int) {
+  spec is_before_sinking = wanted > (old @lands[id].sank else -1)
+  claim if is_before_sinking and wanted <= max_age {
+    @lands[id].emerged == wanted and @span == max(old @span, wanted)
+  }
+
+  claim if wanted > max_age { @lands[id].emerged is none and @span == old @span }
+
+  // The harm to avoid: land that's dry before the date it was given, however far back we look.
+  claim every age: Age { if is_before_sinking and age > wanted { not @lands[id].is_dry(age) } }
+
+  // No other date changes.
+  claim @lands[id].sank == old @lands[id].sank and @family == old @family
+  claim every other, land in old @lands { @lands[other].drift == land.drift and (other == id or @lands[other] == land) }
+
   age = max(wanted, (@lands[id].sank else -1) + 1)
   @lands[id].emerged = if age < @span { age } else { none }
 }
