@@ -1,5 +1,5 @@
 import test_tabs { BrowserTab, css, open_blank_tab, open_tab, role, wait }
-import ./helpers { open_study, verdict }
+import ./helpers { date_of, enter, open_study, verdict }
 import ./rules/fixtures { grown, square }
 import ./rules/study { Study }
 
@@ -89,6 +89,9 @@ test "the largest study can be shown, and takes no more species" {
 
   expect tab.count(css(".sprout")) == 40
     and verdict(tab) == "{tab.count(css(".crossing"))} sea crossings"
+  tab.click("L0")
+  enter(tab, "Emerges (Ma)", "500")
+  expect date_of(tab, "L0 emerges") == "500 Ma"
   tab.click("a")
   expect tab.is_disabled("40 species at most")
 }

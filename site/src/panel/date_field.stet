@@ -5,8 +5,9 @@ import ../rules/study { Date }
 import ../state/desk
 import ../state/playhead
 
-// With `blank`, the field may be left empty, and that's what it then says.
-pub view DateField(label: Str, age: Age?, blank: Str? = none, on.enter: Age?) {
+// With `blank`, the field may be left empty, and that's what it then says. A date that's older
+// than the longest timeline is sent as `max_age + 1`.
+pub view DateField(label: Str, age: Age?, blank: Str? = none, on.enter: Int?) {
   fn enter(text: Str) {
     if text.is_blank() and blank is not none { return on.enter(none) }
     millions = text.trim().replace(",", ".").to_float() else -1.0
@@ -17,7 +18,7 @@ pub view DateField(label: Str, age: Age?, blank: Str? = none, on.enter: Age?) {
       )
     }
 
-    on.enter(desk.scale.age_of(millions) else max_age)
+    on.enter(desk.scale.age_of(millions) else (max_age + 1))
   }
 
   <label>
@@ -32,12 +33,24 @@ pub view DateField(label: Str, age: Age?, blank: Str? = none, on.enter: Age?) {
   </label>
 }
 
-// Moves a date and the playhead, and says so if the rules stopped it short.
-pub fn set_date(date: Date, wanted: Age) {
+// Moves a date and the playhead, and says so if the rules stopped it short or made room for it.
+pub fn set_date(date: Date, wanted: Int) {
+  old_span = desk.span
   desk.change(it => it.set_date(date, wanted))
-  kept = desk.study.age_of(date) else return
+  kept = desk.study.age_of(date) else {
+    playhead.go_to(desk.span)
+    longest = desk.scale.label(max_age)
+    return toasts.show(
+      "That's older than the longest timeline ({longest}), so the land emerges before the start."
+    )
+  }
+
   playhead.go_to(kept)
-  if kept != wanted {
+  if kept != min(wanted, max_age) {
     toasts.show("The nearest date that fits is {desk.scale.label(kept)}.")
+  }
+
+  if desk.span > old_span {
+    toasts.show("The timeline was lengthened to start at {desk.scale.label(desk.span)}.")
   }
 }

@@ -76,11 +76,18 @@ pub fn Study.set_date(edit self, date: Date, wanted: Int) {
 }
 
 // Moves a date's handle some steps further back along the timeline, or forward if they're negative.
+// An emergence that's slid off the old end is before the start.
 pub fn Study.slide_date(edit self, date: Date, steps: Int) {
   claim if steps == 0 { identical(self, old self) }
+  claim @span == old @span
 
   if steps == 0 { return }
-  @set_date(date, (@age_of(date) else @span) + steps)
+  wanted = (@age_of(date) else @span) + steps
+  if date is :emergence(land) and @nearest_emergence(land, wanted) > @span {
+    @lands[land].emerged = none
+  } else {
+    @set_date(date, wanted)
+  }
 }
 
 pub fn Study.set_home(edit self, species: Size, home: LandId?) {
@@ -129,23 +136,37 @@ pub fn Study.remove_land(edit self, removed: LandId) {
 }
 
 // A land emerges at least a step before it sinks, and this is the nearest date that lets it.
+fn Study.nearest_emergence(self, id: LandId, wanted: Int) -> Int {
+  max(wanted, (@lands[id].sank else -1) + 1)
+}
+
+// The timeline lengthens to reach the date. If none could, the land emerges before the start.
 fn Study.set_emergence(edit self, id: LandId, wanted: Int) {
   spec is_before_sinking = wanted > (old @lands[id].sank else -1)
   claim if is_before_sinking and wanted <= max_age {
     @lands[id].emerged == wanted and @span == max(old @span, wanted)
   }
 
+  claim if not is_before_sinking and @lands[id].sank is some(sank) and sank < max_age {
+    @lands[id].emerged == sank + 1 and @span == max(old @span, sank + 1)
+  }
+
   claim if wanted > max_age { @lands[id].emerged is none and @span == old @span }
 
   // The harm to avoid: land that's dry before the date it was given, however far back we look.
-  claim every age: Age { if is_before_sinking and age > wanted { not @lands[id].is_dry(age) } }
+  claim every age: Age {
+    if is_before_sinking and age > wanted { not @lands[id].is_dry(age) }
+  }
 
   // No other date changes.
   claim @lands[id].sank == old @lands[id].sank and @family == old @family
-  claim every other, land in old @lands { @lands[other].drift == land.drift and (other == id or @lands[other] == land) }
+  claim every other, land in old @lands {
+    @lands[other].drift == land.drift and (other == id or @lands[other] == land)
+  }
 
-  age = max(wanted, (@lands[id].sank else -1) + 1)
-  @lands[id].emerged = if age < @span { age } else { none }
+  emerged = Age.of(@nearest_emergence(id, wanted))
+  @lands[id].emerged = emerged
+  @span = max(@span, emerged else 0)
 }
 
 fn Study.set_sinking(edit self, id: LandId, wanted: Int) {

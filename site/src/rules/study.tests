@@ -25,8 +25,14 @@ test "a land can't sink before it has emerged" {
   expect study.lands[2].sank == 9
   study.set_emergence(2, 3)
   expect study.lands[2].emerged == 10
+}
+
+test "an emergence lengthens the timeline, unless it's older than the longest" {
+  var study = parted(30, 20, [0, 1, 2])
   study.set_emergence(2, 99)
-  expect study.lands[2].emerged is none and study.age_of(:emergence(2)) is none
+  expect study.lands[2].emerged == 99 and study.span == 99
+  study.set_emergence(2, 501)
+  expect study.age_of(:emergence(2)) is none and study.span == 99
 }
 
 test "the timeline has to reach the oldest fork, keyframe and emergence" {
