@@ -38,6 +38,10 @@ pub fn set_date(date: Date, wanted: Int) {
   old_span = desk.span
   desk.change(it => it.set_date(date, wanted))
   kept = desk.study.age_of(date) else {
+    if date is :sinking(_) {
+      return toasts.show("A land that emerges today can't have sunk.")
+    }
+
     playhead.go_to(desk.span)
     longest = desk.scale.label(max_age)
     return toasts.show(

@@ -173,6 +173,13 @@ test "an emergence stays a step older than a sinking, even one at the very start
   expect messages(tab).has("The nearest date that fits is 8.1 Ma.")
 }
 
+test "a land that emerges today can't be sunk, and the page says so" {
+  tab = with_emergence("0")
+  enter(tab, "Sinks (Ma)", each("0", "3"))
+  expect tab.value(emerges) == "0.0" and tab.value("Sinks (Ma)") == ""
+  expect messages(tab) == ["A land that emerges today can't have sunk."]
+}
+
 // There are few ages, so that dates often meet each other and the timeline's start.
 table Mark    | age: Int {
   today       | 0
@@ -209,7 +216,7 @@ test "in whatever order things are entered, a land keeps its dates, and nothing 
         // A field that's given what it already has doesn't change.
         enter(tab, "Sinks (Ma)", "")
         enter(tab, "Sinks (Ma)", scale.number(mark.age))
-        sank = min(mark.age, max((emerged else span) - 1, 0))
+        sank = if emerged == 0 { none } else { min(mark.age, (emerged else span) - 1) }
       }
       :start_at(mark) => if set_start(tab, scale.number(mark.age)) { span = mark.age }
       :paste(mark) => {

@@ -169,9 +169,17 @@ fn Study.set_emergence(edit self, id: LandId, wanted: Int) {
   @span = max(@span, emerged else 0)
 }
 
+// A land sinks at least a step after it emerges, so one that emerges today can't. One that emerges
+// before the start has a step on the timeline too, unless that's been shortened to its sinking.
 fn Study.set_sinking(edit self, id: LandId, wanted: Int) {
-  latest = max((@lands[id].emerged else @span) - 1, 0)
-  @lands[id].sank = wanted.clamp(0, latest)
+  land = @lands[id]
+  oldest = if land.emerged is some(emerged) {
+    emerged - 1
+  } else {
+    max(@span - 1, land.sank else 0)
+  }
+
+  if oldest >= 0 { @lands[id].sank = wanted.clamp(0, oldest) }
 }
 
 fn unused_name(stem: Str, taken: [Text]) -> Text {

@@ -49,3 +49,18 @@ test "a file is refused if a home or a date is out of range" {
   expect Study.parse(text.replace(`"home":2`, `"home":3`)) is none
   expect Study.parse(text.replace(`"span":40`, `"span":29`)) is none
 }
+
+test "a land that emerges today has had no time to sink" {
+  var study = parted(30, 20, [0, 1, 2])
+  study.set_date(:emergence(2), 0)
+  study.set_date(:sinking(2), each(0, 5))
+  expect study.lands[2].emerged == 0 and study.lands[2].sank is none
+}
+
+test "a sinking at the very start doesn't get younger when it's slid further back" {
+  var study = parted(30, 20, [0, 1, 2])
+  study.set_date(:sinking(0), 30)
+  study.span = 30
+  study.slide_date(:sinking(0), 1)
+  expect study.lands[0].sank == 30
+}
