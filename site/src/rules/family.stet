@@ -54,6 +54,8 @@ pub fn Family.ids(self) -> List<Size> { List.filled_by(@nodes.size, id => id) }
 pub fn Family.forks(self) -> List<Size> { @ids().filter(id => not @nodes[id].is_species()) }
 
 pub fn Family.children(self, id: Size) -> List<Size> {
+  claim every child in result { id < child < @nodes.size and @nodes[child].parent == id }
+
   var found = List<Size>()
   for other in id + 1..@nodes.size {
     if @nodes[other].parent == id { found.push(other) }
@@ -90,16 +92,68 @@ pub fn Family.title(self, id: Size) -> Text {
   "{@nodes[species[0]].name} + {@nodes[species[species.size - 1]].name}"
 }
 
+// It's the same tree, with the same names and homes, though its dates may differ.
+pub spec fn Family.is_same_tree(self, other: Family) -> Bool {
+  @nodes.size == other.nodes.size
+    and every id, node in @nodes { other.nodes[id] == Node { ..node, age: other.nodes[id].age } }
+}
+
+// Any dating that gives this fork the date that it has in `nodes` moves every other date of
+// `before` at least as far, and the same way.
+spec fn is_least_push(nodes: [Node], before: Family, fork: Size) -> Bool {
+  require fork < nodes.size and nodes.size == before.nodes.size
+
+  every other: Family {
+    if before.is_same_tree(other) and other.nodes[fork].age == nodes[fork].age {
+      every id, node in nodes {
+        before.nodes[id].age <= node.age <= other.nodes[id].age
+          or before.nodes[id].age >= node.age >= other.nodes[id].age
+      }
+    }
+  }
+}
+
 // The youngest and oldest dates that leave a step for each fork below and above this one.
 pub fn Family.date_limits(self, id: Size, span: Age) -> (Int, Int) {
+  require id < @nodes.size
+
+  // No date that the fork could have is left out.
+  claim every other: Family {
+    if @is_same_tree(other) and other.root_age() <= span {
+      result.0 <= other.nodes[id].age <= result.1
+    }
+  }
+
   (@generations_below(id), span - @generations_above(id))
 }
 
 fn Family.generations_below(self, id: Size) -> Int {
-  @children(id).map(child => @generations_below(child) + 1).max() else 0
+  require id < @nodes.size
+  claim every other: Family {
+    if @is_same_tree(other) { result <= other.nodes[id].age }
+  }
+
+  var most = 0
+  for child in @children(id) { most = max(most, @generations_below(child) + 1) }
+  most
+}
+
+// How many forks there are above a node. Each takes up at least a step.
+spec fn Family.depth(self, id: Int) -> Int {
+  require 0 <= id < @nodes.size
+  claim 0 <= result <= @root_age() - @nodes[id].age
+  decreases id
+
+  if id == 0 { 0 } else { @depth(@nodes[id].parent) + 1 }
 }
 
 fn Family.generations_above(self, id: Size) -> Int {
+  require id < @nodes.size
+  claim result == @depth(id)
+  claim every other: Family {
+    if @is_same_tree(other) { other.nodes[id].age + result <= other.root_age() }
+  }
+
   if id == 0 { 0 } else { @generations_above(@nodes[id].parent) + 1 }
 }
 
@@ -107,18 +161,39 @@ fn Family.generations_above(self, id: Size) -> Int {
 // in the way are pushed along, no further than they have to be.
 pub fn Family.redated(self, id: Size, wanted: Int, span: Age) -> Family {
   require id < @nodes.size and not @nodes[id].is_species() and @root_age() <= span
+  claim @is_same_tree(result) and result.root_age() <= span
+
+  // No dating that fits has the fork any nearer to what was wanted.
+  claim every other: Family {
+    if @is_same_tree(other) and other.root_age() <= span {
+      (result.nodes[id].age - wanted).abs() <= (other.nodes[id].age - wanted).abs()
+    }
+  }
+
+  claim is_least_push(result.nodes, self, id)
+
+  // The harm to avoid: a living species that's dragged into the past.
+  claim every i, node in @nodes {
+    if node.is_species() { result.nodes[i].is_species() }
+  }
 
   (youngest, oldest) = @date_limits(id, span)
   var nodes = copy @nodes
   nodes[id].age = wanted.clamp(youngest, oldest)
   var child = id
   while child > 0 {
+    invariant child <= id and nodes[child].age + @depth(child) <= span
+    invariant every i in 0..child { nodes[i].age == @nodes[i].age }
+    invariant is_least_push(nodes, self, id)
+
     parent = nodes[child].parent
     nodes[parent].age = max(nodes[parent].age, nodes[child].age + 1)
     child = parent
   }
 
   for below in id + 1..nodes.size {
+    invariant is_least_push(nodes, self, id)
+
     nodes[below].age = min(nodes[below].age, nodes[nodes[below].parent].age - 1)
   }
 
