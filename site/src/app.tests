@@ -1,7 +1,7 @@
 import test_tabs { BrowserTab, css, open_blank_tab, open_tab, role, wait }
 import ./helpers { date_of, enter, open_study, verdict }
-import ./rules/fixtures { grown, square }
-import ./rules/study { Study }
+import ./rules/fixtures { grown, square, study_of }
+import ./rules/study { Entries }
 
 with test_tabs
 
@@ -79,13 +79,13 @@ test "the largest study can be shown, and takes no more species" {
     ),
   )
   tree = grown(List.filled_by(37, i => u8(i * 37 % 251)), 500, 12)
-  tab = open_study(Study {
+  tab = open_study(study_of(Entries {
     title: "Largest",
     scale: :continents,
     span: 500,
     lands: world,
     family: tree,
-  })
+  }))
 
   expect tab.count(css(".sprout")) == 40
     and verdict(tab) == "{tab.count(css(".crossing"))} sea crossings"

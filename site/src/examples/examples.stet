@@ -3,7 +3,7 @@
 import ../rules/ages { Age, Scale }
 import ../rules/lands { Land, Name }
 import ../rules/newick
-import ../rules/study { Study }
+import ../rules/study { Entries, Study }
 import ./gondwana
 import ./hawaii
 
@@ -68,5 +68,6 @@ pub const all: List<Study> = [beeches, baobabs, silverswords]
 
 fn example(title: Name, note: Str, scale: Scale, span: Age, lands: List<Land>, tree: Str) -> Study {
   reading = newick.read(tree, lands, scale) catch bad { panic("{bad.reason}") }
-  Study { title, note, scale, span, lands, family: reading.family }
+  Study.of(Entries { title, note, scale, span, lands, family: reading.family })
+    else panic("an example keeps the rules")
 }

@@ -49,7 +49,7 @@ fn follow(event: PointerEvent) -> Grip? {
 
 fn show_at(land: LandId, pose: Pose) {
   keyframe = pose.keyframe(playhead.age)
-  desk.preview(study => study.lands[land].drift.set(keyframe))
+  desk.preview(study => study.set_keyframe(land, keyframe))
 }
 
 fn slide(event: PointerEvent) {
@@ -81,7 +81,7 @@ fn nudge(land: LandId, event: KeyEvent) {
   pose = placing.poses[land]
   center = pose.center + Point { x, y } * nudge_distance * if event.shift { 5.0 } else { 1.0 }
   keyframe = Pose { center, turn: pose.turn + turns * nudge_degrees }.keyframe(playhead.age)
-  desk.change(study => study.lands[land].drift.set(keyframe))
+  desk.change(study => study.set_keyframe(land, keyframe))
 }
 
 // Whatever is in this moves its land when it's dragged.

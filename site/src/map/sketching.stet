@@ -64,7 +64,7 @@ fn finish(outline: [Point]) {
   }
 
   if redrawn is some(land) {
-    desk.change(study => study.lands[land].coast = coast)
+    desk.change(study => study.redraw_land(land, coast))
   } else {
     place = pose.keyframe(playhead.age)
     desk.change(study => study.add_land(coast, place))

@@ -3,8 +3,8 @@ import ../helpers {
   date_of, drag_on_map, enter, hold, open_study, point_at_age, saved_study, set_start, verdict,
 }
 import ../rules/ages { Scale }
-import ../rules/fixtures { canaries }
-import ../rules/study { Study }
+import ../rules/fixtures { canaries, study_of }
+import ../rules/study { Entries }
 
 with test_tabs
 
@@ -198,7 +198,7 @@ test "in whatever order things are entered, a land keeps its dates, and nothing 
   steps: Steps,
 ) {
   set_time_limit(120s)
-  tab = open_study(Study { ..canaries(), scale })
+  tab = open_study(study_of(Entries { ..canaries().entries(), scale }))
   var emerged: Int? = none, sank: Int? = none, span = 100
   for step in steps {
     tab.click("Tenerife")

@@ -10,11 +10,9 @@ import ./date_field { DateField, set_date }
 fn rename_land(id: LandId, typed: Str) {
   name = Name.of(typed.trim())
     else return toasts.show("A land needs a name, and a short one.", kind: :warning)
-  if desk.lands.find_where(land => land.name == name) is some(other) and other != id {
-    return toasts.show("Another land is already called {name}.", kind: :warning)
-  }
-
-  desk.change(study => study.lands[id].name = name)
+  desk.change(study => if not study.rename_land(id, name) {
+    toasts.show("Another land is already called {name}.", kind: :warning)
+  })
 }
 
 pub view LandDetails(id: LandId) {
@@ -32,7 +30,7 @@ pub view LandDetails(id: LandId) {
         if value is some(age) {
           set_date(:emergence(id), age)
         } else {
-          desk.change(study => study.lands[id].emerged = none)
+          desk.change(study => study.clear_emergence(id))
         }
       }
     />
@@ -44,7 +42,7 @@ pub view LandDetails(id: LandId) {
         if value is some(age) {
           set_date(:sinking(id), age)
         } else {
-          desk.change(study => study.lands[id].sank = none)
+          desk.change(study => study.clear_sinking(id))
         }
       }
     />
@@ -68,12 +66,10 @@ view KeyframeButton(id: LandId) {
   fn toggle() {
     playhead.pause()
     age = playhead.age
-    if @is_on_keyframe {
-      return desk.change(study => study.lands[id].drift.remove(age))
-    }
+    if @is_on_keyframe { return desk.change(study => study.remove_keyframe(id, age)) }
 
     keyframe = @drift.pose_at(F64(age)).keyframe(age)
-    desk.change(study => study.lands[id].drift.set(keyframe))
+    desk.change(study => study.set_keyframe(id, keyframe))
   }
 
   <button disabled={@is_on_keyframe and @drift.keyframes.size == 1} on.click={toggle()}>

@@ -8,14 +8,9 @@ import ../state/selection
 import ./date_field { DateField, set_date }
 
 fn rename_node(id: Size, typed: Str) {
-  renamed = desk.family.renamed(id, typed)
-    else return toasts.show("A species needs a name.", kind: :warning)
-  desk.change(study => study.family = renamed)
-}
-
-fn remove_species(id: Size) {
-  smaller = desk.family.without_species(id) else return
-  desk.change(study => study.family = smaller)
+  desk.change(study => if not study.rename_node(id, typed) {
+    toasts.show("A species needs a name.", kind: :warning)
+  })
 }
 
 pub view SpeciesDetails(id: Size) {
@@ -38,7 +33,7 @@ pub view SpeciesDetails(id: Size) {
     <button
       class="ghost end"
       disabled={desk.family.species_count() <= 2}
-      on.click={remove_species(id)}
+      on.click={desk.change(study => study.remove_species(id))}
     >
       <Icon name={icons.trash_2}/>"Delete species"
     </button>

@@ -1,6 +1,6 @@
 import ./eras { survey }
-import ./fixtures { grown, parted, square }
-import ./study { Study }
+import ./fixtures { grown, parted, square, study_of }
+import ./study { Entries, Study }
 
 fn explained(study: Study, pin: Pin? = none) -> Explanation {
   places = study.lands.map(land => land.drift.pose_at(0.0).center)
@@ -25,7 +25,7 @@ test "a lineage that walks through a third land is shown on it" {
     square("East", 1, [(0, 400)]),
     square("Bridge", 2, [(0, 300)]),
   ]
-  shown = explained(Study { ..parted(30, 20, [0, 1, 0]), lands })
+  shown = explained(study_of(Entries { ..parted(30, 20, [0, 1, 0]).entries(), lands }))
   expect shown.crossings == 0
   expect shown.moves().map(move => "{move.from} to {move.to}") == ["0 to 2", "2 to 1"]
 }
@@ -44,7 +44,7 @@ test "a pin chooses among the histories that tie, and never a worse one" {
 }
 
 test "the moves add up to the count, and lead each species to its home" (seeds: [u8; 6], pick: u8) {
-  study = Study { ..parted(2, 1, [0, 0, 0]), family: grown(seeds, 40, 3) }
+  study = study_of(Entries { ..parted(2, 1, [0, 0, 0]).entries(), family: grown(seeds, 40, 3) })
   (nodes, eras) = (study.family.nodes, survey(study.lands, study.span))
   pinned = Int(pick) % nodes.size
   for land in explained(study).tied_at(pinned, nodes[pinned].age) {

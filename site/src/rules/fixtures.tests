@@ -2,7 +2,7 @@
 import ./ages { Age }
 import ./family { Family, Node }
 import ./lands { Drift, Keyframe, Land, LandId }
-import ./study { Study }
+import ./study { Entries, Study }
 
 // A square that's 100 wide, and moves east or west. `track` gives its middle's x at some ages.
 pub fn square(name: Str, color: LandId, track: [(Age, Int)], y: Int = 400) -> Land {
@@ -33,6 +33,10 @@ pub fn grown(seeds: [u8], span: Age, land_count: Int) -> Family {
   family.rehomed((id, _) => (Int(seeds.get(id % max(seeds.size, 1)) else 0) / 7 + id) % land_count)
 }
 
+pub fn study_of(entries: Entries) -> Study {
+  Study.of(entries) else panic("the entries break a rule")
+}
+
 // West and East touch until 20, and Isle rises far from both at 10. The tree is a trio.
 pub fn parted(root_age: Age, fork_age: Age, homes: [LandId]) -> Study {
   lands: List<Land> = [
@@ -40,17 +44,17 @@ pub fn parted(root_age: Age, fork_age: Age, homes: [LandId]) -> Study {
     square("East", 1, [(20, 300), (0, 500)]),
     Land { ..square("Isle", 2, [(0, 900)]), emerged: 10 },
   ]
-  Study {
+  study_of(Entries {
     title: "Parted",
     scale: :continents,
     span: 40,
     lands,
     family: trio(root_age, fork_age, homes),
-  }
+  })
 }
 
 // A new study of islands, whose timeline starts at 10.0 Ma, with two lands that never touch.
 pub fn canaries() -> Study {
   lands: List<Land> = [square("Africa", 0, [(0, 700)]), square("Tenerife", 1, [(0, 200)])]
-  Study { ..Study.blank(:islands), lands }
+  study_of(Entries { ..Study.blank(:islands).entries(), lands })
 }

@@ -6,21 +6,98 @@ import ./lands { Coast, Drift, Keyframe, Land, LandId, Name, max_lands }
 
 pub const min_span = 10
 
-// `span` is the age at which the timeline starts.
-pub data Study is Json {
+// `span` is the age at which the timeline starts. Only this file can change what the rules are
+// about.
+pub type Study {
+  pub title: Name,
+  pub note: Text = "",
+  pub readonly scale: Scale,
+  pub readonly span: Age,
+  pub readonly lands: List<Land>,
+  pub readonly family: Family,
+}
+  claim @lands.size <= max_lands and min_span <= @span
+  // Each home is a land that exists.
+  claim every node in @family.nodes { (node.home else -1) < @lands.size }
+  // Every date fits the timeline.
+  claim @family.root_age() <= @span and every land in @lands { fits_in(land, @span) }
+  // A land emerges at least a step before it sinks.
+  claim every land in @lands { emerges_first(land) }
+  // No two lands have one name.
+  // allow(slow-guard): there are at most 12 lands.
+  claim every later in 0..@lands.size {
+    every earlier in 0..later { @lands[earlier].name != @lands[later].name }
+  }
+
+pub Study is Json
+
+fn fits_in(land: Land, span: Age) -> Bool {
+  (land.emerged else 0) <= span
+    and (land.sank else 0) <= span
+    and land.drift.keyframes.all(keyframe => keyframe.age <= span)
+}
+
+fn emerges_first(land: Land) -> Bool {
+  if land.emerged is some(emerged) and land.sank is some(sank) { emerged > sank } else { true }
+}
+
+// What a study holds, before it's been checked against the rules. A saved study is read as this.
+pub data Entries {
   title: Name,
   note: Text = "",
   scale: Scale,
   span: Age,
   lands: List<Land>,
   family: Family,
-} where lands.size <= max_lands and min_span <= span and family.nodes[0].age <= span
+}
 
-// Reads a saved study, unless it breaks a rule, or has a date or a home that couldn't be shown.
+pub Entries is Json { is_saved = true }
+
+pub fn Study.entries(self) -> Entries {
+  Entries { title: @title, note: @note, scale: @scale, span: @span, lands: @lands, family: @family }
+}
+
+// It's none if the entries break a rule, and only then.
+pub fn Study.of(take entries: Entries) -> Study? {
+  claim if result is some(study) { study.entries() == old entries }
+  claim every study: Study {
+    if study.entries() == old entries { result is not none }
+  }
+
+  Entries { title, note, scale, span, lands, family } = take entries
+  if lands.size > max_lands or span < max(min_span, family.root_age()) { return none }
+  if family.nodes.any(node => (node.home else -1) >= lands.size) { return none }
+  for id, land in lands {
+    if not fits_in(land, span) or not emerges_first(land) { return none }
+    if lands[..id].any(earlier => earlier.name == land.name) { return none }
+  }
+
+  Study { title, note, scale, span, lands, family }
+}
+
+// Reads a file, unless it breaks a rule. The page used to let a land that emerged today sink today
+// too, so that sinking is dropped.
 pub fn Study.parse(text: Str) -> Study? {
-  study = try json.try_decode<Study>(text)
-  has_every_home = study.family.nodes.all(node => (node.home else -1) < study.lands.size)
-  if has_every_home and study.shortest_span() <= study.span { study } else { none }
+  var entries = try json.try_decode<Entries>(text)
+  for edit land in entries.lands {
+    if land.emerged == 0 and land.sank == 0 { land.sank = none }
+  }
+
+  Study.of(entries)
+}
+
+// Reads the browser's own study. That may have come from a file that was edited by hand, before
+// files were checked for these two rules, and it's better mended than lost.
+pub fn Study.restore(text: Str) -> Study? {
+  var entries = try json.try_decode<Entries>(text)
+  for id in 0..entries.lands.size {
+    names = entries.lands.map(land => land.name)
+    edit land = entries.lands[id]
+    if not emerges_first(land) { land.sank = none }
+    if names[..id].has(land.name) { land.name = unused_name("Land", names) }
+  }
+
+  Study.of(entries)
 }
 
 // An empty sea, and two species that have no homes yet.
@@ -32,13 +109,27 @@ pub fn Study.blank(scale: Scale) -> Study {
 
 // The timeline can't be cut shorter than this without losing a date.
 pub fn Study.shortest_span(self) -> Age {
-  var oldest = max(min_span, @family.root_age())
-  for land in @lands {
-    oldest = max(oldest, max(land.emerged else 0, land.sank else 0))
-    for keyframe in land.drift.keyframes { oldest = max(oldest, keyframe.age) }
+  claim every span: Age {
+    (span >= result)
+      == (span >= max(min_span, @family.root_age())
+        and every land in @lands { fits_in(land, span) })
   }
 
-  oldest
+  max(max(min_span, @family.root_age()), @lands.map(oldest_date).max() else 0)
+}
+
+fn oldest_date(land: Land) -> Age {
+  claim every span: Age { (span >= result) == fits_in(land, span) }
+
+  oldest_keyframe = land.drift.keyframes.map(keyframe => keyframe.age).max() else 0
+  max(oldest_keyframe, max(land.emerged else 0, land.sank else 0))
+}
+
+pub fn Study.set_span(edit self, span: Age) {
+  require span >= @shortest_span()
+  claim @span == span and @lands == old @lands and @family == old @family
+
+  @span = span
 }
 
 pub fn Study.homeless_count(self) -> Size {
@@ -90,12 +181,28 @@ pub fn Study.slide_date(edit self, date: Date, steps: Int) {
   }
 }
 
+// The land is then there from before the start.
+pub fn Study.clear_emergence(edit self, id: LandId) { @lands[id].emerged = none }
+
+pub fn Study.clear_sinking(edit self, id: LandId) { @lands[id].sank = none }
+
+pub fn Study.set_keyframe(edit self, id: LandId, keyframe: Keyframe) {
+  require keyframe.age <= @span
+
+  @lands[id].drift.set(keyframe)
+}
+
+pub fn Study.remove_keyframe(edit self, id: LandId, age: Age) { @lands[id].drift.remove(age) }
+
 pub fn Study.set_home(edit self, species: Size, home: LandId?) {
+  require (home else -1) < @lands.size
+
   @family = @family.rehomed((id, present) => if id == species { home } else { present })
 }
 
 // A species that comes with no home gets that of its namesake in the old tree.
 pub fn Study.replace_family(edit self, next: Family) {
+  require next.nodes.all(node => (node.home else -1) < @lands.size)
   claim @lands == old @lands
 
   housed = next.rehomed((id, home) => {
@@ -116,8 +223,30 @@ pub fn Study.add_relative(edit self, node: Size) {
   @family = @family.with_relative(node, name, @span) else return
 }
 
+// Does nothing to the last two species.
+pub fn Study.remove_species(edit self, id: Size) {
+  @family = @family.without_species(id) else return
+}
+
+// Returns false for a blank name, which only a fork may have.
+pub fn Study.rename_node(edit self, id: Size, name: Str) -> Bool {
+  @family = @family.renamed(id, name) else return false
+  true
+}
+
+// Returns false if another land has that name.
+pub fn Study.rename_land(edit self, id: LandId, name: Name) -> Bool {
+  if @lands.find_where(land => land.name == name) is some(other) { return other == id }
+  @lands[id].name = name
+  true
+}
+
+pub fn Study.redraw_land(edit self, id: LandId, coast: Coast) { @lands[id].coast = coast }
+
 // Does nothing if the map is full.
 pub fn Study.add_land(edit self, coast: Coast, place: Keyframe) {
+  require place.age <= @span
+
   colors = List.filled_by(max_lands, color => LandId(color))
   color = colors.first_where(color => @lands.all(land => land.color != color)) else return
   if @lands.size == max_lands { return }

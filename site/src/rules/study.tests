@@ -50,6 +50,46 @@ test "a file is refused if a home or a date is out of range" {
   expect Study.parse(text.replace(`"span":40`, `"span":29`)) is none
 }
 
+// The text of `parted`, after its lands have been edited by hand.
+fn edited(change: fn(edit List<Land>)) -> Text {
+  var entries = parted(12, 5, [0, 1, 2]).entries()
+  change(edit entries.lands)
+  json.encode(entries)
+}
+
+test "a file is refused if any date of a land is off the timeline" {
+  age = each(40, 41)
+  texts = [
+    edited(lands => lands[0].emerged = age),
+    edited(lands => lands[0].sank = age),
+    edited(lands => lands[0].drift.set(Keyframe { age, x: 0, y: 0 })),
+  ]
+  for text in texts { expect (Study.parse(text) is none) == (age == 41) }
+}
+
+test "a file is refused if a land doesn't emerge before it sinks, or has another's name" {
+  expect Study.parse(edited(lands => lands[2].sank = 9)) is not none
+  expect Study.parse(edited(lands => lands[2].sank = each(10, 11))) is none
+  expect Study.parse(edited(lands => lands[2].name = "West")) is none
+}
+
+test "a file from when a land could emerge and sink today still opens, without that sinking" {
+  text = edited(lands => lands[2] = Land { ..lands[2], emerged: 0, sank: 0 })
+  expect json.encode(Study.parse(text)) == edited(lands => lands[2].emerged = 0)
+}
+
+test "the browser's own study is mended, where a file would be refused" {
+  text = edited(lands => {
+    lands[0].name = "Land 1"
+    lands[1].name = "Land 1"
+    lands[2] = Land { ..lands[2], name: "Land 1", sank: 15 }
+  })
+
+  expect json.encode(Study.restore(text)) == edited(lands => {
+    for id, edit land in lands { land.name = "Land {id + 1}" }
+  })
+}
+
 test "a land that emerges today has had no time to sink" {
   var study = parted(30, 20, [0, 1, 2])
   study.set_date(:emergence(2), 0)
@@ -60,7 +100,7 @@ test "a land that emerges today has had no time to sink" {
 test "a sinking at the very start doesn't get younger when it's slid further back" {
   var study = parted(30, 20, [0, 1, 2])
   study.set_date(:sinking(0), 30)
-  study.span = 30
+  study.set_span(30)
   study.slide_date(:sinking(0), 1)
   expect study.lands[0].sank == 30
 }

@@ -5,8 +5,12 @@ import ../examples/examples
 import ../rules/eras { survey }
 import ../rules/study { Study }
 
-live saved =
-  storage.slot("study", examples.beeches, from_text: Study.parse, on.outside_change: start_afresh())
+live saved = storage.slot(
+  "study",
+  examples.beeches,
+  from_text: Study.restore,
+  on.outside_change: start_afresh(),
+)
 
 var history = undo.History<Study>.new(max_steps: 200)
 

@@ -3,9 +3,9 @@ import ../helpers {
   date_of, enter, hold, open_study, point_at_age, saved_study, set_start, verdict,
 }
 import ../rules/ages { Age }
-import ../rules/fixtures { canaries, parted, square, trio }
+import ../rules/fixtures { canaries, parted, square, study_of, trio }
 import ../rules/lands { Land }
-import ../rules/study { Study }
+import ../rules/study { Entries }
 
 with test_tabs
 
@@ -99,12 +99,14 @@ test "choosing any handle changes nothing" {
 
   // Each date in turn is at the timeline's start, or a step from it.
   emerged: Age? = each(none, some(10), some(11))
-  sank: Age? = each(none, some(10), some(11))
+  sank: Age? = each(none, some(9), some(10), some(11))
+  if emerged is some(rose) and sank is some(fell) and rose <= fell { return }  // No study has this.
   (keyframe, root_age) = each((10, 10), (10, 11), (11, 10))
   isle = Land { ..square("Isle", 1, [(Age(keyframe), 200)]), emerged, sank }
   lands: List<Land> = [square("Main", 0, [(0, 700)]), isle]
-  var study = Study { ..canaries(), lands, family: trio(root_age, 9, [0, 0, 0]) }
-  study.span = study.shortest_span()
+  var study =
+    study_of(Entries { ..canaries().entries(), lands, family: trio(root_age, 9, [0, 0, 0]) })
+  study.set_span(study.shortest_span())
   tab = open_study(study)
   var handles: List<Text> = [root, fork, "Main emerges", "Isle emerges", "Keyframe 1 of Isle"]
   if sank is not none { handles.push("Isle sinks") }

@@ -25,7 +25,7 @@ pub view SettingsDialog(on.close) {
     desk.change(study => {
       study.title = new_title
       study.note = new_note
-      study.span = new_span
+      study.set_span(new_span)
     })
 
     on.close()

@@ -1,3 +1,4 @@
+import json
 import test_tabs { BrowserTab, css, open_blank_tab, open_tab }
 import ../helpers { date_of, drag_on_map, open_study, saved_study, verdict }
 import ../rules/fixtures { parted }
@@ -93,4 +94,15 @@ test "the timeline can be shortened to its oldest date, and Cancel keeps nothing
   tab.type("Title", "Shorter")
   tab.click("Save")
   expect tab.is_visible("Study: Shorter") and tab.texts(css(".when")) == ["30 Ma"]
+}
+
+test "a file with two lands of one name is refused, but such a study that's already here is kept" {
+  text = json.encode(parted(30, 10, [0, 1, 0])).replace("East", "West")
+  tab = open_blank_tab()
+  tab.store(:local, "study", text)
+  tab.visit("/")
+  expect tab.texts(css(".lane")) == ["West", "Land 1", "Isle"] and verdict(tab) == "1 sea crossing"
+  tab.add_file("twins.json", "application/json", text.bytes)
+  tab.type(css("input[type=file]"), "twins.json")
+  expect tab.has_text(css(".toasts"), "twins.json isn't a study")
 }
