@@ -5,6 +5,11 @@ pub const max_age = 500
 
 pub type Age = Int where 0 <= it <= max_age
 
+// Either end may be the older.
+pub spec fn is_between(age: Int, one_end: Int, other_end: Int) -> Bool {
+  one_end <= age <= other_end or one_end >= age >= other_end
+}
+
 // How long a step is. Continents drift for far longer than volcanic islands last.
 pub table Scale | steps_per_million: Int | places: Int {
   continents    | 1                      | 0

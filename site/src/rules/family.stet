@@ -1,6 +1,6 @@
 // A dated family tree. Its tips are living species, and each fork is their common ancestor.
 import json { Json }
-import ./ages { Age }
+import ./ages { Age, is_between }
 import ./lands { LandId }
 
 pub const max_species = 40
@@ -98,6 +98,19 @@ pub spec fn Family.is_same_tree(self, other: Family) -> Bool {
     and every id, node in @nodes { other.nodes[id] == Node { ..node, age: other.nodes[id].age } }
 }
 
+// No dating that fits in `span` has the fork any nearer to `wanted`, or pushes the others less.
+pub spec fn is_redated(before: Family, after: Family, fork: Size, wanted: Int, span: Age) -> Bool {
+  fork < before.nodes.size
+    and before.is_same_tree(after)
+    and after.root_age() <= span
+    and is_least_push(after.nodes, before, fork)
+    and every other: Family {
+      if before.is_same_tree(other) and other.root_age() <= span {
+        is_between(after.nodes[fork].age, wanted, other.nodes[fork].age)
+      }
+    }
+}
+
 // Any dating that gives this fork the date that it has in `nodes` moves every other date of
 // `before` at least as far, and the same way.
 spec fn is_least_push(nodes: [Node], before: Family, fork: Size) -> Bool {
@@ -106,8 +119,7 @@ spec fn is_least_push(nodes: [Node], before: Family, fork: Size) -> Bool {
   every other: Family {
     if before.is_same_tree(other) and other.nodes[fork].age == nodes[fork].age {
       every id, node in nodes {
-        before.nodes[id].age <= node.age <= other.nodes[id].age
-          or before.nodes[id].age >= node.age >= other.nodes[id].age
+        is_between(node.age, before.nodes[id].age, other.nodes[id].age)
       }
     }
   }
@@ -161,16 +173,7 @@ fn Family.generations_above(self, id: Size) -> Int {
 // in the way are pushed along, no further than they have to be.
 pub fn Family.redated(self, id: Size, wanted: Int, span: Age) -> Family {
   require id < @nodes.size and not @nodes[id].is_species() and @root_age() <= span
-  claim @is_same_tree(result) and result.root_age() <= span
-
-  // No dating that fits has the fork any nearer to what was wanted.
-  claim every other: Family {
-    if @is_same_tree(other) and other.root_age() <= span {
-      (result.nodes[id].age - wanted).abs() <= (other.nodes[id].age - wanted).abs()
-    }
-  }
-
-  claim is_least_push(result.nodes, self, id)
+  claim is_redated(self, result, id, wanted, span)
 
   // The harm to avoid: a living species that's dragged into the past.
   claim every i, node in @nodes {

@@ -67,9 +67,23 @@ pub fn Drift.set(edit self, keyframe: Keyframe) {
   }
 }
 
+// One keyframe has the nearest date to `wanted` that keeps it between its neighbors, and nothing
+// else has changed.
+pub spec fn is_retimed(before: Drift, after: Drift, index: Size, wanted: Int) -> Bool {
+  (was, now) = (before.keyframes, after.keyframes)
+  index < was.size
+    and now.size == was.size
+    and now[index] == Keyframe { ..was[index], age: now[index].age }
+    and (every other, keyframe in was { other == index or now[other] == keyframe })
+    and (now[index].age <= wanted or (index > 0 and now[index].age == was[index - 1].age + 1))
+    and (now[index].age >= wanted
+      or (index + 1 < was.size and now[index].age == was[index + 1].age - 1))
+}
+
 // Moves a keyframe in time, though never as far as its neighbors.
 pub fn Drift.retime(edit self, index: Size, wanted: Age) {
   require index < @keyframes.size
+  claim is_retimed(old self, self, index, wanted)
 
   var age = wanted
   if index > 0 { age = max(age, @keyframes[index - 1].age + 1) }

@@ -1,6 +1,7 @@
 // All that a researcher has entered. It's one value, so that it can be saved, undone and shared.
 import json { Json }
-import ./ages { Age, Scale, max_age }
+import ./ages { Age, Scale, is_between, max_age }
+import ./dating { changes_only, is_set }
 import ./family { Family, Node }
 import ./lands { Coast, Drift, Keyframe, Land, LandId, Name, max_lands }
 
@@ -158,6 +159,22 @@ pub fn Study.age_of(self, date: Date) -> Age? {
 
 // Moves a date as near to `wanted` as the rules allow.
 pub fn Study.set_date(edit self, date: Date, wanted: Int) {
+  claim changes_only(old self, self, date) and is_set(old self, self, date, wanted)
+
+  // The harm to avoid: land that's dry before the emergence that it was given, however far back we
+  // look, or after the sinking.
+  claim if date is :emergence(id) and wanted > (old @lands[id].sank else -1) {
+    every age: Age {
+      if age > wanted { not @lands[id].is_dry(age) }
+    }
+  }
+
+  claim if date is :sinking(id) and wanted < (old @lands[id].emerged else @span) {
+    every age: Age {
+      if age <= wanted { not @lands[id].is_dry(age) }
+    }
+  }
+
   match date {
     :fork(node) => @family = @family.redated(node, wanted, @span)
     :emergence(land) => @set_emergence(land, wanted)
@@ -171,6 +188,22 @@ pub fn Study.set_date(edit self, date: Date, wanted: Int) {
 pub fn Study.slide_date(edit self, date: Date, steps: Int) {
   claim if steps == 0 { identical(self, old self) }
   claim @span == old @span
+  claim if steps != 0 { changes_only(old self, self, date) }
+
+  // It's as if the date had been typed, unless that would lengthen the timeline.
+  spec target = ((old self).age_of(date) else old @span) + steps
+  claim if steps != 0 {
+    if date is :emergence(id) and (target > @span or @lands[id].sank == @span) {
+      @lands[id].emerged is none
+    } else {
+      is_set(old self, self, date, target)
+    }
+  }
+
+  // The harm to avoid: a date that moves the wrong way, or further than its handle did.
+  claim if (old self).age_of(date) is some(from) and @age_of(date) is some(to) {
+    is_between(to, from, from + steps)
+  }
 
   if steps == 0 { return }
   wanted = (@age_of(date) else @span) + steps
@@ -182,9 +215,18 @@ pub fn Study.slide_date(edit self, date: Date, steps: Int) {
 }
 
 // The land is then there from before the start.
-pub fn Study.clear_emergence(edit self, id: LandId) { @lands[id].emerged = none }
+pub fn Study.clear_emergence(edit self, id: LandId) {
+  claim changes_only(old self, self, :emergence(id))
+  claim @lands[id].emerged is none and @span == old @span
 
-pub fn Study.clear_sinking(edit self, id: LandId) { @lands[id].sank = none }
+  @lands[id].emerged = none
+}
+
+pub fn Study.clear_sinking(edit self, id: LandId) {
+  claim changes_only(old self, self, :sinking(id)) and @lands[id].sank is none
+
+  @lands[id].sank = none
+}
 
 pub fn Study.set_keyframe(edit self, id: LandId, keyframe: Keyframe) {
   require keyframe.age <= @span
@@ -271,28 +313,6 @@ fn Study.nearest_emergence(self, id: LandId, wanted: Int) -> Int {
 
 // The timeline lengthens to reach the date. If none could, the land emerges before the start.
 fn Study.set_emergence(edit self, id: LandId, wanted: Int) {
-  spec is_before_sinking = wanted > (old @lands[id].sank else -1)
-  claim if is_before_sinking and wanted <= max_age {
-    @lands[id].emerged == wanted and @span == max(old @span, wanted)
-  }
-
-  claim if not is_before_sinking and @lands[id].sank is some(sank) and sank < max_age {
-    @lands[id].emerged == sank + 1 and @span == max(old @span, sank + 1)
-  }
-
-  claim if wanted > max_age { @lands[id].emerged is none and @span == old @span }
-
-  // The harm to avoid: land that's dry before the date it was given, however far back we look.
-  claim every age: Age {
-    if is_before_sinking and age > wanted { not @lands[id].is_dry(age) }
-  }
-
-  // No other date changes.
-  claim @lands[id].sank == old @lands[id].sank and @family == old @family
-  claim every other, land in old @lands {
-    @lands[other].drift == land.drift and (other == id or @lands[other] == land)
-  }
-
   emerged = Age.of(@nearest_emergence(id, wanted))
   @lands[id].emerged = emerged
   @span = max(@span, emerged else 0)

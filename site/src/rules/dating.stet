@@ -1,0 +1,73 @@
+// What it means to change one of a study's dates. These are the words that its claims use.
+import ./ages { Age, is_between, max_age }
+import ./family { is_redated }
+import ./lands { Land, LandId, is_retimed }
+import ./study { Date, Entries, Study }
+
+// The date is as near to `wanted` as the rules allow.
+pub spec fn is_set(before: Study, after: Study, date: Date, wanted: Int) -> Bool {
+  require changes_only(before, after, date)
+
+  match date {
+    :fork(node) => is_redated(before.family, after.family, node, wanted, before.span)
+    :emergence(id) => {
+      // It's kept unless the land has sunk by then, and the timeline lengthens to reach it.
+      kept = if before.lands[id].sank is some(sank) and wanted <= sank {
+        sank + 1
+      } else {
+        max(wanted, 0)
+      }
+
+      if kept <= max_age {
+        after.lands[id].emerged == kept and after.span == max(before.span, kept)
+      } else {
+        after.lands[id].emerged is none and after.span == before.span
+      }
+    }
+    :sinking(id) => match after.lands[id].sank {
+      some(sank) => may_sink(before, id, sank) and every other: Age {
+        if may_sink(before, id, other) { is_between(sank, wanted, other) }
+      }
+      none => before.lands[id].emerged == 0
+    }
+    :keyframe(id, index) => {
+      is_retimed(
+        before.lands[id].drift,
+        after.lands[id].drift,
+        index,
+        min(max(wanted, 0), before.span),
+      )
+    }
+  }
+}
+
+// A sinking leaves its land a step or more to be dry, or else it stays where it was.
+spec fn may_sink(study: Study, id: LandId, age: Age) -> Bool {
+  require id < study.lands.size
+
+  age < (study.lands[id].emerged else study.span) or study.lands[id].sank == age
+}
+
+// The two studies differ in this date alone, apart from the forks that a fork pushes, and the
+// timeline that an emergence lengthens.
+pub spec fn changes_only(before: Study, after: Study, date: Date) -> Bool {
+  (was, now) = (before.entries(), after.entries())
+  match date {
+    :fork(_) => now == Entries { ..was, family: now.family } and was.family.is_same_tree(now.family)
+    :emergence(id) => now == Entries { ..was, lands: now.lands, span: now.span }
+      and keeps_other_lands(before, after, id)
+      and now.lands[id] == Land { ..was.lands[id], emerged: now.lands[id].emerged }
+    :sinking(id) => now == Entries { ..was, lands: now.lands }
+      and keeps_other_lands(before, after, id)
+      and now.lands[id] == Land { ..was.lands[id], sank: now.lands[id].sank }
+    :keyframe(id, _) => now == Entries { ..was, lands: now.lands }
+      and keeps_other_lands(before, after, id)
+      and now.lands[id] == Land { ..was.lands[id], drift: now.lands[id].drift }
+  }
+}
+
+spec fn keeps_other_lands(before: Study, after: Study, id: LandId) -> Bool {
+  id < before.lands.size
+    and after.lands.size == before.lands.size
+    and every other, land in before.lands { other == id or after.lands[other] == land }
+}
