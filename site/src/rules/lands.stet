@@ -57,7 +57,10 @@ pub fn Drift.has(self, age: Int) -> Bool { @keyframes.any(keyframe => keyframe.a
 
 // Adds a keyframe, in place of any that has the same age.
 pub fn Drift.set(edit self, keyframe: Keyframe) {
-  claim @keyframes.has(keyframe)
+  claim every other: Keyframe {
+    @keyframes.has(other)
+      == (other == keyframe or (other.age != keyframe.age and (old @keyframes).has(other)))
+  }
 
   at = @keyframes.find_where(other => other.age >= keyframe.age) else @keyframes.size
   if at < @keyframes.size and @keyframes[at].age == keyframe.age {
@@ -93,6 +96,11 @@ pub fn Drift.retime(edit self, index: Size, wanted: Age) {
 
 // The last keyframe stays, since a land has to be somewhere.
 pub fn Drift.remove(edit self, age: Int) {
+  claim every other: Keyframe {
+    @keyframes.has(other)
+      == ((old @keyframes).has(other) and (other.age != age or old @keyframes.size == 1))
+  }
+
   at = @keyframes.find_where(keyframe => keyframe.age == age) else return
   if @keyframes.size > 1 { _ = @keyframes.remove(at) }
 }

@@ -230,14 +230,24 @@ pub fn Study.clear_sinking(edit self, id: LandId) {
 
 pub fn Study.set_keyframe(edit self, id: LandId, keyframe: Keyframe) {
   require keyframe.age <= @span
+  claim changes_only(old self, self, :keyframe(id, 0)) and @lands[id].drift.keyframes.has(keyframe)
 
   @lands[id].drift.set(keyframe)
 }
 
-pub fn Study.remove_keyframe(edit self, id: LandId, age: Age) { @lands[id].drift.remove(age) }
+pub fn Study.remove_keyframe(edit self, id: LandId, age: Age) {
+  claim changes_only(old self, self, :keyframe(id, 0))
+
+  @lands[id].drift.remove(age)
+}
 
 pub fn Study.set_home(edit self, species: Size, home: LandId?) {
   require (home else -1) < @lands.size
+  claim @lands == old @lands and @family.nodes.size == old @family.nodes.size
+  claim every id, node in old @family.nodes {
+    @family.nodes[id]
+      == if id == species and node.is_species() { Node { ..node, home } } else { node }
+  }
 
   @family = @family.rehomed((id, present) => if id == species { home } else { present })
 }
@@ -245,7 +255,16 @@ pub fn Study.set_home(edit self, species: Size, home: LandId?) {
 // A species that comes with no home gets that of its namesake in the old tree.
 pub fn Study.replace_family(edit self, next: Family) {
   require next.nodes.all(node => (node.home else -1) < @lands.size)
-  claim @lands == old @lands
+  claim @lands == old @lands and @span == max(old @span, next.root_age())
+  claim @family.nodes.size == next.nodes.size
+  claim every id, node in next.nodes {
+    if node.home is none and node.is_species() {
+      namesake = (old @family).nodes.first_where(other => other.name == node.name)
+      @family.nodes[id] == Node { ..node, home: namesake?.home }
+    } else {
+      @family.nodes[id] == node
+    }
+  }
 
   housed = next.rehomed((id, home) => {
     if home is not none {
@@ -298,6 +317,21 @@ pub fn Study.add_land(edit self, coast: Coast, place: Keyframe) {
 
 // The species that lived there are left with no home.
 pub fn Study.remove_land(edit self, removed: LandId) {
+  claim @lands == (old @lands)[..removed] + (old @lands)[removed + 1..] and @span == old @span
+  claim @family.nodes.size == old @family.nodes.size
+  claim every id, node in old @family.nodes {
+    @family.nodes[id] == Node { ..node, home: @family.nodes[id].home }
+  }
+
+  // The harm to avoid: a species that's quietly moved, as the later lands change their positions.
+  claim every id, node in old @family.nodes {
+    if node.home is some(home) and home != removed {
+      @family.nodes[id].home is some(now) and @lands[now] == (old @lands)[home]
+    } else {
+      @family.nodes[id].home is none
+    }
+  }
+
   @family = @family.rehomed((_, home) => {
     land = try home
     if land == removed { none } else if land > removed { land - 1 } else { land }

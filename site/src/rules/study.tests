@@ -104,3 +104,85 @@ test "a sinking at the very start doesn't get younger when it's slid further bac
   study.slide_date(:sinking(0), 1)
   expect study.lands[0].sank == 30
 }
+
+// There are few ages, so that dates often meet each other and the timeline's ends.
+type Mark = Int where 0 <= it <= 12
+
+// Each u8 picks a land, a node or a date, from those that there are by then.
+type Edit =
+  | set_date(u8, Mark)
+  | slide_date(u8, i8)
+  | set_keyframe(u8, Mark)
+  | shorten
+  | add_land
+  | remove_land(u8)
+  | set_home(u8, u8)
+  | add_relative(u8)
+  | remove_species(u8)
+
+fn picked<T: Copy>(choices: [T], pick: u8) -> T { choices[Int(pick) % choices.size] }
+
+fn dates_of(study: Study) -> List<Date> {
+  var dates = study.family.forks().map(id => Date.fork(id))
+  for id, land in study.lands {
+    dates.extend([:emergence(id), :sinking(id)])
+    for index in 0..land.drift.keyframes.size { dates.push(:keyframe(id, index)) }
+  }
+
+  dates
+}
+
+// Each species' home, by their names, which don't shift as positions do.
+fn homes_of(study: Study) -> Map<Text, Text?> {
+  species = study.family.nodes.filter(node => node.is_species())
+  Map.of(species, node => (node.name, node.home.map(home => Text(study.lands[home].name))))
+}
+
+test "no run of edits panics, moves a species by itself, or makes a file that won't open" (
+  edits: List<Edit>,
+) {
+  var study = parted(10, 5, [0, 1, 2])
+  study.remove_keyframe(1, 20)
+  var homes = homes_of(study)
+  for step in edits {
+    (nodes, lands) = (copy study.family.nodes, copy study.lands)
+    land_ids = List.filled_by(lands.size, id => id)
+    species = study.family.species_of(0)
+    match step {
+      :set_date(pick, age) => study.set_date(picked(dates_of(study), pick), age)
+      :slide_date(pick, steps) => study.slide_date(picked(dates_of(study), pick), steps)
+      :set_keyframe(pick, age) => if age <= study.span {
+        study.set_keyframe(picked(land_ids, pick), Keyframe { age, x: 0, y: 0 })
+      }
+      :shorten => study.set_span(study.shortest_span())
+      :add_land => study.add_land(triangle, Keyframe { age: study.span, x: 0, y: 0 })
+      :remove_land(pick) => if lands.size > 1 {
+        land = picked(land_ids, pick)
+        study.remove_land(land)
+        for _, edit home in homes {
+          if home == lands[land].name { home = none }
+        }
+      }
+      :set_home(pick, home_pick) => {
+        (id, land) = (picked(species, pick), picked(land_ids, home_pick))
+        study.set_home(id, land)
+        homes[nodes[id].name] = lands[land].name
+      }
+      :add_relative(pick) => if species.size < 40 {
+        id = picked(study.family.ids(), pick)
+        study.add_relative(id)
+        homes[study.family.nodes[study.family.nodes.size - 1].name] =
+          homes.get(nodes[id].name) else none
+      }
+      :remove_species(pick) => {
+        id = picked(species, pick)
+        study.remove_species(id)
+        if species.size > 2 { _ = homes.swap_remove(nodes[id].name) }
+      }
+    }
+
+    expect homes_of(study) == homes
+    text = json.encode(study)
+    expect Study.parse(text) == study and Study.restore(text) == study
+  }
+}
