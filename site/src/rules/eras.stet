@@ -79,14 +79,60 @@ pub fn Era.touch(self, a: LandId, b: LandId) -> Bool {
   @contacts.has(Contact { first: min(a, b), second: max(a, b) })
 }
 
+// Both lands are dry at this age, and their coasts meet where they've drifted to by then.
+pub spec fn is_contact(lands: [Land], age: Int, first: LandId, second: LandId) -> Bool {
+  first < second < lands.size
+    and lands[first].is_dry(age)
+    and lands[second].is_dry(age)
+    and lands[first].outline_at(F64(age)).meeting(lands[second].outline_at(F64(age)), coast_width)
+      is not none
+}
+
+// The era has the dry lands and the contacts of this age, and no others.
+pub spec fn is_era_of(era: Era, lands: [Land], age: Int) -> Bool {
+  (every id in 0..max_lands {
+    era.is_dry(id) == (id < lands.size and lands[id].is_dry(age))
+  })
+    and every contact: Contact {
+      era.contacts.has(contact) == is_contact(lands, age, contact.first, contact.second)
+    }
+}
+
+// Lands whose coasts meet are free to move between, either way, and so are those joined to them.
+pub proof fn contacts_are_free(era: Era, lands: [Land], age: Int, a: LandId, b: LandId, c: LandId) {
+  require is_era_of(era, lands, age) and is_contact(lands, age, a, b)
+  claim not era.is_crossing(a, b) and not era.is_crossing(b, a)
+  claim era.is_crossing(a, c) == era.is_crossing(b, c)
+}
+
+// It has just the contacts of this age that come before the pair of `first` and `second`.
+spec fn lists_contacts(
+  found: [(Contact, Point)],
+  lands: [Land],
+  age: Int,
+  first: Int,
+  second: Int,
+) -> Bool {
+  every contact: Contact {
+    found.any(it => it.0 == contact)
+      == (is_contact(lands, age, contact.first, contact.second)
+        and (contact.first < first or (contact.first == first and contact.second < second)))
+  }
+}
+
 // Each pair of lands that touch at this age, with a point where they do.
 pub fn meetings(lands: [Land], age: Int) -> List<(Contact, Point)> {
   require lands.size <= max_lands
+  claim lists_contacts(result, lands, age, lands.size, 0)
 
   outlines = lands.map(land => land.outline_at(F64(age)))
   var found = List<(Contact, Point)>()
   for first in 0..lands.size {
+    invariant lists_contacts(found, lands, age, first, 0)
+
     for second in first + 1..lands.size {
+      invariant lists_contacts(found, lands, age, first, second)
+
       if not lands[first].is_dry(age) or not lands[second].is_dry(age) { continue }
       point = outlines[first].meeting(outlines[second], coast_width) else continue
       found.push((Contact { first, second }, point))
@@ -98,9 +144,7 @@ pub fn meetings(lands: [Land], age: Int) -> List<(Contact, Point)> {
 
 fn era_at(lands: [Land], age: Int) -> Era {
   require lands.size <= max_lands
-  claim every id in 0..max_lands {
-    result.is_dry(id) == (id < lands.size and lands[id].is_dry(age))
-  }
+  claim is_era_of(result, lands, age)
 
   var dry = [false; max_lands]
   for id, land in lands { dry[id] = land.is_dry(age) }
@@ -111,11 +155,7 @@ fn era_at(lands: [Land], age: Int) -> Era {
 pub fn survey(lands: [Land], span: Age) -> List<Era> {
   require lands.size <= max_lands
   claim result.size == span + 1
-  claim every age, era in result {
-    every id in 0..max_lands {
-      era.is_dry(id) == (id < lands.size and lands[id].is_dry(age))
-    }
-  }
+  claim every age, era in result { is_era_of(era, lands, age) }
 
   var eras = List<Era>()
   for age in 0..span + 1 { eras.push(era_at(lands, age)) }
