@@ -30,3 +30,14 @@ test "an island in a bay doesn't meet the land round it" {
   expect bay.meeting(box(35.0, 40.0, 20.0, 20.0), 3.0) is none
   expect bay.meeting(box(22.0, 40.0, 20.0, 20.0), 3.0) is not none
 }
+
+test "an island in a loop that's wound twice meets it, and one between a bow tie's wings doesn't" {
+  square = [(0, 0), (90, 0), (90, 90), (0, 90)]
+  twice = Polygon((square[..] + square).map(((x, y)) => Point { x: F64(x), y: F64(y) }))
+  expect twice.meeting(box(40.0, 40.0, 5.0, 5.0), 3.0) is not none
+  bow = Polygon([0, 2, 1, 3].map(i => Point { x: F64(square[i].0), y: F64(square[i].1) }))
+  expect bow.meeting(box(42.0, 5.0, 5.0, 5.0), 3.0) is none
+  for left in [8.0, 77.0] {
+    expect bow.meeting(box(left, 42.0, 5.0, 5.0), 3.0) is not none
+  }
+}
