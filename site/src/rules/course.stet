@@ -5,6 +5,8 @@ import ./eras { Era }
 import ./family { Node }
 import ./lands { LandId, max_lands }
 
+part proofs/course
+
 // `node` is where this stage's branch ends. A branch starts at the very age of its fork, so it can
 // leave by a contact that ends then. `lands` are the places where it could be.
 pub data Stage { node: Size, age: Age, previous: Size, lands: List<LandId> }
@@ -14,6 +16,7 @@ pub data Stranded { node: Size, age: Age }
 
 // The first stage is the root, and has no previous one. `ends` has the last stage of each node.
 pub type Course {
+  pub readonly nodes: List<Node>,
   pub readonly stages: List<Stage>,
   pub readonly ends: List<Size>,
   pub readonly eras: List<Era>,
@@ -25,6 +28,23 @@ pub type Course {
   claim every stage in @stages {
     every land in stage.lands { @eras[stage.age].is_dry(land) }
   }
+  claim is_tree(@nodes) and is_unrolled(@nodes, @eras, @stages, @ends)
+
+// A node may be as old as its parent here, since a sweep counts time in whole periods.
+pub spec fn is_tree(nodes: [Node]) -> Bool {
+  nodes.size > 0 and nodes[0].parent == 0 and every id in 1..nodes.size {
+    nodes[id].parent < id and nodes[nodes[id].parent].age >= nodes[id].age
+  }
+}
+
+// Whether the branch that ends at this node is there at this age. The root's has just one step.
+pub fn spans(nodes: [Node], id: Size, age: Int) -> Bool {
+  claim never panics
+
+  nodes.get(id) is some(node)
+    and nodes.get(node.parent) is some(parent)
+    and node.age <= age <= parent.age
+}
 
 // A lineage may be on any dry land, except that a species ends up at its home, if it has one.
 pub spec fn may_live(node: Node, age: Int, era: Era, land: LandId) -> Bool {
@@ -54,53 +74,77 @@ pub spec fn has_room(nodes: [Node], eras: [Era]) -> Bool {
   }
 }
 
-// A node may be as old as its parent here, since a sweep counts time in whole periods.
 pub fn Course.new(nodes: [Node], eras: [Era]) -> Course {
-  require nodes.size > 0 and nodes.all(node => node.age < eras.size and node.parent < nodes.size)
+  require nodes.size > 0 and nodes[0].parent == 0 and nodes[0].age < eras.size
   require every i in 1..nodes.size {
     nodes[i].parent < i and nodes[nodes[i].parent].age >= nodes[i].age
   }
 
-  claim if succeeds {
-    result.eras == eras and is_unrolled(nodes, eras, result.stages, result.ends)
-  }
-
-  claim if succeeds { result.ends.size == nodes.size }
-  claim if has_room(nodes, eras) { succeeds }
+  claim succeeds == has_room(nodes, eras)
+  claim if succeeds { result.nodes == nodes and result.eras == eras }
 
   prove every id in 0..nodes.size { nodes[id].age <= nodes[0].age }
   var stages: List<Stage> = [stage_of(nodes, eras, 0, nodes[0].age, 0)], ends: List<Size> = [0]
   for id in 1..nodes.size {
-    invariant stages.size > 0 and ends.size == id and is_unrolled(nodes, eras, stages, ends)
+    invariant ends.size == id and is_unrolled_so_far(nodes, eras, stages, ends)
+    invariant every end in ends { end < stages.size }
     invariant every stage in stages { stage.lands.size > 0 }
 
     parent = nodes[id].parent
     var previous = ends[parent]
+    ends.push(stages.size + nodes[parent].age - nodes[id].age)
     for age in reverse nodes[id].age..nodes[parent].age + 1 {
-      invariant previous < stages.size and is_unrolled(nodes, eras, stages, ends)
+      invariant previous < stages.size and is_unrolled_so_far(nodes, eras, stages, ends)
+      invariant stages.size == position(nodes, ends, id, age - 1)
       invariant stages[previous].node == if age > nodes[parent].age { parent } else { id }
       invariant stages[previous].age == min(age, nodes[parent].age)
 
       stages.push(stage_of(nodes, eras, id, age, previous))
       previous = stages.size - 1
     }
-
-    ends.push(previous)
   }
 
-  Course { stages, ends, eras }
+  course = Course { nodes, stages, ends, eras }
+  proof a_course_has_room(course)
+  course
 }
 
-// Each node has a stage at its own age, with an unbroken line of stages back to the root.
+// A branch's stages are neighbors in the list, from the oldest to the youngest.
+pub spec fn position(nodes: [Node], ends: [Size], id: Size, age: Int) -> Int {
+  require id < ends.size <= nodes.size
+
+  ends[id] - (age - nodes[id].age)
+}
+
+// There's one stage for each step of each branch, and no others, which could add to the count.
+// Each has an unbroken line of stages back to the root.
 pub spec fn is_unrolled(nodes: [Node], eras: [Era], stages: [Stage], ends: [Size]) -> Bool {
-  ends.size <= nodes.size
-    and (every id, end in ends {
-      end < stages.size and stages[end].node == id and stages[end].age == nodes[id].age
+  require is_tree(nodes)
+
+  ends.size == nodes.size
+    and (every end in ends { end < stages.size })
+    and is_unrolled_so_far(nodes, eras, stages, ends)
+}
+
+spec fn is_unrolled_so_far(nodes: [Node], eras: [Era], stages: [Stage], ends: [Size]) -> Bool {
+  require is_tree(nodes)
+
+  1 <= ends.size <= nodes.size
+    and ends[0] == 0
+    and (every id in 0..ends.size {
+      every age: Age {
+        if spans(nodes, id, age) and position(nodes, ends, id, age) < stages.size {
+          stages.get(position(nodes, ends, id, age)) is some(stage)
+            and stage.node == id
+            and stage.age == age
+        }
+      }
     })
     and (every i, stage in stages {
-      stage.node < nodes.size
+      stage.node < ends.size
+        and spans(nodes, stage.node, stage.age)
+        and i == position(nodes, ends, stage.node, stage.age)
         and stage.age < eras.size
-        and nodes[stage.node].parent < nodes.size
         and (i == 0 or (stage.previous < i and follows(nodes, stage, stages[stage.previous])))
         and every land: LandId {
           stage.lands.has(land) == may_live(nodes[stage.node], stage.age, eras[stage.age], land)
@@ -142,5 +186,10 @@ pub fn Course.toll(self, stage: Size, from: LandId, to: LandId) -> Int {
 
 // The stage of the branch that ends at `node`, at an age that the branch spans.
 pub fn Course.stage_at(self, node: Size, age: Int) -> Size {
-  @ends[node] - (age - @stages[@ends[node]].age)
+  require spans(@nodes, node, age)
+  claim result < @stages.size
+  claim every i, stage in @stages { (i == result) == (stage.node == node and stage.age == age) }
+  claim never panics
+
+  @ends[node] - (age - @nodes[node].age)
 }

@@ -1,6 +1,6 @@
 // The answer that the page shows: one of the best histories, its moves, and the homes that tie.
 import ./ages { Age }
-import ./course { Course, has_room, is_unrolled }
+import ./course { Course, has_room }
 import ./eras { Era }
 import ./family { Family }
 import ./geometry { Point }
@@ -49,13 +49,10 @@ pub type Explanation {
 // today, and only help to choose among histories that tie.
 pub fn explain(family: Family, eras: [Era], pin: Pin? = none, places: [Point] = []) -> Explanation {
   require family.root_age() < eras.size
+  claim succeeds == has_room(family.nodes, eras)
   claim if succeeds {
-    result.course.eras == eras
-      and result.course.ends.size == family.nodes.size
-      and is_unrolled(family.nodes, eras, result.course.stages, result.course.ends)
+    result.course.nodes == family.nodes and result.course.eras == eras
   }
-
-  claim if has_room(family.nodes, eras) { succeeds }
 
   // The harm to avoid: showing a lineage, even as a tie, on land that's under the sea.
   claim if succeeds {
