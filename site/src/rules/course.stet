@@ -2,7 +2,7 @@
 // says which land each stage is on.
 import ./ages { Age }
 import ./eras { Era }
-import ./family { Node }
+import ./family { Node, spans }
 import ./lands { LandId, max_lands }
 
 part proofs/course
@@ -24,26 +24,24 @@ pub type Course {
   claim @stages.size > 0
   claim every i in 1..@stages.size { @stages[i].previous < i }
   claim every stage in @stages { stage.age < @eras.size and stage.lands.size > 0 }
+  claim every stage in @stages { is_ascending(stage.lands) }
   // A lineage never lives on land that's under the sea.
   claim every stage in @stages {
     every land in stage.lands { @eras[stage.age].is_dry(land) }
   }
   claim is_tree(@nodes) and is_unrolled(@nodes, @eras, @stages, @ends)
 
+pub spec fn is_ascending(lands: [LandId]) -> Bool {
+  every later in 0..lands.size {
+    every earlier in 0..later { lands[earlier] < lands[later] }
+  }
+}
+
 // A node may be as old as its parent here, since a sweep counts time in whole periods.
 pub spec fn is_tree(nodes: [Node]) -> Bool {
   nodes.size > 0 and nodes[0].parent == 0 and every id in 1..nodes.size {
     nodes[id].parent < id and nodes[nodes[id].parent].age >= nodes[id].age
   }
-}
-
-// Whether the branch that ends at this node is there at this age. The root's has just one step.
-pub fn spans(nodes: [Node], id: Size, age: Int) -> Bool {
-  claim never panics
-
-  nodes.get(id) is some(node)
-    and nodes.get(node.parent) is some(parent)
-    and node.age <= age <= parent.age
 }
 
 // A lineage may be on any dry land, except that a species ends up at its home, if it has one.
@@ -88,7 +86,7 @@ pub fn Course.new(nodes: [Node], eras: [Era]) -> Course {
   for id in 1..nodes.size {
     invariant ends.size == id and is_unrolled_so_far(nodes, eras, stages, ends)
     invariant every end in ends { end < stages.size }
-    invariant every stage in stages { stage.lands.size > 0 }
+    invariant every stage in stages { stage.lands.size > 0 and is_ascending(stage.lands) }
 
     parent = nodes[id].parent
     var previous = ends[parent]
@@ -159,7 +157,7 @@ fn stage_of(nodes: [Node], eras: [Era], id: Size, age: Age, previous: Size) -> S
     result.node == id and result.age == age and result.previous == previous
   }
 
-  claim if succeeds { result.lands.size > 0 }
+  claim if succeeds { result.lands.size > 0 and is_ascending(result.lands) }
   claim if succeeds {
     every land: LandId {
       result.lands.has(land) == may_live(nodes[id], age, eras[age], land)

@@ -1,8 +1,8 @@
 // The answer that the page shows: one of the best histories, its moves, and the homes that tie.
 import ./ages { Age }
-import ./course { Course, has_room }
+import ./course { Course, has_room, is_ascending }
 import ./eras { Era }
-import ./family { Family }
+import ./family { Family, spans }
 import ./geometry { Point }
 import ./lands { LandId, max_lands }
 import ./parsimony { LandSet, Parsimony, is_history, is_history_with }
@@ -121,11 +121,42 @@ fn Taste.fuss_after(self, best: Parsimony) -> List<[Int; max_lands]> {
 
 // Where the shown history has the branch that ends at `node`, at an age that the branch spans.
 pub fn Explanation.home_at(self, node: Size, age: Int) -> LandId {
+  require spans(@course.nodes, node, age)
+  claim every i, stage in @course.stages {
+    if stage.node == node and stage.age == age { result == @homes[i] }
+  }
+
+  // The harm to avoid: a plant that's shown in the sea, or a species that's away from its home.
+  claim @course.eras[age].is_dry(result)
+  claim if age == @course.nodes[node].age and @course.nodes[node].home is some(home) {
+    result == home
+  }
+
   @homes[@course.stage_at(node, age)]
+}
+
+// Some history with this many crossings has the branch on this land at this age.
+pub spec fn is_best_home(course: Course, total: Int, node: Size, age: Int, land: LandId) -> Bool {
+  require spans(course.nodes, node, age)
+
+  any homes: List<LandId> {
+    is_history_with(course, homes, total) and homes[course.stage_at(node, age)] == land
+  }
 }
 
 // Everywhere that the best histories have it.
 pub fn Explanation.tied_at(self, node: Size, age: Int) -> List<LandId> {
+  require spans(@course.nodes, node, age)
+  claim every land: LandId {
+    result.has(land) == is_best_home(@course, @crossings, node, age, land)
+  }
+
+  claim result.has(@home_at(node, age))
+  claim every land in result { @course.eras[age].is_dry(land) }
+
+  // The page counts these, so none is there twice.
+  claim is_ascending(result)
+
   index = @course.stage_at(node, age)
   @course.stages[index].lands.filter(land => @tied[index][land])
 }

@@ -71,8 +71,22 @@ pub fn Family.is_within(self, id: Size, ancestor: Size) -> Bool {
   at == ancestor
 }
 
+// Whether the branch that ends at this node is there at this age. The root's has just one step.
+pub fn spans(nodes: [Node], id: Size, age: Int) -> Bool {
+  claim never panics
+
+  nodes.get(id) is some(node)
+    and nodes.get(node.parent) is some(parent)
+    and node.age <= age <= parent.age
+}
+
 // The nodes whose branches are alive at an age. At its own date, a fork is still one lineage.
 pub fn Family.lineages_at(self, age: Int) -> List<Size> {
+  claim every id: Size {
+    result.has(id)
+      == (spans(@nodes, id, age) and (id == 0 or not spans(@nodes, @nodes[id].parent, age)))
+  }
+
   @ids().filter(id => if id == 0 {
     age == @root_age()
   } else {
