@@ -1,6 +1,6 @@
 // The answer that the page shows: one of the best histories, its moves, and the homes that tie.
 import ./ages { Age }
-import ./course { Course, has_room, is_ascending }
+import ./course { Course, Stage, has_room, is_ascending }
 import ./eras { Era }
 import ./family { Family, spans }
 import ./geometry { Point }
@@ -161,20 +161,72 @@ pub fn Explanation.tied_at(self, node: Size, age: Int) -> List<LandId> {
   @course.stages[index].lands.filter(land => @tied[index][land])
 }
 
+// The shown history makes this move, from where the lineage was just before.
+pub spec fn Explanation.makes(self, move: Move) -> Bool {
+  move.node > 0
+    and spans(@course.nodes, move.node, move.age)
+    and move.from != move.to
+    and move.from == @homes[@course.stages[@course.stage_at(move.node, move.age)].previous]
+    and move.to == @homes[@course.stage_at(move.node, move.age)]
+}
+
+// At any time from `oldest` to `youngest`, the move would be by sea or by land just as it says, and
+// the lineage could wait for it on one land, and stay on the other.
+pub spec fn has_leeway(course: Course, move: Move) -> Bool {
+  move.youngest <= move.age <= move.oldest and every age in move.youngest..move.oldest + 1 {
+    spans(course.nodes, move.node, age)
+      and age < course.eras.size
+      and course.eras[age].is_crossing(move.from, move.to) == move.is_crossing
+      and course.eras[age].is_dry(move.to)
+      and (age == move.youngest or course.eras[age].is_dry(move.from))
+  }
+}
+
 // The shown history's moves, oldest first.
 pub fn Explanation.moves(self) -> List<Move> {
+  claim every move in result { @makes(move) and has_leeway(@course, move) }
+
+  // Each change of land is listed, and only once.
+  claim every i in 1..@homes.size {
+    if @homes[@course.stages[i].previous] != @homes[i] {
+      result.count(move => is_into(move, @course.stages[i])) == 1
+    }
+  }
+
+  claim every i in 1..result.size { result[i - 1].age >= result[i].age }
+
+  // The harm to avoid: a headline that disagrees with the crossings that are drawn and listed.
+  claim result.count(move => move.is_crossing) == @crossings
+
   var moves = List<Move>()
   for index in 1..@homes.size {
+    invariant moves.count(move => move.is_crossing) == parsimony.crossings(@course, @homes, index)
+    invariant every move in moves { @makes(move) and has_leeway(@course, move) }
+    invariant every i in 1..@homes.size {
+      moves.count(move => is_into(move, @course.stages[i]))
+        == if i < index and @homes[@course.stages[i].previous] != @homes[i] { 1 } else { 0 }
+    }
+
     if @homes[@course.stages[index].previous] != @homes[index] { moves.push(@move_into(index)) }
   }
 
   moves.sorted_by(move => -move.age)
 }
 
+spec fn is_into(move: Move, stage: Stage) -> Bool {
+  move.node == stage.node and move.age == stage.age
+}
+
 fn Explanation.move_into(self, index: Size) -> Move {
+  proved require 1 <= index < @homes.size
+    and @homes[@course.stages[index].previous] != @homes[index]
+  claim is_into(result, @course.stages[index]) and @makes(result)
+  claim has_leeway(@course, result)
+
   stages = @course.stages
   (node, from, to) = (stages[index].node, @homes[stages[index].previous], @homes[index])
-  toll = @course.toll(index, from, to)
+  (age, toll) = (stages[index].age, @course.toll(index, from, to))
+  var move = Move { node, from, to, is_crossing: toll > 0, age, oldest: age, youngest: age }
 
   // A branch's stages are neighbors in the list, so the move can slide along them for as long as
   // the lineage can be on the other land, and the move costs the same.
@@ -184,23 +236,26 @@ fn Explanation.move_into(self, index: Size) -> Move {
       and stages[first - 1].lands.has(to)
       and @homes[stages[first - 1].previous] == from
       and @course.toll(first - 1, from, to) == toll {
+    invariant 1 <= first <= index
+      and stages[first].node == node
+      and stages[first].age == move.oldest
+    invariant @homes[stages[first].previous] == from and has_leeway(@course, move)
+
     first -= 1
+    move.oldest += 1
   }
 
   while last < @course.ends[node]
       and stages[last].lands.has(from)
       and @homes[last + 1] == to
       and @course.toll(last + 1, from, to) == toll {
+    invariant last < stages.size and stages[last].node == node and stages[last].age == move.youngest
+    invariant has_leeway(@course, move)
+
+    prove last + 1 == @course.stage_at(node, move.youngest - 1)
     last += 1
+    move.youngest -= 1
   }
 
-  Move {
-    node,
-    from,
-    to,
-    is_crossing: toll > 0,
-    age: stages[index].age,
-    oldest: stages[first].age,
-    youngest: stages[last].age,
-  }
+  move
 }

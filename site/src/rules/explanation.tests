@@ -1,5 +1,7 @@
+import random
 import ./eras { survey }
 import ./fixtures { grown, parted, square, study_of }
+import ./lands { Land }
 import ./study { Entries, Study }
 
 fn explained(study: Study, pin: Pin? = none) -> Explanation {
@@ -64,6 +66,53 @@ test "the moves add up to the count, and lead each species to its home" (seeds: 
       }
 
       expect place == shown.home_at(id, nodes[id].age) and place == (nodes[id].home else place)
+    }
+  }
+}
+
+// The shown history, but with this move made at another age. It's none if the lineage would then be
+// on a land where it can't live, if another move is in the way, or if it would cost something else.
+fn retimed(shown: Explanation, move: Move, age: Int) -> List<LandId>? {
+  var homes = copy shown.homes
+  for other in shown.moves() {
+    if other != move
+        and other.node == move.node
+        and min(age, move.age) <= other.age <= max(age, move.age) {
+      return none
+    }
+  }
+
+  for i, stage in shown.course.stages {
+    if stage.node != move.node or not (min(age, move.age) <= stage.age <= max(age, move.age)) {
+      continue
+    }
+
+    homes[i] = if stage.age > age { move.from } else { move.to }
+    if not stage.lands.has(homes[i]) { return none }
+  }
+
+  var count = 0
+  for i, stage in shown.course.stages {
+    if shown.course.eras[stage.age].is_crossing(homes[stage.previous], homes[i]) { count += 1 }
+  }
+
+  if count == shown.crossings { homes } else { none }
+}
+
+test "a move's dates run as far each way as it could be made with no other change" (seed: u32) {
+  var rng = random.new(seed)
+  lands = List.filled_by(4, id => {
+    track = [0, 5, 10].map(age => (Age(age), 100 + 90 * rng.below(6)))
+    emerged: Age? = if id == 0 { none } else { 5 + rng.below(8) }
+    Land { ..square("L{id}", id, track), emerged, sank: if id == 3 { rng.below(5) } else { none } }
+  })
+
+  family = grown(rng.bytes(3), 12, 3)
+  shown = explain(family, survey(lands, 12))
+  for move in shown.moves() {
+    for age in move.youngest - 1..=move.oldest + 1 {
+      could_move = spans(family.nodes, move.node, age) and retimed(shown, move, age) is not none
+      expect could_move == (move.youngest <= age <= move.oldest)
     }
   }
 }
