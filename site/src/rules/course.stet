@@ -85,11 +85,13 @@ pub fn Course.new(nodes: [Node], eras: [Era]) -> Course {
   var stages: List<Stage> = [stage_of(nodes, eras, 0, nodes[0].age, 0)], ends: List<Size> = [0]
   for id in 1..nodes.size {
     invariant ends.size == id and is_unrolled_so_far(nodes, eras, stages, ends)
-    invariant every end in ends { end < stages.size }
+    invariant stages.size == ends[id - 1] + 1 and every end in ends { end < stages.size }
     invariant every stage in stages { stage.lands.size > 0 and is_ascending(stage.lands) }
 
     parent = nodes[id].parent
     var previous = ends[parent]
+    prove spans(nodes, parent, nodes[parent].age)
+    prove previous == position(nodes, ends, parent, nodes[parent].age)
     ends.push(stages.size + nodes[parent].age - nodes[id].age)
     for age in reverse nodes[id].age..nodes[parent].age + 1 {
       invariant previous < stages.size and is_unrolled_so_far(nodes, eras, stages, ends)
@@ -121,6 +123,7 @@ pub spec fn is_unrolled(nodes: [Node], eras: [Era], stages: [Stage], ends: [Size
 
   ends.size == nodes.size
     and (every end in ends { end < stages.size })
+    and stages.size == ends[ends.size - 1] + 1
     and is_unrolled_so_far(nodes, eras, stages, ends)
 }
 
@@ -129,6 +132,9 @@ spec fn is_unrolled_so_far(nodes: [Node], eras: [Era], stages: [Stage], ends: [S
 
   1 <= ends.size <= nodes.size
     and ends[0] == 0
+    and (every id in 1..ends.size {
+      position(nodes, ends, id, nodes[nodes[id].parent].age) == ends[id - 1] + 1
+    })
     and (every id in 0..ends.size {
       every age: Age {
         if spans(nodes, id, age) and position(nodes, ends, id, age) < stages.size {

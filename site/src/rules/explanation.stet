@@ -24,7 +24,7 @@ pub data Move {
 
 pub type Explanation {
   pub readonly crossings: Int,
-  course: Course,
+  pub readonly course: Course,
   homes: List<LandId>,
   tied: List<LandSet>,
 }

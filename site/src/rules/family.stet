@@ -189,6 +189,9 @@ pub fn Family.redated(self, id: Size, wanted: Int, span: Age) -> Family {
   require id < @nodes.size and not @nodes[id].is_species() and @root_age() <= span
   claim is_redated(self, result, id, wanted, span)
 
+  spec limits = @date_limits(id, span)
+  claim if limits.0 <= wanted <= limits.1 { result.nodes[id].age == wanted }
+
   // The harm to avoid: a living species that's dragged into the past.
   claim every i, node in @nodes {
     if node.is_species() { result.nodes[i].is_species() }

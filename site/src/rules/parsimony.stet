@@ -58,6 +58,19 @@ pub fn Parsimony.new(take course: Course) -> Parsimony {
   Parsimony { course, after, before, fewest }
 }
 
+// Some history has `fewest` crossings, and none has fewer.
+pub proof fn fewest_is_least(best: Parsimony) {
+  claim any homes: List<LandId> { is_history_with(best.course, homes, best.fewest) }
+  claim every homes: List<LandId> {
+    if is_history(best.course, homes) { crossings(best.course, homes, homes.size) >= best.fewest }
+  } by {
+    best_histories(best, homes)
+  }
+
+  start = best.course.stages[0].lands.first_where(land => best.after[0][land] == best.fewest) else 0
+  best_histories(best, carried_on(best, [start], best.course.stages.size))
+}
+
 fn least_by_origin(course: Course, stage: Size, after: Counts) -> Counts {
   proved require stage < course.stages.size
   proved require every land in 0..max_lands {

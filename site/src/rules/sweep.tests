@@ -48,10 +48,21 @@ test "every date gives what solving it step by step does" (
   span = eras.size - 1
   family = grown(seeds, span, 4)
   fork = family.forks()[Int(pick) % family.forks().size]
-  var next = family.date_limits(fork, span).0
+  first = family.date_limits(fork, span).0
+  var next = first
   for stretch in sweep(family, fork, eras) {
     expect stretch.youngest == next
     next = stretch.oldest + 1
+
+    // Each change is put down to a node that has just crossed a change in the geography.
+    expect stretch.turning_points.is_empty() == (stretch.youngest == first)
+    for point in stretch.turning_points {
+      expect eras[point] != eras[point - 1]
+      older = family.redated(fork, stretch.youngest, span).nodes
+      younger = family.redated(fork, stretch.youngest - 1, span).nodes
+      expect family.ids().any(id => older[id].age == point and younger[id].age == point - 1)
+    }
+
     for age in stretch.youngest..=stretch.oldest {
       shown = explain(family.redated(fork, age, span), eras) catch _ {
         expect stretch.finding.crossings is none

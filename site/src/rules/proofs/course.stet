@@ -1,7 +1,7 @@
 // Why a tree can be unrolled only if every lineage has somewhere to live.
 part of course
 
-proof fn a_course_has_room(course: Course) {
+pub proof fn a_course_has_room(course: Course) {
   claim has_room(course.nodes, course.eras)
 
   prove every id in 0..course.nodes.size {
