@@ -91,11 +91,9 @@ pub fn Course.new(nodes: [Node], eras: [Era]) -> Course {
     parent = nodes[id].parent
     var previous = ends[parent]
     prove spans(nodes, parent, nodes[parent].age)
-    prove previous == position(nodes, ends, parent, nodes[parent].age)
     ends.push(stages.size + nodes[parent].age - nodes[id].age)
     for age in reverse nodes[id].age..nodes[parent].age + 1 {
       invariant previous < stages.size and is_unrolled_so_far(nodes, eras, stages, ends)
-      invariant stages.size == position(nodes, ends, id, age - 1)
       invariant stages[previous].node == if age > nodes[parent].age { parent } else { id }
       invariant stages[previous].age == min(age, nodes[parent].age)
 

@@ -128,8 +128,6 @@ pub fn meetings(lands: [Land], age: Int) -> List<(Contact, Point)> {
   outlines = lands.map(land => land.outline_at(F64(age)))
   var found = List<(Contact, Point)>()
   for first in 0..lands.size {
-    invariant lists_contacts(found, lands, age, first, 0)
-
     for second in first + 1..lands.size {
       invariant lists_contacts(found, lands, age, first, second)
 

@@ -201,7 +201,6 @@ pub fn Explanation.moves(self) -> List<Move> {
   var moves = List<Move>()
   for index in 1..@homes.size {
     invariant moves.count(move => move.is_crossing) == parsimony.crossings(@course, @homes, index)
-    invariant every move in moves { @makes(move) and has_leeway(@course, move) }
     invariant every i in 1..@homes.size {
       moves.count(move => is_into(move, @course.stages[i]))
         == if i < index and @homes[@course.stages[i].previous] != @homes[i] { 1 } else { 0 }

@@ -202,6 +202,7 @@ pub fn Family.redated(self, id: Size, wanted: Int, span: Age) -> Family {
   nodes[id].age = wanted.clamp(youngest, oldest)
   var child = id
   while child > 0 {
+    // There's room for the ancestors that are left, and each push so far was forced.
     invariant child <= id and nodes[child].age + @depth(child) <= span
     invariant every i in 0..child { nodes[i].age == @nodes[i].age }
     invariant is_least_push(nodes, self, id)
@@ -212,6 +213,7 @@ pub fn Family.redated(self, id: Size, wanted: Int, span: Age) -> Family {
   }
 
   for below in id + 1..nodes.size {
+    // A node is pushed only by a parent that had to move.
     invariant is_least_push(nodes, self, id)
 
     nodes[below].age = min(nodes[below].age, nodes[nodes[below].parent].age - 1)

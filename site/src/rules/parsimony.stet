@@ -200,6 +200,11 @@ fn Parsimony.best_arrivals(self, stage: Size, origins: LandSet) -> LandSet {
   var arrivals = [false; max_lands]
   for to in @course.stages[stage].lands {
     for from in 0..max_lands {
+      // Without this, the proof takes a long search.
+      invariant every land: LandId {
+        if arrivals[land] { can_arrive(self, stage, origins, land) }
+      }
+
       if origins[from] and @is_best_move(stage, from, to) { arrivals[to] = true }
     }
   }

@@ -88,7 +88,7 @@ pub fn Study.parse(text: Str) -> Study? {
 }
 
 // Reads the browser's own study. That may have come from a file that was edited by hand, before
-// files were checked for these two rules, and it's better mended than lost.
+// files were checked for early sinkings and repeated names, and it's better mended than lost.
 pub fn Study.restore(text: Str) -> Study? {
   var entries = try json.try_decode<Entries>(text)
   for id in 0..entries.lands.size {

@@ -172,6 +172,8 @@ pub fn sweep(family: Family, fork: Size, eras: [Era]) -> List<Stretch> {
   for age in youngest + 1..oldest + 1 {
     invariant is_covered(stretches, youngest, age - 1) and family.is_same_tree(previous)
     invariant periods.holds_for(stretches[stretches.size - 1].finding, previous, fork)
+
+    // Every date so far has the right finding.
     invariant every stretch in stretches {
       every date in stretch.youngest..stretch.oldest + 1 {
         is_foretold(stretch.finding, family, fork, eras, date)

@@ -22,7 +22,6 @@ proof fn has_land(course: Course, id: Size, age: Age) {
   if spans(course.nodes, id, age) {
     stage = course.stages[position(course.nodes, course.ends, id, age)]
     prove stage.lands.has(stage.lands[0])
-    prove may_live(course.nodes[id], age, course.eras[age], stage.lands[0])
   } else {
     has_land(course, course.nodes[id].parent, age)
   }

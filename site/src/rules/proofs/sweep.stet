@@ -27,6 +27,7 @@ spec fn Periods.agree(self, a: Family, b: Family) -> Bool {
   }
 }
 
+// They're the courses of one tree, by steps and by periods.
 spec fn Periods.relate(self, long: Course, short: Course) -> Bool {
   long.eras == @steps and short.eras == @eras and @shorten(long.nodes, short.nodes)
 }
@@ -59,9 +60,6 @@ proof fn stages_match(periods: Periods, long: Course, short: Course, index: Int)
   claim short.stages[at].node == long.stages[index].node
   claim short.stages[at].age == periods.by_age[long.stages[index].age]
   claim short.eras[short.stages[at].age] == long.eras[long.stages[index].age]
-
-  unfold periods.short_stage(long, short, index)
-  prove spans(short.nodes, long.stages[index].node, periods.by_age[long.stages[index].age])
 }
 
 proof fn ends_match(periods: Periods, long: Course, short: Course, node: Size) {
@@ -70,9 +68,6 @@ proof fn ends_match(periods: Periods, long: Course, short: Course, node: Size) {
   claim periods.is_last(long, long.ends[node])
 
   prove long.ends[node] == long.stage_at(node, long.nodes[node].age)
-
-  unfold periods.short_stage(long, short, long.ends[node])
-  unfold periods.is_last(long, long.ends[node])
 }
 
 // A long stage either begins the next short one, or carries on from the one before it.
@@ -93,18 +88,7 @@ proof fn steps_match(periods: Periods, long: Course, short: Course, index: Int) 
   stage = long.stages[index]
   parent = long.nodes[stage.node].parent
   stages_match(periods, long, short, index)
-  stages_match(periods, long, short, previous)
-  unfold periods.short_stage(long, short, index)
-  unfold periods.short_stage(long, short, previous)
-  unfold periods.is_last(long, previous)
-  prove stage.node > 0
-  if stage.age == long.nodes[parent].age {
-    prove index - 1 == long.ends[stage.node - 1] and previous == long.ends[parent]
-    ends_match(periods, long, short, stage.node - 1)
-    ends_match(periods, long, short, parent)
-  } else {
-    prove previous == index - 1
-  }
+  if stage.age == long.nodes[parent].age { ends_match(periods, long, short, stage.node - 1) }
 }
 
 // At the end of each period, the long history is where the short one is.
@@ -180,17 +164,11 @@ proof fn costs_so_far(
   if index > 0 {
     previous = long.stages[index].previous
     costs_so_far(periods, long, short, by_step, by_period, index - 1)
-    stages_match(periods, long, short, index - 1)
     stages_match(periods, long, short, index)
     steps_match(periods, long, short, index)
     at = periods.short_stage(long, short, index)
-    prove long.toll(index, by_step[previous], by_step[index])
-      == short.toll(at, by_step[previous], by_step[index])
-    if periods.is_last(long, index - 1) {
-      prove periods.cost_to(long, short, by_period, index - 1, by_step[index - 1])
-        == crossings(short, by_period, at)
-      prove by_period[short.stages[at].previous] == by_step[previous]
-    } else {
+    if not periods.is_last(long, index - 1) {
+      // Going by way of another land is never cheaper than going straight there.
       from = by_period[short.stages[at].previous]
       prove short.toll(at, from, by_step[index])
         <= short.toll(at, from, by_step[previous])
@@ -217,6 +195,7 @@ proof fn costs_in_all(
   costs_so_far(periods, long, short, by_step, by_period, long.stages.size - 1)
 }
 
+// The first `count` stages of the long history that stays put within each period.
 spec fn Periods.spread(
   self,
   long: Course,
@@ -271,6 +250,7 @@ spec fn Periods.long_stage(self, long: Course, short: Course, at: Int) -> Int {
   found
 }
 
+// The first `count` stages of the short history that has just the end of each period.
 spec fn Periods.cut_down(
   self,
   long: Course,
@@ -308,7 +288,6 @@ proof fn has_a_short_history(
     }
   } by {
     stages_match(periods, long, short, index)
-    prove periods.long_stage(long, short, periods.short_stage(long, short, index)) == index
   }
 
   costs_in_all(periods, long, short, by_step, by_period)
@@ -331,7 +310,6 @@ proof fn has_a_long_history(
   by_step = periods.spread(long, short, by_period, long.stages.size)
   costs_in_all(periods, long, short, by_step, by_period)
   ends_match(periods, long, short, fork)
-  prove is_history_with(long, by_step, crossings(short, by_period, by_period.size))
 }
 
 proof fn best_is_the_same(
@@ -419,11 +397,5 @@ proof fn foretells(
 
   prove every id in 0..tried.nodes.size { tried.nodes[id].age <= tried.root_age() } by {
     root_is_oldest(tried.nodes, id)
-  }
-
-  prove every moved: Family {
-    if is_redated(family, moved, fork, date, periods.steps.size - 1) {
-      moved.nodes[fork].age == date and periods.agree(tried, moved)
-    }
   }
 }
