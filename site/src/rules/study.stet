@@ -21,9 +21,13 @@ pub type Study {
   // Each home is a land that exists.
   claim every node in @family.nodes { (node.home else -1) < @lands.size }
   // Every date fits the timeline.
-  claim @family.root_age() <= @span and every land in @lands { fits_in(land, @span) }
+  claim @family.root_age() <= @span
+  claim every land in @lands {
+    (land.emerged else 0) <= @span and (land.sank else 0) <= @span
+  }
+  claim every land in @lands { land.drift.keyframes.all(keyframe => keyframe.age <= @span) }
   // A land emerges at least a step before it sinks.
-  claim every land in @lands { emerges_first(land) }
+  claim every land in @lands { (land.emerged else max_age + 1) > (land.sank else -1) }
   // No two lands have one name.
   // allow(slow-guard): there are at most 12 lands.
   claim every later in 0..@lands.size {
@@ -32,6 +36,7 @@ pub type Study {
 
 pub Study is Json
 
+// The type's claims spell these two out for themselves, so that a slip here would be caught.
 fn fits_in(land: Land, span: Age) -> Bool {
   (land.emerged else 0) <= span
     and (land.sank else 0) <= span
