@@ -38,3 +38,13 @@ test "a crossing's arrow runs from the middle of the old home to the middle of t
   numbers = attribute_of(tab, ".trail", "d").words().list().filter_map(word => word.to_float())
   expect numbers[0].is_near(200.0, 1.0) and numbers[4].is_near(500.0, 1.0)
 }
+
+test "partway along a branch, a lineage is on every land that ties at that time" {
+  // The lands part at 20, and a and b split at 16, so either of them could be the one to cross.
+  (age, counts) = each((25, [2, 2, 0]), (18, [2, 1, 0]), (8, [3, 2, 0]), (0, [2, 1, 0]))
+  tab = open_study(parted(30, 16, [0, 1, 0]))
+  tab.type("Time", "{age}")
+  lands = ["West", "East", "Isle"]
+  expect lands.map(land => tab.count(css(`[data-on="` + land + `"] .sprout`))) == counts
+  expect lands.sum(land => living_on(tab, land)) == if age > 16 { 2 } else { 3 }
+}
