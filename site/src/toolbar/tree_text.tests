@@ -29,3 +29,25 @@ test "a tree with a mistake can't be used, and using one that's unchanged change
   tab.click("Use this tree")
   expect tab.is_disabled("Undo")
 }
+
+// A species has one home, so one that's on two lands is entered twice.
+test "species that share a name aren't moved to each other's homes by a pasted tree" {
+  var study = parted(30, 10, [0, 1, 0])
+  expect study.rename_node(3, "a")
+  tab = open_study(study)
+  expect verdict(tab) == "1 sea crossing"
+  tab.click("Paste a tree")
+  tab.type("Newick", "((a:12,a:12):18,c:30);")
+  tab.click("Use this tree")
+  expect saved_study(tab).family.nodes[2..].map(node => node.home else -1) == [-1, -1, 0]
+}
+
+test "a species keeps its home in a pasted tree, though a fork has its name" {
+  var study = parted(30, 10, [0, 1, 0])
+  expect study.rename_node(1, "b")
+  tab = open_study(study)
+  tab.click("Paste a tree")
+  tab.type("Newick", "((a:12,b:12):18,c:30);")
+  tab.click("Use this tree")
+  expect saved_study(tab).family.nodes[2..].map(node => node.home else -1) == [0, 1, 0]
+}
