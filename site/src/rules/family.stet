@@ -106,6 +106,13 @@ pub fn Family.title(self, id: Size) -> Text {
   "{@nodes[species[0]].name} + {@nodes[species[species.size - 1]].name}"
 }
 
+// There's a species of this name, and every one of them has this home.
+pub spec fn Family.lives_only_on(self, name: Str, land: LandId) -> Bool {
+  (any node in @nodes { node.is_species() and node.name == name }) and every node in @nodes {
+    if node.is_species() and node.name == name { node.home == land }
+  }
+}
+
 // It's the same tree, with the same names and homes, though its dates may differ.
 pub spec fn Family.is_same_tree(self, other: Family) -> Bool {
   @nodes.size == other.nodes.size

@@ -257,17 +257,23 @@ pub fn Study.set_home(edit self, species: Size, home: LandId?) {
   @family = @family.rehomed((id, present) => if id == species { home } else { present })
 }
 
-// A species that comes with no home gets that of its namesake in the old tree.
+// A species that comes with no home gets the one that its name has in the old tree.
 pub fn Study.replace_family(edit self, next: Family) {
   require next.nodes.all(node => (node.home else -1) < @lands.size)
   claim @lands == old @lands and @span == max(old @span, next.root_age())
   claim @family.nodes.size == next.nodes.size
   claim every id, node in next.nodes {
+    @family.nodes[id] == Node { ..node, home: @family.nodes[id].home }
+      and (node.home is none or @family.nodes[id].home == node.home)
+  }
+
+  // The harm to avoid: a species that's put on a land where it didn't live, or that loses a home
+  // which was never in doubt.
+  claim every id, node in next.nodes {
     if node.home is none and node.is_species() {
-      namesake = (old @family).nodes.first_where(other => other.name == node.name)
-      @family.nodes[id] == Node { ..node, home: namesake?.home }
-    } else {
-      @family.nodes[id] == node
+      every land: LandId {
+        (@family.nodes[id].home == land) == (old @family).lives_only_on(node.name, land)
+      }
     }
   }
 
