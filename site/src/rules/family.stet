@@ -113,6 +113,20 @@ pub spec fn Family.lives_only_on(self, name: Str, land: LandId) -> Bool {
   }
 }
 
+// Where the species of this name lives. It's none if several have the name, and their homes differ.
+pub fn Family.home_of(self, name: Str) -> LandId? {
+  claim every land: LandId { (result == land) == @lives_only_on(name, land) }
+
+  home = try @nodes.first_where(node => node.is_species() and node.name == name)?.home
+  if @is_scattered(name) { none } else { home }
+}
+
+// Whether species of this name have different homes, as when one is entered for each of its lands.
+pub fn Family.is_scattered(self, name: Str) -> Bool {
+  namesakes = @nodes.filter(node => node.is_species() and node.name == name)
+  namesakes.any(node => node.home != namesakes[0].home)
+}
+
 // It's the same tree, with the same names and homes, though its dates may differ.
 pub spec fn Family.is_same_tree(self, other: Family) -> Bool {
   @nodes.size == other.nodes.size

@@ -278,11 +278,7 @@ pub fn Study.replace_family(edit self, next: Family) {
   }
 
   housed = next.rehomed((id, home) => {
-    if home is not none {
-      home
-    } else {
-      @family.nodes.first_where(node => node.name == next.nodes[id].name)?.home
-    }
+    if home is not none { home } else { @family.home_of(next.nodes[id].name) }
   })
 
   @span = max(@span, housed.root_age())

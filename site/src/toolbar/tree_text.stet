@@ -27,6 +27,13 @@ fn remarks(reading: Reading) -> Text {
     text.add(" No land is called {words.either(reading.unknown_homes)}.")
   }
 
+  homeless = reading.family.nodes.filter(node => node.is_species() and node.home is none)
+  for name in Set.of(homeless.map(node => node.name)) {
+    if desk.family.is_scattered(name) {
+      text.add(" Species called {name} differ in their homes, so write each one's.")
+    }
+  }
+
   text
 }
 

@@ -38,6 +38,8 @@ test "species that share a name aren't moved to each other's homes by a pasted t
   expect verdict(tab) == "1 sea crossing"
   tab.click("Paste a tree")
   tab.type("Newick", "((a:12,a:12):18,c:30);")
+  expect tab.texts(css(".remarks"))
+    == ["3 species, from 30 Ma. Species called a differ in their homes, so write each one's."]
   tab.click("Use this tree")
   expect saved_study(tab).family.nodes[2..].map(node => node.home else -1) == [-1, -1, 0]
 }
