@@ -112,3 +112,12 @@ test "a coast that's redrawn keeps its land's keyframes" {
   expect verdict(tab) == "No sea crossings" and saved_study(tab).lands.size == 3
   expect keyframes_of(tab, 1) == [(0, 500, 400, 0), (20, 300, 400, 0)]
 }
+
+test "a date that's been typed is kept when a finger then taps a fork" {
+  tab = open_study(parted(30, 10, [0, 1, 0]))
+  tab.click("East")
+  tab.type("Emerges (Ma)", "15")
+  tab.finger_down("Date of a + b", 9.0, 9.0)
+  tab.finger_up()
+  expect tab.value("Splits (Ma)") == "10" and saved_study(tab).lands[1].emerged == 15
+}
