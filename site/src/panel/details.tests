@@ -1,6 +1,7 @@
-import test_tabs { css, role }
+import test_tabs { css, role, wait }
 import ../helpers { date_of, drag_on_map, enter, keyframes_of, open_study, saved_study, verdict }
 import ../rules/fixtures { parted }
+import ../rules/study { Study }
 
 with test_tabs
 
@@ -120,4 +121,57 @@ test "a date that's been typed is kept when a finger then taps a fork" {
   tab.finger_down("Date of a + b", 9.0, 9.0)
   tab.finger_up()
   expect tab.value("Splits (Ma)") == "10" and saved_study(tab).lands[1].emerged == 15
+}
+
+// Each field that's typed in, and what to choose to see it.
+table Field | label: Str     | owner: Str {
+  land      | "Land"         | "East"
+  emergence | "Emerges (Ma)" | "East"
+  sinking   | "Sinks (Ma)"   | "East"
+  species   | "Species"      | "a"
+  ancestor  | "Ancestor"     | "Date of a + b"
+  split     | "Splits (Ma)"  | "Date of a + b"
+}
+
+fn Field.saved_in(self, study: Study) -> Text {
+  match self {
+    :land => study.lands[1].name
+    :emergence => "{study.lands[1].emerged else -1}"
+    :sinking => "{study.lands[1].sank else -1}"
+    :species => study.family.nodes[2].name
+    :ancestor => study.family.nodes[1].name
+    :split => "{study.family.nodes[1].age}"
+  }
+}
+
+// The ways to take a field off the page that don't move the focus by themselves.
+type Exit = drag_land | drag_date | narrow_window
+
+test "whatever takes a field away, what was typed in it is saved, and a drag still works" {
+  set_time_limit(120s)
+  field = each(Field.all)
+  tab = open_study(parted(30, 10, [0, 1, 0]))
+  tab.click(field.owner)
+  tab.type(field.label, "15")
+  match each(Exit.all) {
+    :drag_land => {
+      tab.finger_down(css("#map"), 230.0, 430.0)
+      tab.finger_move(css("#map"), 230.0, 230.0)
+      tab.finger_up()
+      expect keyframes_of(tab, 0).any(keyframe => keyframe.2 == 200)
+    }
+    :drag_date => {
+      tab.finger_down("Date of a + c", 9.0, 9.0)
+      tab.finger_move(css("#axis"), 0.0, 5.0)
+      tab.finger_up()
+      expect saved_study(tab).family.root_age() == 40
+    }
+    :narrow_window => {
+      tab.resize(600, 800)
+      wait(1s)
+      expect tab.count(css(".stacked")) == 1
+    }
+  }
+
+  expect field.saved_in(saved_study(tab)) == "15"
 }
