@@ -8,6 +8,7 @@ import ./commands
 import ./map/map { MapView }
 import ./panel/panel { Panel }
 import ./state/desk
+import ./state/typing
 import ./timeline/timeline { Timeline }
 import ./toolbar/toolbar { Toolbar }
 import ./verdict { Verdict }
@@ -20,7 +21,9 @@ var is_wide = true
 
 task watch_width {
   loop {
-    @is_wide = Window.matches_media(wide_screen)
+    is_wide_now = Window.matches_media(wide_screen)
+    if is_wide_now != @is_wide { await typing.finish() }
+    @is_wide = is_wide_now
     await Window.wait_for(["resize"])
   }
 }

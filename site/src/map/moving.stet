@@ -23,10 +23,11 @@ data Grip {
 var grip: Grip? = none
 
 fn grab(land: LandId, event: PointerEvent) {
-  if not desk.begin_drag(event) { return }
+  if not desk.can_drag(event) { return }
 
   // The map itself pans under any press that reaches it.
   event.stop_propagation()
+  await desk.begin_drag(event)
   playhead.pause()
   selection.select(:land(land))
   start = placing.under_pointer(event)
@@ -88,7 +89,7 @@ fn nudge(land: LandId, event: KeyEvent) {
 pub view Movable(land: LandId, children: view(), ...g) {
   <g
     class="movable"
-    on.pointerdown={grab(land, event)}
+    on.pointerdown={await grab(land, event)}
     on.pointermove={slide(event)}
     on.pointerup={@grip = none}
     on.keydown={nudge(land, event)}
@@ -119,7 +120,7 @@ pub view Rigging(land: LandId) {
   <g
     class="knob"
     transform={moved_to(@knob)}
-    on.pointerdown={grab(land, event)}
+    on.pointerdown={await grab(land, event)}
     on.pointermove={spin(event)}
     on.pointerup={@grip = none}
   >

@@ -81,8 +81,9 @@ pub view SketchPad() {
     width={map_width}
     height={map_height}
     on.pointerdown={
-      if not desk.begin_drag(event) { return }
+      if not desk.can_drag(event) { return }
       event.stop_propagation()
+      await desk.begin_drag(event)
       @stroke = []
       add_point(event)
     }

@@ -4,6 +4,7 @@ import extra/undo
 import ../examples/examples
 import ../rules/eras { survey }
 import ../rules/study { Study }
+import ./typing
 
 live saved = storage.slot(
   "study",
@@ -61,12 +62,16 @@ fn start_afresh() {
   @history.clear()
 }
 
-// Returns false for any button but the main one, and while another finger is dragging.
-pub fn begin_drag(event: PointerEvent) -> Bool {
-  if event.button != 0 or (@is_dragging and event.touch) { return false }
+// It's false for any button but the main one, and while another finger is dragging.
+pub fn can_drag(event: PointerEvent) -> Bool {
+  event.button == 0 and not (@is_dragging and event.touch)
+}
+
+// A finger doesn't take the focus from a field as a mouse does, so that's done here.
+pub fn begin_drag(event: PointerEvent) {
+  await typing.finish()
   abandon_drag()
   @held_pointer = event.id
-  true
 }
 
 pub fn is_held_by(event: PointerEvent) -> Bool { @held_pointer == event.id }

@@ -30,7 +30,8 @@ pub view Handle(date: Date, label: Str, tip: Str, children: view(), ...div) {
   }
 
   fn grab(event: PointerEvent) {
-    if not desk.begin_drag(event) { return }
+    if not desk.can_drag(event) { return }
+    await desk.begin_drag(event)
     @grip = Grip { client_x: event.client_x }
     choose()
   }
@@ -69,7 +70,7 @@ pub view Handle(date: Date, label: Str, tip: Str, children: view(), ...div) {
     aria-valuetext={@when else "Before the start"}
     data-tip={if desk.is_dragging { none } else { @full_tip }}
     style.left="{left_of(@age)}%"
-    on.pointerdown={grab(event)}
+    on.pointerdown={await grab(event)}
     on.pointermove={follow(event)}
     on.pointerup={@grip = none}
     on.pointercancel={@grip = none}
