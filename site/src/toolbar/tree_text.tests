@@ -53,3 +53,12 @@ test "a species keeps its home in a pasted tree, though a fork has its name" {
   tab.click("Use this tree")
   expect saved_study(tab).family.nodes[2..].map(node => node.home else -1) == [0, 1, 0]
 }
+
+test "a fork that's been given a number for a name keeps it" {
+  var study = parted(30, 10, [0, 1, 0])
+  expect study.rename_node(1, "2")
+  tab = open_study(study)
+  tab.click("Paste a tree")
+  tab.click("Use this tree")
+  expect saved_study(tab).family.nodes[1].name == "2"
+}
