@@ -54,6 +54,24 @@ test "a tree reads back as it was written" (seeds: List<u8>, name: Text, scale: 
     and reading.family.nodes.size == tree.nodes.size
 }
 
+// Names are built from what means something in Newick, since random text seldom has it.
+const pieces = [
+  "7", "0.98", "e3", "-", "a", " ", "_", "'", "\"", "%22", ",", ":", "(", "]", "[&home=",
+]
+
+test "whatever a fork, a species or a land is called, the text gives the same tree back" (
+  picks: List<u8>,
+) {
+  name = picks[..min(picks.size, 4)].map(pick => pieces[Int(pick) % pieces.size]).join("").trim()
+  if name.is_empty() { return }
+  var lands = copy atlas
+  lands[1].name = name
+  for id in 0..5 {
+    tree = trio(30, 20, [0, 1, 2]).renamed(id, name) else panic("the name isn't blank")
+    expect read(write(tree, lands, :continents), lands, :continents).family == tree
+  }
+}
+
 expect write(trio(30, 20, [0, 1, 0]), atlas, :islands)
   == `((a[&home="West"]:2.0,b[&home="East"]:2.0):1.0,c[&home="West"]:3.0);`
 
