@@ -55,26 +55,29 @@ fn parse_clade(edit input: Scanner) -> Clade {
     input.expect_token(")")
   }
 
-  name = read_name(edit input)
+  is_quoted = input.eat_token("'")
+  name = if is_quoted { read_quoted_name(edit input) } else { read_bare_name(edit input) }
   if children.is_empty() and name.is_blank() { fail input.error("expected the name of a species") }
   home = read_comments(edit input)
   length = if input.eat_token(":") { some(read_length(edit input)) } else { none }
   _ = read_comments(edit input)
 
-  // A fork with one branch is no fork, and a number in place of its name is only a support value.
+  // A fork with one branch is no fork.
   if children is [only] {
     return Clade { ..only, length: only.length.map(it => it + (length else 0.0)) }
   }
 
-  is_support = not children.is_empty() and name.to_float() is not none
+  // A bare number in place of a fork's name is only a support value.
+  is_support = not children.is_empty() and not is_quoted and name.to_float() is not none
   Clade { name: if is_support { "" } else { name }, home, length, children }
 }
 
-fn read_name(edit input: Scanner) -> Text {
-  if not input.eat_token("'") {
-    return input.eat_until_one_of(delimiters).replace("_", " ").trim()
-  }
+fn read_bare_name(edit input: Scanner) -> Text {
+  input.eat_until_one_of(delimiters).replace("_", " ").trim()
+}
 
+// Reads what follows the opening quote.
+fn read_quoted_name(edit input: Scanner) -> Text {
   var name = ""
   loop {
     name.add(input.eat_until('\''))
@@ -166,6 +169,9 @@ fn write_clade(family: Family, id: Size, lands: [Land], scale: Scale) -> Text {
 
 fn write_name(name: Str) -> Text {
   bare = name.replace(" ", "_")
-  needs_quotes = name.has('_') or name.has('\'') or bare.bytes.find_in(delimiters) is not none
+  needs_quotes = name.has('_')
+    or name.has('\'')
+    or bare.bytes.find_in(delimiters) is not none
+    or name.to_float() is not none
   if needs_quotes { "'{name.replace("'", "''")}'" } else { bare }
 }
