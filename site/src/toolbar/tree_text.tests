@@ -62,3 +62,11 @@ test "a fork that's been given a number for a name keeps it" {
   tab.click("Use this tree")
   expect saved_study(tab).family.nodes[1].name == "2"
 }
+
+test "a home that's written after its species' length is used" {
+  tab = open_study(parted(30, 10, [0, 0, 0]))
+  tab.click("Paste a tree")
+  tab.type("Newick", `((a:10,b:10[&home="East"]):20,c:30);`)
+  tab.click("Use this tree")
+  expect verdict(tab) == "1 sea crossing"
+}
