@@ -33,6 +33,17 @@ test "a home that isn't on the map is reported" {
   expect reading.unknown_homes == ["Mu"]
 }
 
+test "a species' home is used or reported, wherever and however it's noted" {
+  name = each("East", "Mu")
+  home = each("home=\"{name}\"", "home={name}", " home = \"{name}\" ")
+  note = "[&{each("", "rate=1,", "range=\{1,2\},", "old_home=West,")}{home}{each("", ",rate=1")}]"
+  species = each("b{note}:5", "b:{note}5", "b:5{note}", "b[x]{note}:5[y]", "(b:2){note}:3")
+  reading = read("(a:5,{species});", atlas, :continents)
+  expect reading.family.nodes.map(node => node.home else -1)
+    == [-1, -1, if name == "East" { 1 } else { -1 }]
+  expect reading.unknown_homes.has("Mu") == (name == "Mu")
+}
+
 test "each mistake has its own reason" {
   expect refusal("(a:5,b:5").starts_with("That isn't a Newick tree")
   expect refusal("(a:5,:5)").contains("the name of a species")
