@@ -14,6 +14,9 @@ data Clade { name: Text, home: Text?, length: F64?, children: List<Clade> }
 
 const delimiters = ascii_set("()[],:; \t\r\n")
 
+// A comment can hold several notes, as in `[&rate=1,home=Africa]`.
+const note_ends = ascii_set(",]")
+
 pub fn read(text: Str, lands: [Land], scale: Scale) -> Reading {
   root = parse(text) catch problem {
     match problem {
@@ -58,13 +61,20 @@ fn parse_clade(edit input: Scanner) -> Clade {
   is_quoted = input.eat_token("'")
   name = if is_quoted { read_quoted_name(edit input) } else { read_bare_name(edit input) }
   if children.is_empty() and name.is_blank() { fail input.error("expected the name of a species") }
-  home = read_comments(edit input)
-  length = if input.eat_token(":") { some(read_length(edit input)) } else { none }
-  _ = read_comments(edit input)
+  var home = read_comments(edit input), length: F64? = none
+  if input.eat_token(":") {
+    home = read_comments(edit input) else home
+    length = read_length(edit input)
+    home = read_comments(edit input) else home
+  }
 
   // A fork with one branch is no fork.
   if children is [only] {
-    return Clade { ..only, length: only.length.map(it => it + (length else 0.0)) }
+    return Clade {
+      ..only,
+      home: only.home else home,
+      length: only.length.map(it => it + (length else 0.0)),
+    }
   }
 
   // A bare number in place of a fork's name is only a support value.
@@ -88,7 +98,6 @@ fn read_quoted_name(edit input: Scanner) -> Text {
 }
 
 fn read_length(edit input: Scanner) -> F64 {
-  _ = read_comments(edit input)
   length = input.eat_until_one_of(delimiters).to_float() else -1.0
   if not length.is_finite() or length < 0.0 { fail input.error("expected a length of 0 or more") }
   length
@@ -98,12 +107,22 @@ fn read_length(edit input: Scanner) -> F64 {
 fn read_comments(edit input: Scanner) -> Text? {
   var home: Text? = none
   while input.eat_token("[") {
-    if input.eat("&home=\"") { home = unescaped(input.eat_until('"')) }
-    _ = input.eat_until(']')
+    _ = input.eat_token("&")
+    loop {
+      if input.eat_token("home") and input.eat_token("=") { home = read_home(edit input) }
+      _ = input.eat_until_one_of(note_ends)
+      if not input.eat(",") { break }
+    }
+
     input.expect_token("]")
   }
 
   home
+}
+
+fn read_home(edit input: Scanner) -> Text {
+  if input.eat_token("\"") { return unescaped(input.eat_until('"')) }
+  input.eat_until_one_of(note_ends).trim()
 }
 
 fn escaped(home: Str) -> Text { home.replace("%", "%25").replace("\"", "%22") }
