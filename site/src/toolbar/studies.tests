@@ -1,5 +1,5 @@
 import json
-import test_tabs { BrowserTab, css, open_blank_tab, open_tab }
+import test_tabs { BrowserTab, css, open_blank_tab, open_tab, wait }
 import ../helpers { date_of, drag_on_map, open_study, saved_study, verdict }
 import ../rules/fixtures { parted }
 
@@ -105,4 +105,17 @@ test "a file with two lands of one name is refused, but such a study that's alre
   tab.add_file("twins.json", "application/json", text.bytes)
   tab.type(css("input[type=file]"), "twins.json")
   expect tab.has_text(css(".toasts"), "twins.json isn't a study")
+}
+
+test "saving a title doesn't erase the question that another tab has saved meanwhile" {
+  first = open_study(parted(30, 10, [0, 1, 0]))
+  choose(first, "Study settings…")
+  second = open_tab("/")
+  choose(second, "Study settings…")
+  second.type("The question it asks", "Did b ride?")
+  second.click("Save")
+  wait(2s)
+  first.type("Title", "Riders")
+  first.click("Save")
+  expect saved_study(first).title == "Riders" and saved_study(first).note == "Did b ride?"
 }
