@@ -119,3 +119,20 @@ test "saving a title doesn't erase the question that another tab has saved meanw
   first.click("Save")
   expect saved_study(first).title == "Riders" and saved_study(first).note == "Did b ride?"
 }
+
+test "whichever settings two tabs change at once, both changes are kept" {
+  changes = [("Title", "Riders"), ("The question it asks", "Why?"), ("Timeline starts (Ma)", "60")]
+  picks = [each(0..3), each(0..3)]
+  tabs = [open_study(parted(30, 10, [0, 1, 0])), open_tab("/")]
+  for tab in tabs { choose(tab, "Study settings…") }
+  for i, tab in tabs {
+    tab.type(changes[picks[i]].0, changes[picks[i]].1)
+    tab.click("Save")
+    wait(2s)
+  }
+
+  study = saved_study(tabs[0])
+  expect study.title == if picks.has(0) { "Riders" } else { "Parted" }
+  expect study.note == if picks.has(1) { "Why?" } else { "" }
+  expect study.span == if picks.has(2) { 60 } else { 40 }
+}
