@@ -4,14 +4,20 @@ import ../rules/ages { max_age }
 import ../rules/lands { Name }
 import ../state/desk
 
-pub view SettingsDialog(on.close) {
-  var title = Text(desk.study.title)
-  var note = desk.study.note
-  var start: F64? = F64(desk.span) / F64(desk.scale.steps_per_million)
+data Settings { title: Text, note: Text, start: F64? }
 
-  live name = Name.of(@title.trim())
+fn present_settings() -> Settings {
+  start = F64(desk.span) / F64(desk.scale.steps_per_million)
+  Settings { title: desk.study.title, note: desk.study.note, start }
+}
+
+pub view SettingsDialog(on.close) {
+  var opened = present_settings()
+  var typed = present_settings()
+
+  live name = Name.of(@typed.title.trim())
   live shortest = desk.study.shortest_span()
-  live span = if @start is some(millions)
+  live span = if @typed.start is some(millions)
       and desk.scale.age_of(millions) is some(age)
       and age >= @shortest {
     age
@@ -19,13 +25,13 @@ pub view SettingsDialog(on.close) {
     none
   }
 
+  // Only what's been changed here is saved, since another tab may have changed the rest.
   fn save() {
     (some(new_title), some(new_span)) = (@name, @span) else return
-    new_note = @note.trim()
     desk.change(study => {
-      study.title = new_title
-      study.note = new_note
-      study.set_span(new_span)
+      if @typed.title != @opened.title { study.title = new_title }
+      if @typed.note != @opened.note { study.note = @typed.note.trim() }
+      if @typed.start != @opened.start { study.set_span(new_span) }
     })
 
     on.close()
@@ -35,15 +41,15 @@ pub view SettingsDialog(on.close) {
     <h2>"Study settings"</h2>
     <form on.submit={save()}>
       <label>
-        "Title" <input value={edit @title} maxlength="50" aria-invalid={@name is none}/>
+        "Title" <input value={edit @typed.title} maxlength="50" aria-invalid={@name is none}/>
       </label>
-      <label>"The question it asks" <textarea value={edit @note} maxlength="400"></textarea></label>
+      <label>"The question it asks" <textarea value={edit @typed.note} maxlength="400"></textarea></label>
       <label>
         "Timeline starts (Ma)"
         <input
           aria-label="Timeline starts (Ma)"
           inputmode="decimal"
-          value={edit @start}
+          value={edit @typed.start}
           aria-invalid={@span is none}
         />
         <small>
