@@ -9,6 +9,12 @@ test "two lands touch until the gap between them is wider than a coast" {
   expect eras[16].is_crossing(0, 1) and not eras[17].is_crossing(1, 0)
 }
 
+test "two lands whose coasts just meet stay in touch as they drift together" {
+  west = square("West", 0, [(0, 159), (40, 492)])
+  east = square("East", 1, [(0, 262), (40, 595)])
+  expect survey([west, east], 40).count(era => era.touch(0, 1)) == 41
+}
+
 test "a land joins its neighbors only while it's above the sea" {
   bridge = Land { ..square("Bridge", 2, [(0, 400)]), emerged: 6, sank: 3 }
   eras = survey([square("West", 0, [(0, 300)]), square("East", 1, [(0, 500)]), bridge], 8)
