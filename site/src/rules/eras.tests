@@ -15,6 +15,23 @@ test "two lands whose coasts just meet stay in touch as they drift together" {
   expect survey([west, east], 40).count(era => era.touch(0, 1)) == 41
 }
 
+test "lands that keep their gap always touch or never do, wherever they drift" (
+  from: (u8, u8),
+  to: (u8, u8),
+  quarter_turns: (i8, i8),
+) {
+  gap = each(2, 3, 4)
+  (across, down) = each((100 + gap, 0), (100 + gap, 37), (-61, 100 + gap))
+  pair = [(0, 0, quarter_turns.0), (across, down, quarter_turns.1)].map(((x, y, quarters)) => {
+    turn = 90 * (Int(quarters) % 9)
+    var drift = Drift(Keyframe { age: 0, x: 100 + x + Int(from.0), y: y + Int(from.1), turn })
+    drift.set(Keyframe { age: 13, x: 100 + x + 3 * Int(to.0), y: y + 2 * Int(to.1), turn })
+    Land { ..square("Square", 0, [(0, 0)]), drift }
+  })
+
+  for era in survey(pair, 13) { expect era.touch(0, 1) == (gap <= 3) }
+}
+
 test "a land joins its neighbors only while it's above the sea" {
   bridge = Land { ..square("Bridge", 2, [(0, 400)]), emerged: 6, sank: 3 }
   eras = survey([square("West", 0, [(0, 300)]), square("East", 1, [(0, 500)]), bridge], 8)
@@ -157,8 +174,8 @@ fn checked_gaps(seed: u32) -> List<F64> {
       gap = ours.flat_map(a => theirs.map(b => gap_between(a, b))).min() else panic("it has bars")
       gaps.push(gap)
 
-      // Coasts are 3 wide. At just that gap, rounding decides.
-      if not gap.is_near(3.0, 1e-9) { expect era.touch(first, second) == (gap < 3.0) }
+      // Coasts are 3 wide, so they meet at just that gap, however the model's own sums round.
+      expect era.touch(first, second) == (gap < 3.0 + 1e-9)
     }
 
     for (contact, point) in meetings(lands, age) {
