@@ -113,8 +113,12 @@ pub fn Polygon.has(self, point: Point) -> Bool {
   winding != 0
 }
 
-// A point where the two polygons overlap, or come within `reach` of each other.
-pub fn Polygon.meeting(self, other: Polygon, reach: F64) -> Point? {
+// This is far more than rounding adds to a distance on the map, and far less than can be seen.
+const rounding = 1e-9
+
+// A point where the two polygons overlap, or come within `gap` of each other.
+pub fn Polygon.meeting(self, other: Polygon, gap: F64) -> Point? {
+  reach = gap + rounding
   if not @bounds.is_near(other.bounds, reach) { return none }
   facing = other.edges.filter(edge => edge.bounds().is_near(@bounds, reach))
   for edge in @edges {
