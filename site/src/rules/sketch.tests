@@ -22,6 +22,11 @@ test "a dot or a line is no coast" {
     is none
 }
 
+test "a long land bridge with a bend in it is a coast" {
+  stroke = points([(100, 100), (900, 100), (900, 120), (120, 120), (120, 700), (100, 700)])
+  expect coast_from(stroke, Pose { center: center_of(stroke) })?.size == 6
+}
+
 test "a long, jagged stroke is cut down to the most corners allowed" {
   star = List.filled_by(
     600,
