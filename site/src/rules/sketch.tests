@@ -27,6 +27,24 @@ test "a long land bridge with a bend in it is a coast" {
   expect coast_from(stroke, Pose { center: center_of(stroke) })?.size == 6
 }
 
+test "a bridge is kept or not by its width alone, and its plants stand on it" (
+  long: u8,
+  tall: u8,
+  turn: u8,
+) {
+  width = each(6, 10, 20)
+  (right, bottom) = (40 + 3 * Int(long), 40 + 2 * Int(tall))
+  bridge = [(0, 0), (right, 0), (right, width), (width, width), (width, bottom), (0, bottom)]
+
+  // It's drawn along the map's sides, for a land that may have been turned.
+  coast = coast_from(points(bridge), Pose { center: Point {}, turn: F64(turn) })
+  expect (coast is none) == (width == 6)
+  if coast is some(corners) {
+    outline = Polygon(points(corners.map(((x, y)) => (Int(x), Int(y)))))
+    expect sites.sites(outline, 5).all(site => outline.has(site))
+  }
+}
+
 test "a long, jagged stroke is cut down to the most corners allowed" {
   star = List.filled_by(
     600,
