@@ -101,6 +101,20 @@ pub fn Polygon.distance_to(self, point: Point) -> F64 {
   nearest
 }
 
+// A few points along each side of each edge, at this distance from it.
+pub fn Polygon.beside_edges(self, distance: F64) -> List<Point> {
+  var points = List<Point>()
+  for edge in @edges {
+    along = edge.to - edge.from
+    aside = Point { x: distance }.turned(along.degrees() + 90.0)
+    for share in [0.25, 0.5, 0.75] {
+      points.extend([edge.from + along * share + aside, edge.from + along * share - aside])
+    }
+  }
+
+  points
+}
+
 // A loop that's wound twice counts as inside, as it does where the browser fills it.
 pub fn Polygon.has(self, point: Point) -> Bool {
   var winding = 0

@@ -1,9 +1,12 @@
 // Finds spots on a land at which to draw its lineages.
-import ./geometry { Point, Polygon }
+import ./geometry { Bounds, Point, Polygon }
 
 const grid_size = 15
 const spacing = 31.0
 const margin = 11.0
+
+// This is just over half the width of the narrowest land that can be sketched.
+const inset = 4.1
 
 data Candidate { point: Point, depth: F64, room: F64 = spacing }
 
@@ -32,22 +35,31 @@ fn Candidate.appeal(self, heart: Point) -> F64 {
 }
 
 fn inland_points(outline: Polygon) -> List<Candidate> {
-  bounds = outline.bounds
-  var found = List<Candidate>()
+  found = on_land(outline, grid_over(outline.bounds))
+  if found.any(it => it.depth >= inset) { return found }
+
+  // A long, narrow land can slip between the points of the grid.
+  found + on_land(outline, outline.beside_edges(inset))
+}
+
+fn on_land(outline: Polygon, points: [Point]) -> List<Candidate> {
+  points
+    .filter(point => outline.has(point))
+    .map(point => Candidate { point, depth: outline.distance_to(point) })
+}
+
+fn grid_over(bounds: Bounds) -> List<Point> {
+  var points = List<Point>()
   for row in 0..grid_size {
     for column in 0..grid_size {
-      point = Point {
+      points.push(Point {
         x: bounds.left + (bounds.right - bounds.left) * (F64(column) + 0.5) / F64(grid_size),
         y: bounds.top + (bounds.bottom - bounds.top) * (F64(row) + 0.5) / F64(grid_size),
-      }
-
-      if outline.has(point) {
-        found.push(Candidate { point, depth: outline.distance_to(point) })
-      }
+      })
     }
   }
 
-  found
+  points
 }
 
 test "every site is on the land, even where its middle is a bay" {
