@@ -15,6 +15,17 @@ test "a new home changes the count, and a species with none isn't counted" {
   expect tab.has_text(css(".verdict"), "1 species has no home yet, so it isn't counted.")
 }
 
+test "a species with no home still has to leave land that sinks, and the headline allows for that" {
+  var study = parted(30, 5, [2, 2, 2])
+  for land in 0..2 { study.set_date(:sinking(land), 3) }
+  study.set_home(4, none)
+  tab = open_study(study)
+  tab.click("Moves")
+  expect verdict(tab) == "2 sea crossings"
+  expect tab.texts(css("tbody tr")).has("By sea c East → Isle 10 to 3 Ma")
+  expect tab.has_text(css(".verdict"), "1 species has no home yet, so it may end up on any land.")
+}
+
 test "a sister species can be added, named and deleted, down to the last two" {
   tab = open_study(parted(30, 10, [0, 1, 0]))
   tab.click("a")
