@@ -99,14 +99,38 @@ fn retimed(shown: Explanation, move: Move, age: Int) -> List<LandId>? {
   if count == shown.crossings { homes } else { none }
 }
 
-test "a move's dates run as far each way as it could be made with no other change" (seed: u32) {
-  var rng = random.new(seed)
-  lands = List.filled_by(4, id => {
+// Four lands that come and go over 12 steps. The first three are dry today.
+fn random_lands(edit rng: random.Rng) -> List<Land> {
+  List.filled_by(4, id => {
     track = [0, 5, 10].map(age => (Age(age), 100 + 90 * rng.below(6)))
     emerged: Age? = if id == 0 { none } else { 5 + rng.below(8) }
     Land { ..square("L{id}", id, track), emerged, sank: if id == 3 { rng.below(5) } else { none } }
   })
+}
 
+test "a species with no home needs as many crossings as it would with its best one" (seed: u32) {
+  var rng = random.new(seed)
+  var lands = random_lands(edit rng)
+
+  // Only the land that sinks is there at first, so a lineage may have to leave it.
+  lands[0].emerged = 5
+  lands[3].emerged = none
+  (family, eras) = (grown(rng.bytes(3), 12, 3), survey(lands, 12))
+  species = family.species_of(0)[rng.below(family.species_count())]
+  homes: List<LandId?> = [none, 0, 1, 2]
+  counts = homes.map(home => {
+    explain(
+      family.rehomed((id, present) => if id == species { home } else { present }),
+      eras,
+    ).crossings
+  })
+
+  expect counts[0] == counts[1..].min()
+}
+
+test "a move's dates run as far each way as it could be made with no other change" (seed: u32) {
+  var rng = random.new(seed)
+  lands = random_lands(edit rng)
   family = grown(rng.bytes(3), 12, 3)
   shown = explain(family, survey(lands, 12))
   for move in shown.moves() {
