@@ -30,8 +30,8 @@ fn summary() -> Text {
 
   match desk.study.homeless_count() {
     0 => text
-    1 => "{text} 1 species has no home yet, so it isn't counted."
-    else => "{text} {desk.study.homeless_count()} species have no home yet, so they aren't counted."
+    1 => "{text} 1 species has no home yet, so it may end up on any land."
+    count => "{text} {count} species have no home yet, so they may end up on any land."
   }
 }
 

@@ -5,14 +5,14 @@ import ../rules/study { Study }
 
 with test_tabs
 
-test "a new home changes the count, and a species with none isn't counted" {
+test "a new home changes the count, and a species with none may end up anywhere" {
   tab = open_study(parted(30, 10, [0, 1, 0]))
   tab.click("c")
   tab.type("Present home", "Isle")
   expect verdict(tab) == "2 sea crossings"
   tab.type("Present home", "Not chosen")
   expect verdict(tab) == "1 sea crossing"
-  expect tab.has_text(css(".verdict"), "1 species has no home yet, so it isn't counted.")
+  expect tab.has_text(css(".verdict"), "1 species has no home yet, so it may end up on any land.")
 }
 
 test "a species with no home still has to leave land that sinks, and the headline allows for that" {
