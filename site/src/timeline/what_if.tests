@@ -44,3 +44,14 @@ test "it says so when no date makes a difference" {
   tab = open_study(parted(30, 25, [0, 0, 0]))
   expect tab.is_visible("No date for this fork changes the count.")
 }
+
+test "a reason is given once, though two forks are pushed past the same change" {
+  tab = open_study(parted(30, 10, [0, 1, 0]))
+  tab.click("Paste a tree")
+  tab.type("Newick", `((a:25,b:25):5,(c:25,d[&home="East"]:25):5);`)
+  tab.click("Use this tree")
+  tab.press_in("Date of a + d", "enter")
+  expect tab.texts(css(".thresholds li")) == [
+    "Move it forward to 20 Ma for 2 sea crossings. That puts another fork at 19 Ma, when West and East have parted.",
+  ]
+}
