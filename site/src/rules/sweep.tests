@@ -56,7 +56,10 @@ test "every date gives what solving it step by step does" (
 
     // Each change is put down to a node that has just crossed a change in the geography.
     expect stretch.turning_points.is_empty() == (stretch.youngest == first)
+    var reasons = Set<Age>()
     for point in stretch.turning_points {
+      expect not reasons.has(point)
+      reasons.add(point)
       expect eras[point] != eras[point - 1]
       older = family.redated(fork, stretch.youngest, span).nodes
       younger = family.redated(fork, stretch.youngest - 1, span).nodes
