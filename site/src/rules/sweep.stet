@@ -80,13 +80,18 @@ fn Periods.of(steps: [Era]) -> Periods {
   Periods { steps, eras, by_age }
 }
 
-// The ages of the nodes in `older` that are in another period than they are in `younger`.
+// The ages of the nodes in `older` that are in another period than they are in `younger`. Forks
+// that are pushed together share an age, which is given once.
 fn Periods.crossed(self, younger: Family, older: Family) -> List<Age> {
   claim if result.is_empty() and younger.is_same_tree(older) { @agree(younger, older) }
 
-  older.ids()
-    .filter(id => @by_age[younger.nodes[id].age] != @by_age[older.nodes[id].age])
-    .map(id => older.nodes[id].age)
+  var ages = List<Age>()
+  for id, node in older.nodes {
+    has_crossed = @by_age[younger.nodes[id].age] != @by_age[node.age]
+    if has_crossed and not ages.has(node.age) { ages.push(node.age) }
+  }
+
+  ages
 }
 
 fn Periods.finding(self, family: Family, fork: Size) -> Finding {
