@@ -162,6 +162,14 @@ test "a typed fork or sinking stops short of the start, and doesn't lengthen the
   expect messages(tab).has("The nearest date that fits is 10.0 Ma.")
 }
 
+test "the page says so when the root can't be as old as was typed, on the longest timeline too" {
+  tab = with_emergence("50")
+  tab.press_in("Date of Species 1 + Species 2", "enter")
+  enter(tab, "Splits (Ma)", "65")
+  expect tab.value("Splits (Ma)") == "50.0"
+  expect messages(tab).has("The nearest date that fits is 50.0 Ma.")
+}
+
 test "an emergence stays a step older than a sinking, even one at the very start" {
   tab = with_emergence("")
   enter(tab, "Sinks (Ma)", "8")
