@@ -170,6 +170,19 @@ test "the page says so when the root can't be as old as was typed, on the longes
   expect messages(tab).has("The nearest date that fits is 50.0 Ma.")
 }
 
+test "any typed date is kept, or else there's a message, and never both" {
+  set_time_limit(120s)
+  var study = canaries()
+  study.set_span(each(100, 500))
+  tab = open_study(study)
+  field = each(emerges, "Sinks (Ma)", "Splits (Ma)")
+  tab.click(if field == "Splits (Ma)" { "Date of Species 1 + Species 2" } else { "Tenerife" })
+  typed = Scale.islands.number(each(Mark.all).age)
+  enter(tab, field, typed)
+  objections = messages(tab).count(text => not text.starts_with("The timeline was lengthened"))
+  expect objections == if tab.value(field) == typed { 0 } else { 1 }
+}
+
 test "an emergence stays a step older than a sinking, even one at the very start" {
   tab = with_emergence("")
   enter(tab, "Sinks (Ma)", "8")
