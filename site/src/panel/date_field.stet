@@ -50,7 +50,7 @@ pub fn set_date(date: Date, wanted: Int) {
   }
 
   playhead.go_to(kept)
-  if kept != min(wanted, max_age) {
+  if kept != wanted {
     toasts.show("The nearest date that fits is {desk.scale.label(kept)}.")
   }
 
