@@ -43,7 +43,9 @@ pub view SettingsDialog(on.close) {
       <label>
         "Title" <input value={edit @typed.title} maxlength="50" aria-invalid={@name is none}/>
       </label>
-      <label>"The question it asks" <textarea value={edit @typed.note} maxlength="400"></textarea></label>
+      <label>
+        "The question it asks" <textarea value={edit @typed.note} maxlength="400"></textarea>
+      </label>
       <label>
         "Timeline starts (Ma)"
         <input
