@@ -1,7 +1,7 @@
-// What it means to change one of a study's dates. These are the words that its claims use.
+// What it means to change one part of a study. These are the words that its claims use.
 import ./ages { Age, is_between, max_age }
 import ./family { is_redated }
-import ./lands { Land, LandId, is_retimed }
+import ./lands { Drift, Keyframe, Land, LandId, is_retimed }
 import ./study { Date, Entries, Study }
 
 // The date is as near to `wanted` as the rules allow.
@@ -57,12 +57,25 @@ pub spec fn changes_only(before: Study, after: Study, date: Date) -> Bool {
     :emergence(id) => now == Entries { ..was, lands: now.lands, span: now.span }
       and keeps_other_lands(before, after, id)
       and now.lands[id] == Land { ..was.lands[id], emerged: now.lands[id].emerged }
-    :sinking(id) => now == Entries { ..was, lands: now.lands }
-      and keeps_other_lands(before, after, id)
+    :sinking(id) => changes_only_land(before, after, id)
       and now.lands[id] == Land { ..was.lands[id], sank: now.lands[id].sank }
-    :keyframe(id, _) => now == Entries { ..was, lands: now.lands }
-      and keeps_other_lands(before, after, id)
+    :keyframe(id, _) => changes_only_land(before, after, id)
       and now.lands[id] == Land { ..was.lands[id], drift: now.lands[id].drift }
+  }
+}
+
+pub spec fn changes_only_tree(before: Study, after: Study) -> Bool {
+  after.entries() == Entries { ..before.entries(), family: after.family }
+}
+
+pub spec fn changes_only_land(before: Study, after: Study, id: LandId) -> Bool {
+  after.entries() == Entries { ..before.entries(), lands: after.lands }
+    and keeps_other_lands(before, after, id)
+}
+
+pub spec fn keeps_other_keyframes(before: Drift, after: Drift, age: Age) -> Bool {
+  every other: Keyframe {
+    other.age == age or after.keyframes.has(other) == before.keyframes.has(other)
   }
 }
 

@@ -1,7 +1,9 @@
 // All that a researcher has entered. It's one value, so that it can be saved, undone and shared.
 import json { Json }
 import ./ages { Age, Scale, is_between, max_age }
-import ./dating { changes_only, is_set }
+import ./dating {
+  changes_only, changes_only_land, changes_only_tree, is_set, keeps_other_keyframes,
+}
 import ./family { Family, Node }
 import ./lands { Coast, Drift, Keyframe, Land, LandId, Name, max_lands }
 
@@ -133,7 +135,7 @@ fn oldest_date(land: Land) -> Age {
 
 pub fn Study.set_span(edit self, span: Age) {
   require span >= @shortest_span()
-  claim @span == span and @lands == old @lands and @family == old @family
+  claim @entries() == Entries { ..old @entries(), span }
 
   @span = span
 }
@@ -236,19 +238,22 @@ pub fn Study.clear_sinking(edit self, id: LandId) {
 pub fn Study.set_keyframe(edit self, id: LandId, keyframe: Keyframe) {
   require keyframe.age <= @span
   claim changes_only(old self, self, :keyframe(id, 0)) and @lands[id].drift.keyframes.has(keyframe)
+  claim keeps_other_keyframes(old @lands[id].drift, @lands[id].drift, keyframe.age)
 
   @lands[id].drift.set(keyframe)
 }
 
 pub fn Study.remove_keyframe(edit self, id: LandId, age: Age) {
   claim changes_only(old self, self, :keyframe(id, 0))
+  claim keeps_other_keyframes(old @lands[id].drift, @lands[id].drift, age)
+  claim if old @lands[id].drift.keyframes.size > 1 { not @lands[id].drift.has(age) }
 
   @lands[id].drift.remove(age)
 }
 
 pub fn Study.set_home(edit self, species: Size, home: LandId?) {
   require (home else -1) < @lands.size
-  claim @lands == old @lands and @family.nodes.size == old @family.nodes.size
+  claim changes_only_tree(old self, self) and @family.nodes.size == old @family.nodes.size
   claim every id, node in old @family.nodes {
     @family.nodes[id]
       == if id == species and node.is_species() { Node { ..node, home } } else { node }
@@ -260,8 +265,8 @@ pub fn Study.set_home(edit self, species: Size, home: LandId?) {
 // A species that comes with no home gets the one that its name has in the old tree.
 pub fn Study.replace_family(edit self, next: Family) {
   require next.nodes.all(node => (node.home else -1) < @lands.size)
-  claim @lands == old @lands and @span == max(old @span, next.root_age())
-  claim @family.nodes.size == next.nodes.size
+  claim @entries() == Entries { ..old @entries(), family: @family, span: @span }
+  claim @span == max(old @span, next.root_age()) and @family.nodes.size == next.nodes.size
   claim every id, node in next.nodes {
     @family.nodes[id] == Node { ..node, home: @family.nodes[id].home }
       and (node.home is none or @family.nodes[id].home == node.home)
@@ -287,33 +292,58 @@ pub fn Study.replace_family(edit self, next: Family) {
 
 // Does nothing if the family is full.
 pub fn Study.add_relative(edit self, node: Size) {
+  claim changes_only_tree(old self, self)
+
   name = unused_name("Species", @family.nodes.map(other => other.name))
   @family = @family.with_relative(node, name, @span) else return
 }
 
 // Does nothing to the last two species.
 pub fn Study.remove_species(edit self, id: Size) {
+  claim changes_only_tree(old self, self)
+
   @family = @family.without_species(id) else return
 }
 
 // Returns false for a blank name, which only a fork may have.
 pub fn Study.rename_node(edit self, id: Size, name: Str) -> Bool {
+  claim changes_only_tree(old self, self) and @family.nodes.size == old @family.nodes.size
+  claim every other, node in old @family.nodes {
+    @family.nodes[other]
+      == if other == id { Node { ..node, name: @family.nodes[id].name } } else { node }
+  }
+
   @family = @family.renamed(id, name) else return false
   true
 }
 
 // Returns false if another land has that name.
 pub fn Study.rename_land(edit self, id: LandId, name: Name) -> Bool {
+  require id < @lands.size
+  claim if result {
+    changes_only_land(old self, self, id) and @lands[id] == Land { ..old @lands[id], name }
+  } else {
+    identical(self, old self)
+  }
+
   if @lands.find_where(land => land.name == name) is some(other) { return other == id }
   @lands[id].name = name
   true
 }
 
-pub fn Study.redraw_land(edit self, id: LandId, coast: Coast) { @lands[id].coast = coast }
+pub fn Study.redraw_land(edit self, id: LandId, coast: Coast) {
+  claim changes_only_land(old self, self, id) and @lands[id] == Land { ..old @lands[id], coast }
+
+  @lands[id].coast = coast
+}
 
 // Does nothing if the map is full.
 pub fn Study.add_land(edit self, coast: Coast, place: Keyframe) {
   require place.age <= @span
+  claim @entries() == Entries { ..old @entries(), lands: @lands }
+
+  // The harm to avoid: a species that's quietly moved, since its home is a position in this list.
+  claim every id, land in old @lands { @lands.get(id) == land }
 
   colors = List.filled_by(max_lands, color => LandId(color))
   color = colors.first_where(color => @lands.all(land => land.color != color)) else return
@@ -324,7 +354,8 @@ pub fn Study.add_land(edit self, coast: Coast, place: Keyframe) {
 
 // The species that lived there are left with no home.
 pub fn Study.remove_land(edit self, removed: LandId) {
-  claim @lands == (old @lands)[..removed] + (old @lands)[removed + 1..] and @span == old @span
+  claim @lands == (old @lands)[..removed] + (old @lands)[removed + 1..]
+  claim @entries() == Entries { ..old @entries(), lands: @lands, family: @family }
   claim @family.nodes.size == old @family.nodes.size
   claim every id, node in old @family.nodes {
     @family.nodes[id] == Node { ..node, home: @family.nodes[id].home }
