@@ -38,6 +38,9 @@ fn is_well_formed(nodes: [Node]) -> Bool {
 // Every family is made here, so every edit is checked against the rules.
 pub fn Family.of(take nodes: List<Node>) -> Family? {
   claim if result is some(family) { family.nodes == old nodes }
+  claim every family: Family {
+    if family.nodes == old nodes { result is not none }
+  }
 
   if nodes.is_empty() or not is_well_formed(nodes) { return none }
   for i in 1..nodes.size {
@@ -55,9 +58,16 @@ pub fn Family.forks(self) -> List<Size> { @ids().filter(id => not @nodes[id].is_
 
 pub fn Family.children(self, id: Size) -> List<Size> {
   claim every child in result { id < child < @nodes.size and @nodes[child].parent == id }
+  claim every child in 1..@nodes.size {
+    if @nodes[child].parent == id { result.has(child) }
+  }
 
   var found = List<Size>()
   for other in id + 1..@nodes.size {
+    invariant every child in id + 1..other {
+      if @nodes[child].parent == id { found.has(child) }
+    }
+
     if @nodes[other].parent == id { found.push(other) }
   }
 
@@ -263,12 +273,16 @@ pub fn Family.rehomed(self, choose: fn(Size, LandId?) -> LandId?) -> Family {
 // Adds a species, as the last node, that splits off halfway along the branch to `id`. If the branch
 // is too short for a new fork, it joins the one at its start. Returns none if the family is full.
 pub fn Family.with_relative(self, id: Size, name: Str, span: Age) -> Family? {
+  require not name.is_blank()
+  claim (result is none) == (@species_count() == max_species)
+
+  if @species_count() == max_species { return none }
   node = @nodes[id]
   start = if id == 0 { span + 1 } else { @nodes[node.parent].age }
   var nodes = copy @nodes
   if start - node.age < 2 {
     nodes.push(Node { name, parent: if id == 0 { 0 } else { node.parent }, home: node.home })
-    return Family.of(nodes)
+    return checked(nodes)
   }
 
   for edit other in nodes[id + 1..] {
@@ -278,13 +292,15 @@ pub fn Family.with_relative(self, id: Size, name: Str, span: Age) -> Family? {
   nodes[id].parent = id
   nodes.insert(id, Node { parent: node.parent, age: (start + node.age) / 2 })
   nodes.push(Node { name, parent: id, home: node.home })
-  Family.of(nodes)
+  checked(nodes)
 }
 
 // Removes a species, and its fork if that's left with one branch. Returns none for the last two.
 pub fn Family.without_species(self, id: Size) -> Family? {
   require id < @nodes.size and @nodes[id].is_species()
+  claim (result is none) == (@species_count() == 2)
 
+  if @species_count() == 2 { return none }
   fork = @nodes[id].parent
   var nodes = copy @nodes
   if @children(fork).filter(child => child != id) is [heir] {
@@ -296,7 +312,11 @@ pub fn Family.without_species(self, id: Size) -> Family? {
     remove_childless(edit nodes, id)
   }
 
-  Family.of(nodes)
+  checked(nodes)
+}
+
+fn checked(take nodes: List<Node>) -> Family {
+  Family.of(nodes) else panic("adding or removing a species keeps the rules")
 }
 
 fn remove_childless(edit nodes: List<Node>, id: Size) {

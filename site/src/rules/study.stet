@@ -345,9 +345,10 @@ pub fn Study.add_land(edit self, coast: Coast, place: Keyframe) {
   // The harm to avoid: a species that's quietly moved, since its home is a position in this list.
   claim every id, land in old @lands { @lands.get(id) == land }
 
-  colors = List.filled_by(max_lands, color => LandId(color))
-  color = colors.first_where(color => @lands.all(land => land.color != color)) else return
   if @lands.size == max_lands { return }
+  colors = List.filled_by(max_lands, color => LandId(color))
+  color = colors.first_where(color => @lands.all(land => land.color != color))
+    else panic("there's a color for each land")
   name = unused_name("Land", @lands.map(land => land.name))
   @lands.push(Land { name, color, coast, drift: Drift(place) })
 }

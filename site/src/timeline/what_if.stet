@@ -16,7 +16,10 @@ live fork = charted_fork()
 live stretches = sweep(@family, @fork, desk.eras)
 
 live age = desk.family.nodes[@fork].age
-live current = @stretches.find_where(stretch => @age <= stretch.oldest) else 0
+
+live current =
+  @stretches.find_where(stretch => @age <= stretch.oldest) else panic("the chart has every date")
+
 live most = max(@stretches.map(stretch => stretch.finding.crossings else 0).max() else 0, 1)
 
 // Until a node is chosen, it's the fork that the oldest crossing sets out from.
