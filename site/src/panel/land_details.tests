@@ -1,0 +1,64 @@
+import test_tabs { BrowserTab, css, open_tab }
+import ../helpers { open_study, verdict }
+import ../rules/fixtures { square, study_of }
+import ../rules/family { Family, Node }
+import ../rules/study { Entries, Study }
+
+with test_tabs
+
+fn press_at(tab: BrowserTab, land: Str, age: Int, button: Str) {
+  tab.click(css(".lane button", text: land))
+  tab.type("Time", "{age}")
+  tab.click(button)
+  tab.click("Done")
+}
+
+// The count, and then each row of the contacts and of the ancestors' homes.
+fn findings(tab: BrowserTab) -> List<Text> {
+  var found: List<Text> = [verdict(tab)]
+  for name in ["Contacts", "Ancestors"] {
+    tab.click(name)
+    found.append(tab.texts(css("tbody tr")))
+  }
+
+  found
+}
+
+test "a keyframe that's added to South America changes no contact, count or tie" {
+  tab = open_tab("/")
+  before = findings(tab)
+  expect before[0] == "3 sea crossings" and before.has("South America and Antarctica 140 to 25 Ma")
+  press_at(tab, "South America", 30, "Add a keyframe here")
+  expect findings(tab) == before
+  tab.reload()
+  expect findings(tab) == before
+
+  tab.click("Download")
+  file = tab.downloads()[0]
+  other = open_tab("/", browser: "colleague")
+  other.add_file(file.name, "application/json", file.body)
+  other.type(css("input[type=file]"), file.name)
+  expect other.count(css(`[data-lane="South America"] .keyframe`)) == 6
+  expect findings(other) == before
+
+  press_at(tab, "South America", 30, "Remove this keyframe")
+  expect findings(tab) == before
+}
+
+// At 54 Ma, the gap between the coasts is 3.4, which is just too wide.
+fn just_parted() -> Study {
+  nodes: List<Node> = [Node { age: 54 }, Node { name: "a", home: 0 }, Node { name: "b", home: 1 }]
+  study_of(Entries {
+    ..Study.blank(:continents).entries(),
+    lands: [square("West", 0, [(0, 400)]), square("East", 1, [(60, 500), (0, 534)])],
+    family: Family.of(nodes) else panic("two species make a family"),
+  })
+}
+
+test "a keyframe that's added just after two lands have parted doesn't save a crossing" {
+  tab = open_study(just_parted())
+  before = findings(tab)
+  expect before[..2] == ["1 sea crossing", "West and East 100 to 55 Ma"]
+  press_at(tab, "East", 54, "Add a keyframe here")
+  expect findings(tab) == before and tab.count(css(`[data-lane="East"] .keyframe`)) == 3
+}
