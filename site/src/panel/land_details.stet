@@ -67,9 +67,7 @@ view KeyframeButton(id: LandId) {
     playhead.pause()
     age = playhead.age
     if @is_on_keyframe { return desk.change(study => study.remove_keyframe(id, age)) }
-
-    keyframe = @drift.pose_at(F64(age)).keyframe(age)
-    desk.change(study => study.set_keyframe(id, keyframe))
+    desk.change(study => study.add_keyframe(id, age))
   }
 
   <button disabled={@is_on_keyframe and @drift.keyframes.size == 1} on.click={toggle()}>

@@ -119,6 +119,11 @@ pub fn Drift.pose_at(self, time: F64) -> Pose {
   }
 }
 
+// The two put a land in the very same place at every time.
+pub spec fn moves_alike(one: Drift, other: Drift) -> Bool {
+  every time: F64 { identical(one.pose_at(time), other.pose_at(time)) }
+}
+
 pub data Land is Json {
   name: Name,
   color: LandId,

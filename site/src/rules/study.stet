@@ -4,8 +4,9 @@ import ./ages { Age, Scale, is_between, max_age }
 import ./dating {
   changes_only, changes_only_land, changes_only_tree, is_set, keeps_other_keyframes,
 }
+import ./eras { Contact, is_contact }
 import ./family { Family, Node }
-import ./lands { Coast, Drift, Keyframe, Land, LandId, Name, max_lands }
+import ./lands { Coast, Drift, Keyframe, Land, LandId, Name, max_lands, moves_alike }
 
 pub const min_span = 10
 
@@ -241,6 +242,24 @@ pub fn Study.set_keyframe(edit self, id: LandId, keyframe: Keyframe) {
   claim keeps_other_keyframes(old @lands[id].drift, @lands[id].drift, keyframe.age)
 
   @lands[id].drift.set(keyframe)
+}
+
+// Gives a land a keyframe where it already is at this age.
+pub fn Study.add_keyframe(edit self, id: LandId, age: Age) {
+  require age <= @span and not @lands[id].drift.has(age)
+  claim changes_only(old self, self, :keyframe(id, 0)) and @lands[id].drift.has(age)
+  claim keeps_other_keyframes(old @lands[id].drift, @lands[id].drift, age)
+  claim moves_alike(old @lands[id].drift, @lands[id].drift)
+
+  // The harm to avoid: a contact that comes or goes at any step, and so changes a count or a tie.
+  claim every step: Age {
+    every pair: Contact {
+      is_contact(@lands, step, pair.first, pair.second)
+        == is_contact(old @lands, step, pair.first, pair.second)
+    }
+  }
+
+  @set_keyframe(id, @lands[id].drift.pose_at(F64(age)).keyframe(age))
 }
 
 pub fn Study.remove_keyframe(edit self, id: LandId, age: Age) {

@@ -1,4 +1,5 @@
-import ./fixtures { parted }
+import ./eras { survey }
+import ./fixtures { parted, square, study_of }
 
 const triangle: Coast = [(0, -20), (20, 20), (-20, 20)]
 
@@ -103,6 +104,40 @@ test "a sinking at the very start doesn't get younger when it's slid further bac
   study.set_span(30)
   study.slide_date(:sinking(0), 1)
   expect study.lands[0].sank == 30
+}
+
+test "keyframes that are added leave a land just where it was, in its file too" (
+  stops: List<(u8, u8, u8, i8)>,
+  added: List<u8>,
+) {
+  var study = parted(30, 20, [0, 1, 2])
+  for (age, x, y, turn) in stops {
+    study.set_keyframe(1, Keyframe { age: age % 41, x: Int(x), y: Int(y), turn: Int(turn) })
+  }
+
+  before = copy study.lands[1].drift
+  for age in added.map(pick => Int(pick) % 41) {
+    if not study.lands[1].drift.has(age) { study.add_keyframe(1, age) }
+  }
+
+  opened = Study.parse(json.encode(study)) else panic("its file opens")
+  for quarters in 0..=160 {
+    time = F64(quarters) / 4.0
+    expect opened.lands[1].drift.pose_at(time) == before.pose_at(time)
+  }
+}
+
+// At 5 Ma the gap between these corners is within 1e-13 of the widest that touches. So even the
+// last digit of a place matters, and splitting East's drift into two legs would change that.
+test "a keyframe that's added doesn't decide whether lands touch, however close the call" {
+  var west = square("West", 0, [(0, 450)], y: 200), east = square("East", 1, [(0, 553)], y: 300)
+  west.drift.set(Keyframe { age: 396, x: 582, y: 217 })
+  east.drift.set(Keyframe { age: 489, x: 716, y: 321 })
+  var study =
+    study_of(Entries { ..parted(30, 20, [0, 1, 0]).entries(), span: 500, lands: [west, east] })
+  before = survey(study.lands, 10)
+  study.add_keyframe(1, each(1..=10))
+  expect survey(study.lands, 10) == before
 }
 
 // There are few ages, so that dates often meet each other and the timeline's ends.
