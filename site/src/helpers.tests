@@ -60,6 +60,6 @@ pub fn drag_on_map(tab: BrowserTab, points: [(Int, Int)]) {
 }
 
 // A land's saved keyframes, each as its age, x, y and turn.
-pub fn keyframes_of(tab: BrowserTab, land: Int) -> List<(Int, Int, Int, Int)> {
+pub fn keyframes_of(tab: BrowserTab, land: Int) -> List<(Int, F64, F64, F64)> {
   saved_study(tab).lands[land].drift.keyframes.map(it => (Int(it.age), it.x, it.y, it.turn))
 }

@@ -1,4 +1,5 @@
 import random
+import ../examples/tracks { track }
 import ./fixtures { square }
 import ./lands { Coast, Corner, Drift, Keyframe }
 
@@ -24,8 +25,11 @@ test "lands that keep their gap always touch or never do, wherever they drift" (
   (across, down) = each((100 + gap, 0), (100 + gap, 37), (-61, 100 + gap))
   pair = [(0, 0, quarter_turns.0), (across, down, quarter_turns.1)].map(((x, y, quarters)) => {
     turn = 90 * (Int(quarters) % 9)
-    var drift = Drift(Keyframe { age: 0, x: 100 + x + Int(from.0), y: y + Int(from.1), turn })
-    drift.set(Keyframe { age: 13, x: 100 + x + 3 * Int(to.0), y: y + 2 * Int(to.1), turn })
+    drift = track([
+      (0, 100 + x + Int(from.0), y + Int(from.1), turn),
+      (13, 100 + x + 3 * Int(to.0), y + 2 * Int(to.1), turn),
+    ])
+
     Land { ..square("Square", 0, [(0, 0)]), drift }
   })
 
@@ -78,9 +82,9 @@ fn Comb.random(edit rng: random.Rng, bar_width: Int) -> Comb {
   lengths = List.filled_by(1 + rng.below(5), _ => bar_width * (1 + rng.below(5)))
   stops = List.filled_by(1 + rng.below(3), i => Keyframe {
     age: 8 * i + rng.below(8),
-    x: 420 + rng.below(160),
-    y: 320 + rng.below(160),
-    turn: rng.below(1441) - 720,
+    x: F64(420 + rng.below(160)),
+    y: F64(320 + rng.below(160)),
+    turn: F64(rng.below(1441) - 720),
   })
 
   Comb { bar_width, lengths, stops }
@@ -103,12 +107,12 @@ fn Comb.land(self, is_clockwise: Bool) -> Land {
 }
 
 // Adds up the share of each leg of the drift that lies between today and this age.
-fn Comb.part_at(self, age: Int, part: fn(Keyframe) -> Int) -> F64 {
-  var value = F64(part(@stops[0]))
+fn Comb.part_at(self, age: Int, part: fn(Keyframe) -> F64) -> F64 {
+  var value = part(@stops[0])
   for i in 1..@stops.size {
     (from, to) = (@stops[i - 1], @stops[i])
     steps = age.clamp(from.age, to.age) - from.age
-    value += F64((part(to) - part(from)) * steps) / F64(to.age - from.age)
+    value += (part(to) - part(from)) * F64(steps) / F64(to.age - from.age)
   }
 
   value

@@ -6,8 +6,8 @@ import ./study { Entries, Study }
 
 // A square that's 100 wide, and moves east or west. `track` gives its middle's x at some ages.
 pub fn square(name: Str, color: LandId, track: [(Age, Int)], y: Int = 400) -> Land {
-  var drift = Drift(Keyframe { age: track[0].0, x: track[0].1, y })
-  for (age, x) in track { drift.set(Keyframe { age, x, y }) }
+  var drift = Drift(Keyframe { age: track[0].0, x: F64(track[0].1), y: F64(y) })
+  for (age, x) in track { drift.set(Keyframe { age, x: F64(x), y: F64(y) }) }
   Land { name, color, coast: [(-50, -50), (50, -50), (50, 50), (-50, 50)], drift }
 }
 

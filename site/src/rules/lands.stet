@@ -21,33 +21,50 @@ pub type Offset = Int where -2000 <= it <= 2000
 pub type Corner = (Offset, Offset)
 pub type Coast = List<Corner> where 3 <= it.size <= max_corners, "must have 3 to 80 corners"
 
-pub data Keyframe is Json { age: Age, x: Int, y: Int, turn: Int = 0 }
+pub data Keyframe { age: Age, x: F64, y: F64, turn: F64 = 0.0 }
+  where 0.0 <= x <= F64(map_width)
+    and 0.0 <= y <= F64(map_height)
+    and -F64(max_turn) <= turn <= F64(max_turn)
+
+pub Keyframe is Json {
+  version = 2
+  fn upgrade(take old: KeyframeV1) -> Keyframe {
+    Keyframe { age: old.age, x: F64(old.x), y: F64(old.y), turn: F64(old.turn) }
+  }
+}
+
+// Earlier studies have their keyframes in whole units and degrees.
+data KeyframeV1 { age: Age, x: Int, y: Int, turn: Int = 0 }
   where 0 <= x <= map_width and 0 <= y <= map_height and -max_turn <= turn <= max_turn
+
+pub KeyframeV1 is Json
 
 // Where a land is at some time. `turn` is in degrees, clockwise.
 pub data Pose { center: Point, turn: F64 = 0.0 }
 
-pub fn Keyframe.pose(self) -> Pose {
-  Pose { center: Point { x: F64(@x), y: F64(@y) }, turn: F64(@turn) }
-}
+pub fn Keyframe.pose(self) -> Pose { Pose { center: Point { x: @x, y: @y }, turn: @turn } }
 
-// The nearest keyframe to this pose that keeps the land on the map.
+// For a land that's placed by hand: the nearest whole units and degrees that keep it on the map.
 pub fn Pose.keyframe(self, age: Age) -> Keyframe {
   Keyframe {
     age,
-    x: @center.x.round().to_int_clamped(0, map_width),
-    y: @center.y.round().to_int_clamped(0, map_height),
-    turn: @turn.round().to_int_clamped(-max_turn, max_turn),
+    x: F64(@center.x.round().to_int_clamped(0, map_width)),
+    y: F64(@center.y.round().to_int_clamped(0, map_height)),
+    turn: F64(@turn.round().to_int_clamped(-max_turn, max_turn)),
   }
 }
 
 pub fn Pose.place(self, local: Point) -> Point { @center + local.turned(@turn) }
 
 // A land's keyframes, from the youngest to the oldest.
-pub type Drift { pub readonly keyframes: List<Keyframe> }
-  claim @keyframes.size > 0, "needs a keyframe"
-  claim every i in 1..@keyframes.size { @keyframes[i - 1].age < @keyframes[i].age },
-    "must go from the youngest keyframe to the oldest"
+//
+// `idle` has the ages of those that were added where the land already was. They don't steer it
+// until the drift is next changed, since a leg that's split in two rounds differently, and a
+// contact can turn on the last digit.
+pub type Drift { pub readonly keyframes: List<Keyframe>, idle: Set<Age> = Set() }
+  claim @keyframes.size > 0
+  claim every i in 1..@keyframes.size { @keyframes[i - 1].age < @keyframes[i].age }
+  claim @idle.is_empty() or @keyframes.any(keyframe => not @idle.has(keyframe.age))
 
 pub Drift is Json
 
@@ -68,6 +85,40 @@ pub fn Drift.set(edit self, keyframe: Keyframe) {
   } else {
     @keyframes.insert(at, keyframe)
   }
+
+  @idle.clear()
+}
+
+// Adds a keyframe where the land already is.
+pub fn Drift.add(edit self, age: Age) {
+  require not @has(age)
+  claim @has(age) and moves_alike(old self, self)
+
+  pose = @pose_at(F64(age))
+  at = @keyframes.find_where(other => other.age > age) else @keyframes.size
+  @keyframes.insert(at, Keyframe { age, x: pose.center.x, y: pose.center.y, turn: pose.turn })
+  @idle.add(age)
+  proof steers_alike(old self, self, at)
+}
+
+// A keyframe that's put in as an idle one leaves the same ones steering.
+proof fn steers_alike(before: Drift, after: Drift, at: Size) {
+  spec was = before.keyframes
+  spec now = after.keyframes
+
+  require at <= was.size and at < now.size and identical(now, was[..at] + [now[at]] + was[at..])
+  require after.idle.has(now[at].age)
+  require every it in was { after.idle.has(it.age) == before.idle.has(it.age) }
+
+  claim identical(steering(now, after.idle), steering(was, before.idle))
+
+  (idle, was_idle) = (after.idle, before.idle)
+  filter_same(was, it => not idle.has(it.age), it => not was_idle.has(it.age))
+  filter_join(was[..at] + [now[at]], was[at..], it => not idle.has(it.age))
+  filter_join(was[..at], [now[at]], it => not idle.has(it.age))
+  filter_join(was[..at], was[at..], it => not idle.has(it.age))
+  filter_none([now[at]], it => not idle.has(it.age))
+  prove identical(was, was[..at] + was[at..])
 }
 
 // One keyframe has the nearest date to `wanted` that keeps it between its neighbors, and nothing
@@ -91,26 +142,36 @@ pub fn Drift.retime(edit self, index: Size, wanted: Age) {
   var age = wanted
   if index > 0 { age = max(age, @keyframes[index - 1].age + 1) }
   if index + 1 < @keyframes.size { age = min(age, @keyframes[index + 1].age - 1) }
+  if age == @keyframes[index].age { return }
   @keyframes[index] = Keyframe { ..@keyframes[index], age }
+  @idle.clear()
 }
 
 // The last keyframe stays, since a land has to be somewhere.
-pub fn Drift.remove(edit self, age: Int) {
+pub fn Drift.remove(edit self, age: Age) {
   claim every other: Keyframe {
     @keyframes.has(other)
       == ((old @keyframes).has(other) and (other.age != age or old @keyframes.size == 1))
   }
 
   at = @keyframes.find_where(keyframe => keyframe.age == age) else return
-  if @keyframes.size > 1 { _ = @keyframes.remove(at) }
+  if @keyframes.size == 1 { return }
+  _ = @keyframes.remove(at)
+  if not @idle.swap_remove(age) { @idle.clear() }
 }
 
 // A land moves steadily between its keyframes, and rests before the first and after the last.
-pub fn Drift.pose_at(self, time: F64) -> Pose {
-  next = @keyframes.find_where(keyframe => F64(keyframe.age) >= time)
-    else return @keyframes[@keyframes.size - 1].pose()
-  if next == 0 { return @keyframes[0].pose() }
-  (younger, older) = (@keyframes[next - 1], @keyframes[next])
+pub fn Drift.pose_at(self, time: F64) -> Pose { pose_along(steering(@keyframes, @idle), time) }
+
+fn steering(keyframes: [Keyframe], idle: Set<Age>) -> List<Keyframe> {
+  keyframes.filter(keyframe => not idle.has(keyframe.age))
+}
+
+fn pose_along(keyframes: [Keyframe], time: F64) -> Pose {
+  next = keyframes.find_where(keyframe => F64(keyframe.age) >= time)
+    else return keyframes[keyframes.size - 1].pose()
+  if next == 0 or F64(keyframes[next].age) == time { return keyframes[next].pose() }
+  (younger, older) = (keyframes[next - 1], keyframes[next])
   share = (time - F64(younger.age)) / F64(older.age - younger.age)
   (from, to) = (younger.pose(), older.pose())
   Pose {

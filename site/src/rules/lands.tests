@@ -1,3 +1,4 @@
+import json
 import ./fixtures { square }
 
 test "a land moves steadily between keyframes, and rests beyond them" {
@@ -20,6 +21,45 @@ test "a keyframe replaces one of the same age, and the last can't be removed" {
   drift.remove(20)
   drift.remove(10)
   expect drift.keyframes.map(keyframe => keyframe.x) == [150]
+}
+
+test "a keyframe that was added on the way holds the land there when the others change" {
+  var drift = square("Isle", 0, [(0, 100), (30, 200)]).drift
+  drift.add(10)
+  held = drift.pose_at(10.0)
+  match each(0..3) {
+    0 => drift.set(Keyframe { age: 0, x: 900, y: 10, turn: 45 })
+    1 => drift.retime(2, 90)
+    else => drift.remove(0)
+  }
+
+  expect drift.pose_at(10.0) == held and (held.center.x - 400.0 / 3.0).abs() < 1e-12
+}
+
+test "such a keyframe takes its place with it when it's moved in time" {
+  var drift = square("Isle", 0, [(0, 100), (30, 200)]).drift
+  drift.add(10)
+  held = drift.pose_at(10.0)
+  drift.retime(1, 20)
+  expect drift.pose_at(20.0) == held
+}
+
+test "removing such keyframes, in any order, gives the drift back as it was" {
+  before = square("Isle", 0, [(5, 100), (35, 200)]).drift
+  var drift = copy before
+  for age in [0, 12, 17, 40] { drift.add(age) }
+  for age in each([0, 12, 17, 40], [17, 40, 0, 12]) {
+    drift.remove(age)
+    for step in 0..=40 { expect drift.pose_at(F64(step)) == before.pose_at(F64(step)) }
+  }
+
+  expect drift == before
+}
+
+test "a saved drift is refused if none of its keyframes steers" {
+  text = json.encode(square("Isle", 0, [(5, 100)]).drift)
+  expect json.try_decode<Drift>(text) is not none
+  expect json.try_decode<Drift>(text.replace(`"idle":[]`, `"idle":[5]`)) is none
 }
 
 test "a land is dry from the step when it emerges, until the step when it sinks" {

@@ -37,7 +37,7 @@ pub type Study {
     every earlier in 0..later { @lands[earlier].name != @lands[later].name }
   }
 
-pub Study is Json
+pub Study is Json { is_saved = true }
 
 // The type's claims spell these two out for themselves, so that a slip here would be caught.
 fn fits_in(land: Land, span: Age) -> Bool {
@@ -259,7 +259,7 @@ pub fn Study.add_keyframe(edit self, id: LandId, age: Age) {
     }
   }
 
-  @set_keyframe(id, @lands[id].drift.pose_at(F64(age)).keyframe(age))
+  @lands[id].drift.add(age)
 }
 
 pub fn Study.remove_keyframe(edit self, id: LandId, age: Age) {

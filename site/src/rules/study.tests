@@ -51,6 +51,24 @@ test "a file is refused if a home or a date is out of range" {
   expect Study.parse(text.replace(`"span":40`, `"span":29`)) is none
 }
 
+test "a study from when keyframes were whole numbers opens as it was" {
+  text = `{"title":"Parted","note":"","scale":"continents","span":40,"lands":[`
+    + `{"name":"West","color":0,"coast":[[-50,-50],[50,-50],[50,50],[-50,50]],`
+    + `"drift":{"keyframes":[{"age":0,"x":200,"y":400}]}},`
+    + `{"name":"East","color":1,"coast":[[-50,-50],[50,-50],[50,50],[-50,50]],`
+    + `"drift":{"keyframes":[{"age":0,"x":500,"y":400,"turn":0},`
+    + `{"age":20,"x":300,"y":410,"turn":-35}]}},`
+    + `{"name":"Isle","color":2,"coast":[[-50,-50],[50,-50],[50,50],[-50,50]],`
+    + `"drift":{"keyframes":[{"age":0,"x":900,"y":400,"turn":0}]},"emerged":10}],`
+    + `"family":{"nodes":[{"name":"","parent":0,"age":30},{"name":"","parent":0,"age":20},`
+    + `{"name":"a","parent":1,"age":0,"home":0},{"name":"b","parent":1,"age":0,"home":1},`
+    + `{"name":"c","parent":0,"age":0,"home":2}]}}`
+
+  var study = parted(30, 20, [0, 1, 2])
+  study.set_keyframe(1, Keyframe { age: 20, x: 300, y: 410, turn: -35 })
+  expect Study.parse(text) == study and Study.restore(text) == study
+}
+
 // The text of `parted`, after its lands have been edited by hand.
 fn edited(change: fn(edit List<Land>)) -> Text {
   var entries = parted(12, 5, [0, 1, 2]).entries()
@@ -112,7 +130,7 @@ test "keyframes that are added leave a land just where it was, in its file too" 
 ) {
   var study = parted(30, 20, [0, 1, 2])
   for (age, x, y, turn) in stops {
-    study.set_keyframe(1, Keyframe { age: age % 41, x: Int(x), y: Int(y), turn: Int(turn) })
+    study.set_keyframe(1, Keyframe { age: age % 41, x: F64(x), y: F64(y), turn: F64(turn) })
   }
 
   before = copy study.lands[1].drift
@@ -148,6 +166,7 @@ type Edit =
   | set_date(u8, Mark)
   | slide_date(u8, i8)
   | set_keyframe(u8, Mark)
+  | toggle_keyframe(u8, Mark)
   | shorten
   | add_land
   | remove_land(u8)
@@ -188,6 +207,14 @@ test "no run of edits panics, moves a species by itself, or makes a file that wo
       :slide_date(pick, steps) => study.slide_date(picked(dates_of(study), pick), steps)
       :set_keyframe(pick, age) => if age <= study.span {
         study.set_keyframe(picked(land_ids, pick), Keyframe { age, x: 0, y: 0 })
+      }
+      :toggle_keyframe(pick, age) => {
+        land = picked(land_ids, pick)
+        if lands[land].drift.has(age) {
+          study.remove_keyframe(land, age)
+        } else if age <= study.span {
+          study.add_keyframe(land, age)
+        }
       }
       :shorten => study.set_span(study.shortest_span())
       :add_land => study.add_land(triangle, Keyframe { age: study.span, x: 0, y: 0 })
