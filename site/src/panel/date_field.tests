@@ -9,6 +9,8 @@ import ../rules/study { Entries }
 with test_tabs
 
 const emerges = "Emerges (Ma)"
+const sinks = "Sinks (Ma)"
+const splits = "Splits (Ma)"
 const handle = "Tenerife emerges"
 const tree = `((a[&home="Tenerife"]:14,b[&home="Tenerife"]:14):4,c[&home="Africa"]:18);`
 
@@ -150,24 +152,80 @@ test "a study in steps of a million years lengthens too, as far as 500 Ma" {
   expect tab.has_text(css(".toasts"), "older than the longest timeline (500 Ma)")
 }
 
-test "a typed fork or sinking stops short of the start, and doesn't lengthen the timeline" {
-  typed = each("11.6", "60")
+test "a sinking that's older than the start is kept, and one Undo takes back the lengthening too" {
   tab = with_emergence("")
-  enter(tab, "Sinks (Ma)", typed)
-  expect tab.value("Sinks (Ma)") == "9.9"
-  expect messages(tab) == ["The nearest date that fits is 9.9 Ma."]
-  tab.press_in("Date of Species 1 + Species 2", "enter")
-  enter(tab, "Splits (Ma)", typed)
-  expect tab.value("Splits (Ma)") == "10.0" and start(tab) == 100
-  expect messages(tab).has("The nearest date that fits is 10.0 Ma.")
+  enter(tab, sinks, "11.6")
+  expect tab.value(sinks) == "11.6" and start(tab) == 117 and tab.value("Time") == "116"
+  expect messages(tab) == ["The timeline was lengthened to start at 11.7 Ma."]
+  tab.click("Undo")
+  expect tab.value(sinks) == "" and tab.attribute(sinks, "placeholder") == "Never"
+  expect start(tab) == 100 and tab.is_disabled("Undo")
+  enter(tab, sinks, "20")
+  enter(tab, emerges, "30")
+  expect tab.value(sinks) == "20.0" and tab.value(emerges) == "30.0" and start(tab) == 300
+}
+
+test "a sinking is refused if the longest timeline has no step before it" {
+  tab = with_emergence("")
+  enter(tab, sinks, each("50", "49.96", "1e30"))
+  expect tab.value(sinks) == "" and start(tab) == 100 and tab.is_disabled("Undo")
+  expect messages(tab)
+    == ["The longest timeline starts at 50.0 Ma, so Tenerife can't sink before 49.9 Ma."]
+  enter(tab, sinks, "49.9")
+  expect tab.value(sinks) == "49.9" and start(tab) == 500
+}
+
+test "an emergence that isn't before the sinking is refused, and adds no step to Undo" {
+  tab = with_emergence("")
+  enter(tab, sinks, "8")
+  enter(tab, emerges, each("5", "8"))
+  expect tab.value(emerges) == "" and tab.attribute(emerges, "placeholder") == "Before the start"
+  expect messages(tab) == ["Tenerife sinks at 8.0 Ma, and has to emerge before that."]
+  expect tab.value("Time") == "80"
+  tab.click("Undo")
+  expect saved_study(tab) == canaries() and tab.is_disabled("Undo")
+}
+
+test "a sinking that isn't after the emergence is refused" {
+  tab = with_emergence("3")
+  enter(tab, sinks, each("3", "60"))
+  expect tab.value(sinks) == ""
+  expect messages(tab) == ["Tenerife emerges at 3.0 Ma, and can only sink after that."]
+  enter(tab, sinks, "2.9")
+  expect tab.value(sinks) == "2.9"
+}
+
+test "a fork is refused if there's no room below or above it, and otherwise lengthens the timeline" {
+  tab = open_tab("/")
+  forks = ["Fuscospora", "N. alessandrii + N. codonandra", "Nothofagus"].map(it => "Date of {it}")
+  tab.press_in(forks[0], "enter")
+  for typed in ["499", "2"] {
+    enter(tab, splits, typed)
+    expect tab.value(splits) == "44" and start(tab) == 140 and tab.is_disabled("Undo")
+  }
+
+  expect messages(tab) == [
+    "The longest timeline starts at 500 Ma, so Fuscospora can't split before 498 Ma.",
+    "Fuscospora needs room for its descendants, so it can't split after 3 Ma.",
+  ]
+
+  enter(tab, splits, "150")
+  expect forks.map(fork => date_of(tab, fork)) == ["150 Ma", "151 Ma", "152 Ma"]
+  expect start(tab) == 152 and verdict(tab) == "3 sea crossings"
+  expect messages(tab)[2..] == ["The timeline was lengthened to start at 152 Ma."]
+  tab.click("Undo")
+  expect forks.map(fork => date_of(tab, fork)) == ["44 Ma", "58 Ma", "68 Ma"]
+  expect start(tab) == 140 and tab.is_disabled("Undo")
 }
 
 test "the page says so when the root can't be as old as was typed, on the longest timeline too" {
   tab = with_emergence("50")
   tab.press_in("Date of Species 1 + Species 2", "enter")
-  enter(tab, "Splits (Ma)", "65")
-  expect tab.value("Splits (Ma)") == "50.0"
-  expect messages(tab).has("The nearest date that fits is 50.0 Ma.")
+  enter(tab, splits, "65")
+  expect tab.value(splits) == "5.0"
+  expect messages(tab).has(
+    "The longest timeline starts at 50.0 Ma, so Species 1 + Species 2 can't split before 50.0 Ma."
+  )
 }
 
 test "any typed date is kept, or else there's a message, and never both" {
@@ -175,8 +233,8 @@ test "any typed date is kept, or else there's a message, and never both" {
   var study = canaries()
   study.set_span(each(100, 500))
   tab = open_study(study)
-  field = each(emerges, "Sinks (Ma)", "Splits (Ma)")
-  tab.click(if field == "Splits (Ma)" { "Date of Species 1 + Species 2" } else { "Tenerife" })
+  field = each(emerges, sinks, splits)
+  tab.click(if field == splits { "Date of Species 1 + Species 2" } else { "Tenerife" })
   typed = Scale.islands.number(each(Mark.all).age)
   enter(tab, field, typed)
   objections = messages(tab).count(text => not text.starts_with("The timeline was lengthened"))
@@ -185,19 +243,20 @@ test "any typed date is kept, or else there's a message, and never both" {
 
 test "an emergence stays a step older than a sinking, even one at the very start" {
   tab = with_emergence("")
-  enter(tab, "Sinks (Ma)", "8")
+  enter(tab, sinks, "8")
   expect set_start(tab, "8")
   tab.press_in(handle, "right")
   expect tab.value(emerges) == "" and start(tab) == 80
   enter(tab, emerges, "5")
-  expect tab.value(emerges) == "8.1" and tab.value("Sinks (Ma)") == "8.0" and start(tab) == 81
-  expect messages(tab).has("The nearest date that fits is 8.1 Ma.")
+  expect tab.value(emerges) == "" and start(tab) == 80
+  enter(tab, emerges, "8.1")
+  expect tab.value(emerges) == "8.1" and tab.value(sinks) == "8.0" and start(tab) == 81
 }
 
 test "a land that emerges today can't be sunk, and the page says so" {
   tab = with_emergence("0")
-  enter(tab, "Sinks (Ma)", each("0", "3"))
-  expect tab.value(emerges) == "0.0" and tab.value("Sinks (Ma)") == ""
+  enter(tab, sinks, each("0", "3"))
+  expect tab.value(emerges) == "0.0" and tab.value(sinks) == ""
   expect messages(tab) == ["A land that emerges today can't have sunk."]
 }
 
@@ -235,8 +294,8 @@ test "in whatever order things are entered, a land keeps its dates, and nothing 
       }
       :sink(mark) => {
         // A field that's given what it already has doesn't change.
-        enter(tab, "Sinks (Ma)", "")
-        enter(tab, "Sinks (Ma)", scale.number(mark.age))
+        enter(tab, sinks, "")
+        enter(tab, sinks, scale.number(mark.age))
         sank = if emerged == 0 { none } else { min(mark.age, (emerged else span) - 1) }
       }
       :start_at(mark) => if set_start(tab, scale.number(mark.age)) { span = mark.age }

@@ -56,8 +56,9 @@ test "a typed date is kept within the rules, and nonsense is turned down" {
   tab = open_study(parted(30, 10, [0, 1, 0]))
   tab.press_in("Date of a + b", "enter")
   enter(tab, "Splits (Ma)", "900")
+  expect tab.value("Splits (Ma)") == "10" and tab.has_text(css(".toasts"), "can't split before 499")
+  enter(tab, "Splits (Ma)", "39")
   expect tab.value("Splits (Ma)") == "39" and date_of(tab, "Date of a + c") == "40 Ma"
-  expect tab.has_text(css(".toasts"), "The nearest date that fits is 39 Ma.")
   for nonsense in ["soon", "-3", "", "NaN"] {
     enter(tab, "Splits (Ma)", nonsense)
     expect tab.value("Splits (Ma)") == "39"
