@@ -7,7 +7,7 @@ import ../state/playhead
 
 // With `blank`, the field may be left empty, and that's what it then says. A date that's older
 // than the longest timeline is sent as `max_age + 1`.
-pub view DateField(label: Str, age: Age?, blank: Str? = none, on.enter: Int?) {
+pub view DateField(label: Str, age: Age?, blank: Str? = none, on.enter: Size?) {
   fn enter(text: Str) {
     if text.is_blank() and blank is not none { return on.enter(none) }
     millions = text.trim().replace(",", ".").to_float() else -1.0
@@ -34,9 +34,9 @@ pub view DateField(label: Str, age: Age?, blank: Str? = none, on.enter: Int?) {
 }
 
 // Moves a date and the playhead, and says so if the rules stopped it short or made room for it.
-pub fn set_date(date: Date, wanted: Int) {
+pub fn enter_date(date: Date, wanted: Size) {
   old_span = desk.span
-  desk.change(it => it.set_date(date, wanted))
+  desk.change(it => it.enter_date(date, wanted))
   kept = desk.study.age_of(date) else {
     if date is :sinking(_) {
       return toasts.show("A land that emerges today can't have sunk.")

@@ -228,17 +228,24 @@ test "the page says so when the root can't be as old as was typed, on the longes
   )
 }
 
-test "any typed date is kept, or else there's a message, and never both" {
+test "any typed date is kept, or else there's a message and no other date takes its place" {
   set_time_limit(120s)
   var study = canaries()
   study.set_span(each(100, 500))
   tab = open_study(study)
   field = each(emerges, sinks, splits)
   tab.click(if field == splits { "Date of Species 1 + Species 2" } else { "Tenerife" })
-  typed = Scale.islands.number(each(Mark.all).age)
+  (before, typed) = (tab.value(field), Scale.islands.number(each(Mark.all).age))
   enter(tab, field, typed)
-  objections = messages(tab).count(text => not text.starts_with("The timeline was lengthened"))
-  expect objections == if tab.value(field) == typed { 0 } else { 1 }
+  lengthenings = messages(tab).count(text => text.starts_with("The timeline was lengthened"))
+  objections = messages(tab).size - lengthenings
+  expect lengthenings == if start(tab) == study.span { 0 } else { 1 }
+  if tab.value(field) == typed {
+    expect objections == 0
+  } else {
+    expect objections == 1 and tab.value(field) == before
+    expect saved_study(tab) == study and tab.is_disabled("Undo")
+  }
 }
 
 test "an emergence stays a step older than a sinking, even one at the very start" {
@@ -285,7 +292,10 @@ test "in whatever order things are entered, a land keeps its dates, and nothing 
     match step {
       :emerge(mark) => {
         enter(tab, emerges, scale.number(mark.age))
-        emerged = if mark == :too_old { none } else { max(mark.age, (sank else -1) + 1) }
+        if mark.age > (sank else -1) {
+          emerged = if mark == :too_old { none } else { mark.age }
+        }
+
         span = max(span, emerged else 0)
       }
       :empty => {
@@ -296,7 +306,8 @@ test "in whatever order things are entered, a land keeps its dates, and nothing 
         // A field that's given what it already has doesn't change.
         enter(tab, sinks, "")
         enter(tab, sinks, scale.number(mark.age))
-        sank = if emerged == 0 { none } else { min(mark.age, (emerged else span) - 1) }
+        sank = if mark.age < (emerged else 500) { mark.age } else { none }
+        span = max(span, (sank else 0) + 1)
       }
       :start_at(mark) => if set_start(tab, scale.number(mark.age)) { span = mark.age }
       :paste(mark) => {

@@ -5,7 +5,7 @@ import ../map/sketching
 import ../rules/lands { LandId, Name }
 import ../state/desk
 import ../state/playhead
-import ./date_field { DateField, set_date }
+import ./date_field { DateField, enter_date }
 
 fn rename_land(id: LandId, typed: Str) {
   name = Name.of(typed.trim())
@@ -28,7 +28,7 @@ pub view LandDetails(id: LandId) {
       blank="Before the start"
       on.enter={
         if value is some(age) {
-          set_date(:emergence(id), age)
+          enter_date(:emergence(id), age)
         } else {
           desk.change(study => study.clear_emergence(id))
         }
@@ -40,7 +40,7 @@ pub view LandDetails(id: LandId) {
       blank="Never"
       on.enter={
         if value is some(age) {
-          set_date(:sinking(id), age)
+          enter_date(:sinking(id), age)
         } else {
           desk.change(study => study.clear_sinking(id))
         }

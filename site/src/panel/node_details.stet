@@ -5,7 +5,7 @@ import ../rules/family { max_species }
 import ../state/answer
 import ../state/desk
 import ../state/selection
-import ./date_field { DateField, set_date }
+import ./date_field { DateField, enter_date }
 
 fn rename_node(id: Size, typed: Str) {
   desk.change(study => if not study.rename_node(id, typed) {
@@ -55,7 +55,7 @@ pub view ForkDetails(id: Size) {
     <DateField
       label="Splits (Ma)"
       age={@node.age}
-      on.enter={if value is some(age) { set_date(:fork(id), age) }}
+      on.enter={if value is some(age) { enter_date(:fork(id), age) }}
     />
     <RelativeButton id={id}/>
   </div>

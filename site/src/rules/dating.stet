@@ -1,8 +1,45 @@
 // What it means to change one part of a study. These are the words that its claims use.
 import ./ages { Age, is_between, max_age }
-import ./family { is_redated }
+import ./family { Family, is_redated }
 import ./lands { Drift, Keyframe, Land, LandId, is_retimed }
 import ./study { Date, Entries, Study }
+
+// The date is just the one that was typed. The timeline is no longer than that needs, and nothing
+// else has changed but the forks that a fork pushes.
+pub spec fn is_entered(before: Study, after: Study, date: Date, wanted: Size) -> Bool {
+  (was, now) = (before.entries(), after.entries())
+  match date {
+    :fork(node) => now == Entries { ..was, family: now.family, span: now.span }
+      and is_redated(was.family, now.family, node, wanted, max_age)
+      and now.family.nodes[node].age == wanted
+      and now.span == max(was.span, now.family.root_age())
+    :emergence(id) => changes_only(before, after, date)
+      and if wanted <= max_age {
+        now.lands[id].emerged == wanted and now.span == max(was.span, wanted)
+      } else {
+        now.lands[id].emerged is none and now.span == was.span
+      }
+    :sinking(id) => now == Entries { ..was, lands: now.lands, span: now.span }
+      and keeps_other_lands(before, after, id)
+      and now.lands[id] == Land { ..was.lands[id], sank: now.lands[id].sank }
+      and now.lands[id].sank == wanted
+      and now.span == max(was.span, wanted + 1)
+    :keyframe(_, _) => false
+  }
+}
+
+// Even on the longest timeline, the land would have no step to be dry, or no dating of the tree
+// would have the fork there.
+pub spec fn is_impossible(study: Study, date: Date, wanted: Size) -> Bool {
+  match date {
+    :fork(node) => node < study.family.nodes.size and every other: Family {
+      if study.family.is_same_tree(other) { other.nodes[node].age != wanted }
+    }
+    :emergence(id) => id < study.lands.size and wanted <= (study.lands[id].sank else -1)
+    :sinking(id) => id < study.lands.size and wanted >= (study.lands[id].emerged else max_age)
+    :keyframe(_, _) => false
+  }
+}
 
 // The date is as near to `wanted` as the rules allow.
 pub spec fn is_set(before: Study, after: Study, date: Date, wanted: Int) -> Bool {

@@ -2,7 +2,8 @@
 import json { Json }
 import ./ages { Age, Scale, is_between, max_age }
 import ./dating {
-  changes_only, changes_only_land, changes_only_tree, is_set, keeps_other_keyframes,
+  changes_only, changes_only_land, changes_only_tree, is_entered, is_impossible, is_set,
+  keeps_other_keyframes,
 }
 import ./eras { Contact, is_contact }
 import ./family { Family, Node }
@@ -165,6 +166,29 @@ pub fn Study.age_of(self, date: Date) -> Age? {
   }
 }
 
+// Takes a date that's been typed. It's kept, and the timeline lengthens if it has to, or else it's
+// refused. But an emergence that's older than the longest timeline is before the start.
+pub fn Study.enter_date(edit self, date: Date, wanted: Size) {
+  require date is not :keyframe(_, _)
+  claim if fails {
+    identical(self, old self) and is_impossible(old self, date, wanted)
+  } else {
+    is_entered(old self, self, date, wanted)
+  }
+
+  // The harm to avoid: a date that's swapped for another, and so plants on land that had sunk, or
+  // hadn't yet risen.
+  claim fails or @age_of(date) == wanted or (date is :emergence(_) and wanted > max_age)
+  claim if succeeds {
+    every age: Age {
+      (if date is :emergence(id) and age > wanted { not @lands[id].is_dry(age) })
+        and (if date is :sinking(id) and age <= wanted { not @lands[id].is_dry(age) })
+    }
+  }
+
+  @set_date(date, wanted)
+}
+
 // Moves a date as near to `wanted` as the rules allow.
 pub fn Study.set_date(edit self, date: Date, wanted: Int) {
   claim changes_only(old self, self, date) and is_set(old self, self, date, wanted)
@@ -198,7 +222,7 @@ pub fn Study.slide_date(edit self, date: Date, steps: Int) {
   claim @span == old @span
   claim if steps != 0 { changes_only(old self, self, date) }
 
-  // It's as if the date had been typed, unless that would lengthen the timeline.
+  // It's as if the date had been set, unless that would lengthen the timeline.
   spec target = ((old self).age_of(date) else old @span) + steps
   claim if steps != 0 {
     if date is :emergence(id) and (target > @span or @lands[id].sank == @span) {
