@@ -42,6 +42,5 @@ fn why_stranded(lineage: Stranded) -> Text {
     return "{node.name} lives on {desk.lands[home].name}, which is under the sea today."
   }
 
-  when = if lineage.age == 0 { "today" } else { "at {desk.scale.label(lineage.age)}" }
-  "No land is above the sea {when}, so the family has nowhere to live."
+  "No land is above the sea {desk.scale.when(lineage.age)}, so the family has nowhere to live."
 }

@@ -1,7 +1,7 @@
 // A field for a date, in millions of years.
 import widgets/toasts
 import ../rules/ages { Age, max_age }
-import ../rules/study { Date }
+import ../rules/study { Date, Refusal }
 import ../state/desk
 import ../state/playhead
 
@@ -33,28 +33,41 @@ pub view DateField(label: Str, age: Age?, blank: Str? = none, on.enter: Size?) {
   </label>
 }
 
-// Moves a date and the playhead, and says so if the rules stopped it short or made room for it.
+// Sets a date and moves the playhead there, or says why not. It also says if it had to make room.
 pub fn enter_date(date: Date, wanted: Size) {
   old_span = desk.span
-  desk.change(it => it.enter_date(date, wanted))
-  kept = desk.study.age_of(date) else {
-    if date is :sinking(_) {
-      return toasts.show("A land that emerges today can't have sunk.")
-    }
+  desk.change(it => it.enter_date(date, wanted)) catch refusal {
+    return toasts.show(reason(date, refusal), kind: :warning)
+  }
 
-    playhead.go_to(desk.span)
+  playhead.go_to(wanted)
+  if wanted > max_age {
     longest = desk.scale.label(max_age)
-    return toasts.show(
+    toasts.show(
       "That's older than the longest timeline ({longest}), so the land emerges before the start."
     )
   }
 
-  playhead.go_to(kept)
-  if kept != wanted {
-    toasts.show("The nearest date that fits is {desk.scale.label(kept)}.")
-  }
-
   if desk.span > old_span {
     toasts.show("The timeline was lengthened to start at {desk.scale.label(desk.span)}.")
+  }
+}
+
+fn reason(date: Date, refusal: Refusal) -> Text {
+  (name, verb) = match date {
+    :fork(node) => (desk.family.title(node), "split")
+    :emergence(land) | :sinking(land) | :keyframe(land, _) => (Text(desk.lands[land].name), "sink")
+  }
+
+  scale = desk.scale
+  match refusal {
+    :sinks_at(age) => "{name} sinks {scale.when(age)}, and has to emerge before that."
+    :emerges_at(0) => "A land that emerges today can't have sunk."
+    :emerges_at(age) => "{name} emerges {scale.when(age)}, and can only sink after that."
+    :descendants(limit) => {
+      "{name} needs room for its descendants, so it can't split after {scale.label(limit)}."
+    }
+    :longest_timeline(limit) => "The longest timeline starts at {scale.label(max_age)}, "
+      + "so {name} can't {verb} before {scale.label(limit)}."
   }
 }

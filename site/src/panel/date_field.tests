@@ -54,6 +54,7 @@ fn answer(tab: BrowserTab) -> List<Text> {
 // The step at which the timeline starts.
 fn start(tab: BrowserTab) -> Int? { (try tab.attribute("Time", "max")).to_int() }
 
+// The newest comes first.
 fn messages(tab: BrowserTab) -> List<Text> {
   tab.texts(css(".toasts [data-kind]")).map(text => text.replace(" ×", ""))
 }
@@ -205,14 +206,14 @@ test "a fork is refused if there's no room below or above it, and otherwise leng
   }
 
   expect messages(tab) == [
-    "The longest timeline starts at 500 Ma, so Fuscospora can't split before 498 Ma.",
     "Fuscospora needs room for its descendants, so it can't split after 3 Ma.",
+    "The longest timeline starts at 500 Ma, so Fuscospora can't split before 498 Ma.",
   ]
 
   enter(tab, splits, "150")
   expect forks.map(fork => date_of(tab, fork)) == ["150 Ma", "151 Ma", "152 Ma"]
   expect start(tab) == 152 and verdict(tab) == "3 sea crossings"
-  expect messages(tab)[2..] == ["The timeline was lengthened to start at 152 Ma."]
+  expect messages(tab)[0] == "The timeline was lengthened to start at 152 Ma."
   tab.click("Undo")
   expect forks.map(fork => date_of(tab, fork)) == ["44 Ma", "58 Ma", "68 Ma"]
   expect start(tab) == 140 and tab.is_disabled("Undo")

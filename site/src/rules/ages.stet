@@ -27,6 +27,8 @@ pub fn Scale.label(self, age: Int) -> Text {
   if age == 0 { "today" } else { "{@number(age)} Ma" }
 }
 
+pub fn Scale.when(self, age: Int) -> Text { if age == 0 { "today" } else { "at {@label(age)}" } }
+
 pub fn Scale.range_label(self, oldest: Int, youngest: Int) -> Text {
   if oldest == youngest { return @label(oldest) }
   if youngest == 0 {
@@ -43,6 +45,7 @@ pub fn Scale.age_of(self, millions: F64) -> Age? {
 }
 
 expect Scale.continents.label(80) == "80 Ma" and Scale.islands.label(47) == "4.7 Ma"
+expect Scale.islands.when(47) == "at 4.7 Ma" and Scale.islands.when(0) == "today"
 expect Scale.islands.range_label(12, 0) == "1.2 Ma to today"
 expect Scale.continents.range_label(80, 35) == "80 to 35 Ma"
 expect Scale.islands.age_of(4.66) == 47 and Scale.continents.age_of(4.4) == 4

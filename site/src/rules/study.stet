@@ -166,10 +166,16 @@ pub fn Study.age_of(self, date: Date) -> Age? {
   }
 }
 
+// What's in the way of a typed date. A limit is the nearest date that would have done.
+pub type Refusal =
+  | sinks_at(Age)
+  | emerges_at(Age)
+  | descendants(limit: Int)
+  | longest_timeline(limit: Int)
+
 // Takes a date that's been typed. It's kept, and the timeline lengthens if it has to, or else it's
 // refused. But an emergence that's older than the longest timeline is before the start.
 pub fn Study.enter_date(edit self, date: Date, wanted: Size) {
-  require date is not :keyframe(_, _)
   claim if fails {
     identical(self, old self) and is_impossible(old self, date, wanted)
   } else {
@@ -186,10 +192,29 @@ pub fn Study.enter_date(edit self, date: Date, wanted: Size) {
     }
   }
 
-  @set_date(date, wanted)
+  match date {
+    :fork(node) => {
+      (youngest, oldest) = @family.date_limits(node, max_age)
+      if wanted < youngest { fail Refusal.descendants(youngest) }
+      if wanted > oldest { fail Refusal.longest_timeline(oldest) }
+      @family = @family.redated(node, wanted, max_age)
+      @span = max(@span, @family.root_age())
+    }
+    :emergence(id) => {
+      if @lands[id].sank is some(sank) and wanted <= sank { fail Refusal.sinks_at(sank) }
+      @set_emergence(id, wanted)
+    }
+    :sinking(id) => {
+      if @lands[id].emerged is some(rose) and wanted >= rose { fail Refusal.emerges_at(rose) }
+      if wanted >= max_age { fail Refusal.longest_timeline(max_age - 1) }
+      @lands[id].sank = wanted
+      @span = max(@span, wanted + 1)
+    }
+    :keyframe(_, _) => panic("a keyframe has no field for its date")
+  }
 }
 
-// Moves a date as near to `wanted` as the rules allow.
+// Moves a date as near to `wanted` as the rules allow, for a handle or the chart.
 pub fn Study.set_date(edit self, date: Date, wanted: Int) {
   claim changes_only(old self, self, date) and is_set(old self, self, date, wanted)
 

@@ -163,6 +163,7 @@ type Mark = Int where 0 <= it <= 12
 
 // Each u8 picks a land, a node or a date, from those that there are by then.
 type Edit =
+  | enter_date(u8, Mark)
   | set_date(u8, Mark)
   | slide_date(u8, i8)
   | set_keyframe(u8, Mark)
@@ -203,6 +204,10 @@ test "no run of edits panics, moves a species by itself, or makes a file that wo
     land_ids = List.filled_by(lands.size, id => id)
     species = study.family.species_of(0)
     match step {
+      :enter_date(pick, age) => {
+        date = picked(dates_of(study).filter(it => it is not :keyframe(_, _)), pick)
+        study.enter_date(date, age) catch _ { continue }
+      }
       :set_date(pick, age) => study.set_date(picked(dates_of(study), pick), age)
       :slide_date(pick, steps) => study.slide_date(picked(dates_of(study), pick), steps)
       :set_keyframe(pick, age) => if age <= study.span {

@@ -31,7 +31,8 @@ pub live can_undo = @history.can_undo()
 pub live can_redo = @history.can_redo()
 pub live is_dragging = @held_pointer is not none
 
-pub fn change(make_change: fn(edit Study)) {
+// A change that fails leaves the study and Undo as they were.
+pub fn change<E>(make_change: fn(edit Study) fails E) fails E {
   var changed = copy @settled
   make_change(edit changed)
   settle(changed)
