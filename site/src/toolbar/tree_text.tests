@@ -30,6 +30,26 @@ test "a tree with a mistake can't be used, and using one that's unchanged change
   expect tab.is_disabled("Undo")
 }
 
+test "a deep tree is refused if a species falls short of the present by more than half a step" {
+  tab = open_study(parted(30, 10, [0, 1, 2]))
+  tab.click("Paste a tree")
+  tab.type("Newick", "((a:1,b:1):395,c:400);")
+  expect tab.is_disabled("Use this tree")
+  expect tab.texts(css(".remarks"))
+    == ["Every species has to reach the present, but a is 4 million years short."]
+  tab.type("Newick", "((a:4.6,b:5):395,c:400);")
+  tab.click("Use this tree")
+  expect date_of(tab, "Date of a + c") == "400 Ma" and date_of(tab, "Date of a + b") == "5 Ma"
+}
+
+test "a fork keeps its date though both its species fall a little short" {
+  tab = open_study(parted(30, 10, [0, 1, 2]))
+  tab.click("Paste a tree")
+  tab.type("Newick", "((a:4.4,b:4.4):395.2,c:400);")
+  tab.click("Use this tree")
+  expect date_of(tab, "Date of a + b") == "5 Ma"
+}
+
 // A species has one home, so one that's on two lands is entered twice.
 test "species that share a name aren't moved to each other's homes by a pasted tree" {
   var study = parted(30, 10, [0, 1, 0])
