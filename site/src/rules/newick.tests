@@ -56,6 +56,50 @@ test "each mistake has its own reason" {
   expect refusal("(".repeat(5000)).contains("too many brackets")
 }
 
+// The tree's text, with each species' branch cut short by some hundredths of a step.
+fn cut_short(tree: Family, id: Size, scale: Scale, cuts: [Int]) -> Text {
+  node = tree.nodes[id]
+  hundredths = 100 * (tree.nodes[node.parent].age - node.age) - cuts[id]
+  length = (F64(hundredths) / F64(100 * scale.steps_per_million)).to_fixed(3)
+  if node.is_species() { return "n{id}:{length}" }
+  "({tree.children(id).map(child => cut_short(tree, child, scale, cuts)).join(",")})n{id}:{length}"
+}
+
+test "a tree of any depth keeps its dates, or is refused for a species that's over half a step short" (
+  seeds: List<u8>,
+  picks: List<u8>,
+  scale: Scale,
+) {
+  tree = grown(seeds, each(500, 20), 3)
+  most = each(50, 51)
+
+  // One species falls short by `most`, the next reaches the present, and the rest are in between.
+  species = tree.species_of(0)
+  worst = Int(picks.first() else 0) % species.size
+  var cuts = List.filled(tree.nodes.size, 0)
+  for i, id in species { cuts[id] = Int(picks.get(i) else 49) % 50 }
+  cuts[species[worst]] = most
+  cuts[species[(worst + 1) % species.size]] = 0
+
+  // Each fork but the root is made nearly half a step younger, and so keeps its nearest step.
+  for id in tree.forks()[1..] {
+    for child in tree.children(id) { cuts[child] += 49 }
+    cuts[id] -= 49
+  }
+
+  reading = read(cut_short(tree, 0, scale, cuts), atlas, scale) catch BadTree(bad) {
+    amount = if scale == :islands { "0.051" } else { "0.51" }
+    expect most == 51
+      and bad.reason.ends_with(" n{species[worst]} is {amount} million years short.")
+    return
+  }
+
+  expect most == 50 and reading.nudged == 0
+  for node in reading.family.nodes {
+    expect node.age == tree.nodes[node.name[1..].to_int() else panic("it's numbered")].age
+  }
+}
+
 test "a tree reads back as it was written" (seeds: List<u8>, name: Text, scale: Scale) {
   tree = grown(seeds, 60, 3)
   text = write(tree.renamed(tree.nodes.size - 1, name) else tree, atlas, scale)
