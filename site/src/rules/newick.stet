@@ -12,6 +12,12 @@ pub data Reading { family: Family, nudged: Int, unknown_homes: List<Text> }
 
 data Clade { name: Text, home: Text?, length: F64?, children: List<Clade> }
 
+// A species, and how many millions of years it is from the root.
+data Tip { name: Text, depth: F64 }
+
+// This is far more than rounding adds to a sum of lengths, and less than a day.
+const rounding = 1e-9
+
 const delimiters = ascii_set("()[],:; \t\r\n")
 
 // A comment can hold several notes, as in `[&rate=1,home=Africa]`.
@@ -25,12 +31,17 @@ pub fn read(text: Str, lands: [Land], scale: Scale) -> Reading {
     }
   }
 
+  // The present is as far from the root as the furthest species.
+  tips = root.tips(0.0)
+  present = tips.max_by(tip => tip.depth)?.depth else panic("a clade has a species")
   var builder = Builder { scale }
-  (shortest, longest) = builder.add(root, 0, lands)
-  if longest - shortest > max(longest / 100.0, 0.5 / F64(scale.steps_per_million)) {
+  builder.add(root, 0, present, lands)
+  shortest = tips.min_by(tip => tip.depth) else panic("a clade has a species")
+  shortfall = present - shortest.depth
+  if shortfall > 0.5 / F64(scale.steps_per_million) + rounding {
     fail BadTree {
-      reason: "Every species has to reach the present, but they're from {shortest.to_fixed(1)} to "
-        + "{longest.to_fixed(1)} million years from the root.",
+      reason: "Every species has to reach the present, but {shortest.name} is "
+        + "{to_the_year(shortfall)} million years short.",
     }
   }
 
@@ -38,6 +49,18 @@ pub fn read(text: Str, lands: [Land], scale: Scale) -> Reading {
     else fail BadTree { reason: "A tree needs from 2 to {max_species} species." }
   Reading { family, nudged: builder.nudged, unknown_homes: builder.unknown_homes }
 }
+
+// The clade's species, given that it's this far from the root.
+fn Clade.tips(self, depth: F64) -> List<Tip> {
+  if @children.is_empty() { return [Tip { name: @name, depth }] }
+  @children.flat_map(child => child.tips(depth + child.branch()))
+}
+
+fn Clade.branch(self) -> F64 {
+  @length else fail BadTree { reason: "Every branch needs a length, as in (a:5,b:5)." }
+}
+
+fn to_the_year(millions: F64) -> Text { "{(millions * 1e6).round() / 1e6}" }
 
 fn parse(text: Str) -> Clade {
   var input = scan.new(text)
@@ -135,32 +158,27 @@ type Builder {
   unknown_homes: List<Text> = [],
 }
 
-// Adds a clade's nodes, and returns the shortest and the longest way from it down to a species.
-fn Builder.add(edit self, clade: Clade, parent: Size, lands: [Land]) -> (F64, F64) {
+// Adds the nodes of a clade that splits this many millions of years ago.
+fn Builder.add(edit self, clade: Clade, parent: Size, millions: F64, lands: [Land]) {
   id = @nodes.size
   @nodes.push(Node { name: clade.name, parent })
   if clade.children.is_empty() {
     if clade.home is some(home) { @nodes[id].home = @find_home(home, lands) }
-    return (0.0, 0.0)
+    return
   }
 
-  var shortest = F64.infinity(), longest = 0.0, least_age = 0
+  var least_age = 0
   for child in clade.children {
-    length = child.length
-      else fail BadTree { reason: "Every branch needs a length, as in (a:5,b:5)." }
     child_id = @nodes.size
-    (short, long) = @add(child, id, lands)
-    (shortest, longest) = (min(shortest, short + length), max(longest, long + length))
+    @add(child, id, millions - child.branch(), lands)
     least_age = max(least_age, @nodes[child_id].age + 1)
   }
 
-  rounded = @scale.age_of(longest) else max_age + 1
+  rounded = @scale.age_of(millions + rounding) else max_age + 1
   if rounded < least_age { @nudged += 1 }
   @nodes[id].age = Age.of(max(rounded, least_age)) else fail BadTree {
     reason: "This study's timeline can't go back beyond {@scale.label(max_age)}.",
   }
-
-  (shortest, longest)
 }
 
 fn Builder.find_home(edit self, name: Str, lands: [Land]) -> LandId? {

@@ -11,7 +11,7 @@ fn refusal(text: Str) -> Text {
   "accepted"
 }
 
-test "dates are counted back from the species, in the study's steps" {
+test "dates are counted back from the present, in the study's steps" {
   text = "((N._fusca:2.04, 'it''s':2.04)Pair:3.5, c:5.54);"
   expect nodes_of(text) == ["@6<0", "Pair@2<0", "N. fusca@0<1", "it's@0<1", "c@0<0"]
   expect nodes_of(text, scale: :islands)[..2] == ["@55<0", "Pair@20<0"]
@@ -25,6 +25,11 @@ test "comments, support values and forks with one branch are passed over" {
 test "forks that round to the same date are kept in order, and counted" {
   reading = read("((a:0.2,b:0.2):0.1,c:0.3);", atlas, :continents)
   expect reading.family.nodes.map(node => Int(node.age)) == [2, 1, 0, 0, 0] and reading.nudged == 2
+}
+
+test "a fork that's just halfway between two steps gets the older, however its sums round" {
+  expect nodes_of("(((a:2.5,b:2.5):0.1,c:2.6):5.3,d:7.9);")[..3] == ["@8<0", "@4<0", "@3<1"]
+  expect nodes_of("((a:0.35,b:0.35):0.3,c:0.65);", scale: :islands)[..2] == ["@7<0", "@4<0"]
 }
 
 test "a home that isn't on the map is reported" {
@@ -49,7 +54,9 @@ test "each mistake has its own reason" {
   expect refusal("(a:5,:5)").contains("the name of a species")
   expect refusal("(a:5,b:-5)").contains("a length of 0 or more")
   expect refusal("(a,b);") == "Every branch needs a length, as in (a:5,b:5)."
-  expect refusal("(a:5,b:9);").contains("from 5.0 to 9.0 million years")
+  expect refusal("(a:5,b:9);").ends_with("but a is 4 million years short.")
+  expect refusal("(a:9,(b:2,c:1.25):5);").ends_with("but c is 2.75 million years short.")
+  expect refusal("((a:1e308,b:1):1e308,c:1);").contains("beyond 500 Ma")
   expect refusal("(a:501,b:501);").contains("beyond 500 Ma")
   expect refusal("a;") == "A tree needs from 2 to 40 species."
   expect refusal("({List.filled(41, "a:1").join(",")});") == "A tree needs from 2 to 40 species."
