@@ -3,9 +3,12 @@ import json
 import test_tabs { BrowserTab, css, open_blank_tab }
 import ./rules/study { Study }
 
-pub fn open_study(study: Study) -> BrowserTab {
+pub fn open_study(study: Study) -> BrowserTab { open_stored(json.encode(study)) }
+
+// Opens the page in a browser that has this text for its study.
+pub fn open_stored(text: Str) -> BrowserTab {
   tab = open_blank_tab()
-  tab.store(:local, "study", json.encode(study))
+  tab.store(:local, "study", text)
   tab.visit("/")
   tab
 }
@@ -46,6 +49,11 @@ pub fn point_at_age(tab: BrowserTab, age: Int, span: Int = 40) {
 }
 
 pub fn verdict(tab: BrowserTab) -> Text { tab.texts(css(".verdict h2")).join("") }
+
+// The newest comes first.
+pub fn messages(tab: BrowserTab) -> List<Text> {
+  tab.texts(css(".toasts [data-kind]")).map(text => text.replace(" ×", ""))
+}
 
 pub fn attribute_of(tab: BrowserTab, selector: Str, name: Str) -> Text {
   tab.attribute(css(selector), name) else panic("{selector} has no {name}")

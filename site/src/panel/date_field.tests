@@ -1,6 +1,6 @@
 import test_tabs { BrowserTab, css, open_tab }
 import ../helpers {
-  date_of, drag_on_map, enter, hold, open_study, point_at_age, saved_study, set_start, verdict,
+  date_of, drag_on_map, enter, hold, messages, open_study, point_at_age, saved_study, set_start, verdict,
 }
 import ../rules/ages { Scale }
 import ../rules/fixtures { canaries, study_of }
@@ -53,11 +53,6 @@ fn answer(tab: BrowserTab) -> List<Text> {
 
 // The step at which the timeline starts.
 fn start(tab: BrowserTab) -> Int? { (try tab.attribute("Time", "max")).to_int() }
-
-// The newest comes first.
-fn messages(tab: BrowserTab) -> List<Text> {
-  tab.texts(css(".toasts [data-kind]")).map(text => text.replace(" ×", ""))
-}
 
 test "an emergence that's older than the start is kept, and the timeline lengthens to it" {
   tab = with_emergence(each("11.6", "11.64", "11,56"))
