@@ -1,8 +1,9 @@
 import json
-import test_tabs { css, open_tab, wait }
-import ../helpers { messages, open_stored, open_study, verdict }
+import test_tabs { BrowserTab, css, open_tab, wait }
+import ../helpers { messages, open_stored, open_study }
 import ../rules/fixtures { parted, square }
 import ../rules/lands { Land }
+import ../rules/study { Entries }
 
 with test_tabs
 
@@ -38,4 +39,67 @@ test "there's no such message on a first visit, or with a sound study" {
   tab = if each(true, false) { open_tab("/") } else { open_study(parted(30, 10, [0, 1, 0])) }
   wait(1s)
   expect messages(tab).is_empty()
+}
+
+type Flaw = sound | sinks_early | never_dry | namesake | namesake_that_sinks_early
+type Arrival = at_opening | from_another_tab | in_a_file
+
+fn Land.with_flaw(self, flaw: Flaw) -> Land {
+  match flaw {
+    :sound => Land { ..self, emerged: 9, sank: 8 }
+    :sinks_early => Land { ..self, emerged: 9, sank: 9 }
+    :never_dry => Land { ..self, emerged: 0, sank: 0 }
+    :namesake => Land { ..self, name: "West" }
+    :namesake_that_sinks_early => Land { ..self, name: "West", emerged: 5, sank: 9 }
+  }
+}
+
+fn arrive(text: Str, arrival: Arrival) -> BrowserTab {
+  tab = if arrival == :at_opening { open_stored(text) } else { open_tab("/") }
+  if arrival == :from_another_tab { tab.store(:local, "study", text) }
+  if arrival == :in_a_file {
+    tab.add_file("old.json", "application/json", text.bytes)
+    tab.type(css("input[type=file]"), "old.json")
+  }
+
+  wait(1s)
+  tab
+}
+
+test "however a study arrives, the page names just those lands that it shows differently" {
+  set_time_limit(120s)
+  var written = parted(30, 10, [0, 0, 0]).entries()
+  for id in 1..3 {
+    written.lands[id] = written.lands[id].with_flaw(each(Flaw.all))
+  }
+
+  arrival = each(Arrival.all)
+  tab = arrive(json.encode(written), arrival)
+  said = messages(tab).join(" ")
+  if arrival == :in_a_file and said == "old.json isn't a study from this page." { return }
+
+  tab.click("Download")
+  shown = json.decode<Entries>(tab.downloads()[0].body)
+  expect said.is_empty() == (shown == written)
+  for id in 1..3 {
+    expect said.contains(shown.lands[id].name) == (shown.lands[id] != written.lands[id])
+  }
+
+  if arrival != :in_a_file { expect tab.stored(:local, "study") == json.encode(written) }
+}
+
+test "whatever makes the browser's study unreadable, the page says so, and doesn't erase it" {
+  sound = json.encode(parted(30, 10, [0, 1, 2]))
+  text = each(
+    "",
+    "null",
+    sound.first_bytes(sound.size - 1),
+    sound.replace(`"home":2`, `"home":3`),
+    sound.replace(`"span":40`, `"span":29`).replace("East", "West"),
+    sound.replace(`"stet_version":2`, `"stet_version":3`),
+  )
+
+  tab = arrive(text, each(Arrival.at_opening, Arrival.from_another_tab))
+  expect tab.is_visible("Study: Southern beeches") and messages(tab) == [unread]
+  expect tab.stored(:local, "study") == text
 }
