@@ -1,13 +1,18 @@
 // The study that's open. Every change comes through here, to be saved and to be a step for Undo.
 import storage
 import extra/undo
+import widgets/toasts
 import ../examples/examples
 import ../rules/eras { survey }
+import ../rules/mends { mends }
 import ../rules/study { Study }
 import ./typing
 
+const storage_key = "study"
+const saved_name = "The study that's saved in this browser"
+
 live saved = storage.slot(
-  "study",
+  storage_key,
   examples.beeches,
   from_text: Study.restore,
   on.outside_change: start_afresh(),
@@ -61,7 +66,34 @@ pub fn step_forward() {
 fn start_afresh() {
   abandon_drag()
   @history.clear()
+  report_saved_mends()
 }
+
+// Opening the page saves nothing, so what's stored stays as it is until the next change.
+task report_unreadable {
+  run while @saved.is_unreadable
+
+  warn(
+    "{saved_name} couldn't be read, so the example {examples.beeches.title} is shown in its place. "
+      + "Your first change will replace the saved one."
+  )
+}
+
+task report_at_opening { report_saved_mends() }
+
+fn report_saved_mends() {
+  text = Storage.get(:local, storage_key) else return
+  if Study.restore(text) is some(restored) { report_mends(saved_name, text, restored) }
+}
+
+// Says what had to be changed to open `text` as this study, if anything did.
+pub fn report_mends(subject: Str, text: Str, opened: Study) {
+  changes = mends(text, opened)
+  if not changes.is_empty() { warn("{subject} was mended. {changes.join(" ")}") }
+}
+
+// It stays until it's dismissed, since nobody is expecting it.
+fn warn(text: Str) { toasts.show(text, kind: :warning, duration: 0s) }
 
 // It's false for any button but the main one, and while another finger is dragging.
 pub fn can_drag(event: PointerEvent) -> Bool {

@@ -48,10 +48,12 @@ pub action open(next: Study) {
 pub action open_file(file: File) {
   queue if running
 
-  text = if Files.size(file) > max_file_bytes { none } else { await Files.read_text(file) }
-  opened = Study.parse(text else "")
+  text = if Files.size(file) > max_file_bytes { "" } else { await Files.read_text(file) else "" }
+  opened = Study.parse(text)
     else return toasts.show("{Files.name(file)} isn't a study from this page.", kind: :error)
-  if await replace_study(opened) { @filed = opened }
+  if not await replace_study(opened) { return }
+  @filed = opened
+  desk.report_mends(Files.name(file), text, opened)
 }
 
 pub fn download() {
