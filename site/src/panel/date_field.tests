@@ -1,6 +1,7 @@
 import test_tabs { BrowserTab, css, open_tab }
 import ../helpers {
-  date_of, drag_on_map, enter, hold, messages, open_study, point_at_age, saved_study, set_start, verdict,
+  date_of, drag_on_map, enter, hold, messages, open_study, point_at_age, saved_study, set_start,
+  verdict,
 }
 import ../rules/ages { Scale }
 import ../rules/fixtures { canaries, study_of }

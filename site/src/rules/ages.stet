@@ -27,7 +27,9 @@ pub fn Scale.label(self, age: Int) -> Text {
   if age == 0 { "today" } else { "{@number(age)} Ma" }
 }
 
-pub fn Scale.when(self, age: Int) -> Text { if age == 0 { "today" } else { "at {@label(age)}" } }
+pub fn Scale.when(self, age: Int) -> Text {
+  if age == 0 { "today" } else { "at {@label(age)}" }
+}
 
 pub fn Scale.range_label(self, oldest: Int, youngest: Int) -> Text {
   if oldest == youngest { return @label(oldest) }

@@ -8,7 +8,10 @@ pub fn mends(text: Str, study: Study) -> List<Text> {
   var found = List<Text>()
   for id, land in study.lands {
     was = written.lands[id]
-    if land.name != was.name { found.push("Another land called {was.name} is now {land.name}.") }
+    if land.name != was.name {
+      found.push("Another land called {was.name} is now {land.name}.")
+    }
+
     if land.sank is none and was.sank is some(sank) and was.emerged is some(emerged) {
       (sinks, emerges) = (study.scale.when(sank), study.scale.when(emerged))
       found.push("{land.name} no longer sinks {sinks}, since it emerges {emerges}.")
