@@ -10,6 +10,17 @@ pub spec fn is_between(age: Int, one_end: Int, other_end: Int) -> Bool {
   one_end <= age <= other_end or one_end >= age >= other_end
 }
 
+// The dates that a fork may plausibly have. It includes both ends.
+pub data Range is Json { oldest: Age, youngest: Age } where youngest <= oldest
+
+pub fn Range.between(one_end: Age, other_end: Age) -> Range {
+  claim every age: Int { result.has(age) == is_between(age, one_end, other_end) }
+
+  Range { oldest: max(one_end, other_end), youngest: min(one_end, other_end) }
+}
+
+pub fn Range.has(self, age: Int) -> Bool { @youngest <= age <= @oldest }
+
 // How long a step is. Continents drift for far longer than volcanic islands last.
 pub table Scale | steps_per_million: Int | places: Int {
   continents    | 1                      | 0

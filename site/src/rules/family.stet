@@ -1,23 +1,32 @@
 // A dated family tree. Its tips are living species, and each fork is their common ancestor.
 import json { Json }
-import ./ages { Age, is_between }
+import ./ages { Age, Range, is_between }
 import ./lands { LandId }
 
 pub const max_species = 40
 
 // A node whose age is 0 is a species, and any other is a fork. `parent` is a position in the
 // family's list, and is 0 for the root.
-pub data Node is Json { name: Text = "", parent: Size = 0, age: Age = 0, home: LandId? = none }
+pub data Node is Json {
+  name: Text = "",
+  parent: Size = 0,
+  age: Age = 0,
+  home: LandId? = none,
+  range: Range? = none,
+}
 
 pub fn Node.is_species(self) -> Bool { @age == 0 }
 
 // The root comes first, and every other node comes after its parent.
 pub type Family { pub readonly nodes: List<Node> }
-  claim @nodes.size > 0, "has no species"
-  claim every i in 1..@nodes.size { @nodes[i].parent < i }, "must list a parent before its children"
-  claim every i in 1..@nodes.size { @nodes[@nodes[i].parent].age > @nodes[i].age },
-    "has an ancestor that isn't older than its descendant"
-  claim is_well_formed(@nodes), "must have 2 to 40 named species, and two branches at each fork"
+  claim @nodes.size > 0
+  claim every i in 1..@nodes.size { @nodes[i].parent < i }
+  // An ancestor is older than its descendants.
+  claim every i in 1..@nodes.size { @nodes[@nodes[i].parent].age > @nodes[i].age }
+  // There are 2 to 40 named species, and two or more branches at each fork.
+  claim is_well_formed(@nodes)
+  // Only a fork has a range.
+  claim every node in @nodes { node.age > 0 or node.range is none }
 
 pub Family is Json
 
@@ -43,6 +52,7 @@ pub fn Family.of(take nodes: List<Node>) -> Family? {
   }
 
   if nodes.is_empty() or not is_well_formed(nodes) { return none }
+  if nodes.any(node => node.is_species() and node.range is not none) { return none }
   for i in 1..nodes.size {
     if nodes[i].parent >= i or nodes[nodes[i].parent].age <= nodes[i].age { return none }
   }
@@ -52,6 +62,16 @@ pub fn Family.of(take nodes: List<Node>) -> Family? {
 
 pub fn Family.root_age(self) -> Age { @nodes[0].age }
 pub fn Family.species_count(self) -> Size { @nodes.count(node => node.is_species()) }
+
+// How far back a timeline has to go, to hold the root and every range.
+pub fn Family.reach(self) -> Age {
+  claim every span: Age {
+    (span >= result)
+      == (span >= @root_age() and every node in @nodes { (node.range?.oldest else 0) <= span })
+  }
+
+  max(@root_age(), @nodes.map(node => node.range?.oldest else 0).max() else 0)
+}
 
 pub fn Family.ids(self) -> List<Size> { List.filled_by(@nodes.size, id => id) }
 pub fn Family.forks(self) -> List<Size> { @ids().filter(id => not @nodes[id].is_species()) }
@@ -137,7 +157,7 @@ pub fn Family.is_scattered(self, name: Str) -> Bool {
   namesakes.any(node => node.home != namesakes[0].home)
 }
 
-// It's the same tree, with the same names and homes, though its dates may differ.
+// It's the same tree, with the same names, homes and ranges, though its dates may differ.
 pub spec fn Family.is_same_tree(self, other: Family) -> Bool {
   @nodes.size == other.nodes.size
     and every id, node in @nodes { other.nodes[id] == Node { ..node, age: other.nodes[id].age } }
@@ -258,6 +278,14 @@ pub fn Family.renamed(self, id: Size, name: Str) -> Family? {
   var nodes = copy @nodes
   nodes[id].name = name.trim()
   Family.of(nodes)
+}
+
+pub fn Family.with_range(self, fork: Size, range: Range?) -> Family {
+  require fork < @nodes.size and not @nodes[fork].is_species()
+
+  var nodes = copy @nodes
+  nodes[fork].range = range
+  Family.of(nodes) else panic("a fork may have any range")
 }
 
 // Gives each species the home that `choose` picks, from its position and its present home.

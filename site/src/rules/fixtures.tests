@@ -1,5 +1,5 @@
 // Small made-up worlds, for the tests of the rules and of the page.
-import ./ages { Age }
+import ./ages { Age, Range }
 import ./family { Family, Node }
 import ./lands { Drift, Keyframe, Land, LandId }
 import ./study { Entries, Study }
@@ -51,6 +51,33 @@ pub fn parted(root_age: Age, fork_age: Age, homes: [LandId]) -> Study {
     lands,
     family: trio(root_age, fork_age, homes),
   })
+}
+
+// West and East touch from 100 to 55. The nodes are Root at 70, X at 50, a, b, Y at 45, c and d.
+pub fn pair() -> Study {
+  lands: List<Land> = [square("West", 0, [(0, 200)]), square("East", 1, [(55, 300), (0, 850)])]
+  nodes: List<Node> = [
+    Node { name: "Root", age: 70 },
+    Node { name: "X", age: 50 },
+    Node { name: "a", parent: 1, home: 0 },
+    Node { name: "b", parent: 1, home: 1 },
+    Node { name: "Y", age: 45 },
+    Node { name: "c", parent: 4, home: 0 },
+    Node { name: "d", parent: 4, home: 1 },
+  ]
+  family = Family.of(nodes) else panic("it's a tree")
+  study_of(Entries { title: "Pair", scale: :continents, span: 100, lands, family })
+}
+
+// Gives each fork that's named the range from one date to another.
+pub fn ranged(take study: Study, ranges: [(Str, Age, Age)]) -> Study {
+  for (title, oldest, youngest) in ranges {
+    fork = study.family.forks().first_where(id => study.family.title(id) == title)
+      else panic("no fork is called {title}")
+    study.set_range(fork, Range { oldest, youngest })
+  }
+
+  study
 }
 
 // A new study of islands, whose timeline starts at 10.0 Ma, with two lands that never touch.

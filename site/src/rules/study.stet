@@ -1,6 +1,6 @@
 // All that a researcher has entered. It's one value, so that it can be saved, undone and shared.
 import json { Json }
-import ./ages { Age, Scale, is_between, max_age }
+import ./ages { Age, Range, Scale, is_between, max_age }
 import ./dating {
   changes_only, changes_only_land, changes_only_tree, is_entered, is_impossible, is_set,
   keeps_other_keyframes,
@@ -26,6 +26,7 @@ pub type Study {
   claim every node in @family.nodes { (node.home else -1) < @lands.size }
   // Every date fits the timeline.
   claim @family.root_age() <= @span
+  claim every node in @family.nodes { (node.range?.oldest else 0) <= @span }
   claim every land in @lands {
     (land.emerged else 0) <= @span and (land.sank else 0) <= @span
   }
@@ -75,7 +76,7 @@ pub fn Study.of(take entries: Entries) -> Study? {
   }
 
   Entries { title, note, scale, span, lands, family } = take entries
-  if lands.size > max_lands or span < max(min_span, family.root_age()) { return none }
+  if lands.size > max_lands or span < max(min_span, family.reach()) { return none }
   if family.nodes.any(node => (node.home else -1) >= lands.size) { return none }
   for id, land in lands {
     if not fits_in(land, span) or not emerges_first(land) { return none }
@@ -121,11 +122,10 @@ pub fn Study.blank(scale: Scale) -> Study {
 pub fn Study.shortest_span(self) -> Age {
   claim every span: Age {
     (span >= result)
-      == (span >= max(min_span, @family.root_age())
-        and every land in @lands { fits_in(land, span) })
+      == (span >= max(min_span, @family.reach()) and every land in @lands { fits_in(land, span) })
   }
 
-  max(max(min_span, @family.root_age()), @lands.map(oldest_date).max() else 0)
+  max(max(min_span, @family.reach()), @lands.map(oldest_date).max() else 0)
 }
 
 fn oldest_date(land: Land) -> Age {
@@ -271,6 +271,20 @@ pub fn Study.slide_date(edit self, date: Date, steps: Int) {
   }
 }
 
+// Gives a fork a range, or none. The timeline lengthens if it has to.
+pub fn Study.set_range(edit self, fork: Size, range: Range?) {
+  require fork < @family.nodes.size and not @family.nodes[fork].is_species()
+  claim @entries() == Entries { ..old @entries(), family: @family, span: @span }
+  claim @span == max(old @span, range?.oldest else 0)
+  claim @family.nodes.size == old @family.nodes.size
+  claim every id, node in old @family.nodes {
+    @family.nodes[id] == if id == fork { Node { ..node, range } } else { node }
+  }
+
+  @family = @family.with_range(fork, range)
+  @span = max(@span, range?.oldest else 0)
+}
+
 // The land is then there from before the start.
 pub fn Study.clear_emergence(edit self, id: LandId) {
   claim changes_only(old self, self, :emergence(id))
@@ -334,7 +348,7 @@ pub fn Study.set_home(edit self, species: Size, home: LandId?) {
 pub fn Study.replace_family(edit self, next: Family) {
   require next.nodes.all(node => (node.home else -1) < @lands.size)
   claim @entries() == Entries { ..old @entries(), family: @family, span: @span }
-  claim @span == max(old @span, next.root_age()) and @family.nodes.size == next.nodes.size
+  claim @span == max(old @span, next.reach()) and @family.nodes.size == next.nodes.size
   claim every id, node in next.nodes {
     @family.nodes[id] == Node { ..node, home: @family.nodes[id].home }
       and (node.home is none or @family.nodes[id].home == node.home)
@@ -354,7 +368,7 @@ pub fn Study.replace_family(edit self, next: Family) {
     if home is not none { home } else { @family.home_of(next.nodes[id].name) }
   })
 
-  @span = max(@span, housed.root_age())
+  @span = max(@span, next.reach())
   @family = housed
 }
 

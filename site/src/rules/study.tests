@@ -1,5 +1,5 @@
 import ./eras { survey }
-import ./fixtures { parted, square, study_of }
+import ./fixtures { pair, parted, ranged, square, study_of }
 
 const triangle: Coast = [(0, -20), (20, 20), (-20, 20)]
 
@@ -158,6 +158,21 @@ test "a keyframe that's added doesn't decide whether lands touch, however close 
   expect survey(study.lands, 10) == before
 }
 
+test "a range lengthens the timeline, which then can't be shortened past it" {
+  var study = ranged(pair(), [("Y", 120, 60)])
+  expect study.span == 120 and study.shortest_span() == 120 and study.age_of(:fork(4)) == 45
+  study.set_range(4, none)
+  expect study.span == 120 and study.shortest_span() == 70 and study.family == pair().family
+}
+
+test "a file is refused if a range is backward, off the timeline or a species'" {
+  text = json.encode(ranged(pair(), [("X", 100, 40)]))
+  expect Study.parse(text)?.family.nodes[1].range == Range { oldest: 100, youngest: 40 }
+  expect Study.parse(text.replace(`"oldest":100`, each(`"oldest":39`, `"oldest":101`))) is none
+  expect Study.parse(text.replace(`"name":"a"`, `"name":"a","range":{"oldest":0,"youngest":0}`))
+    is none
+}
+
 // There are few ages, so that dates often meet each other and the timeline's ends.
 type Mark = Int where 0 <= it <= 12
 
@@ -168,6 +183,8 @@ type Edit =
   | slide_date(u8, i8)
   | set_keyframe(u8, Mark)
   | toggle_keyframe(u8, Mark)
+  | set_range(u8, Mark, Mark)
+  | clear_range(u8)
   | shorten
   | add_land
   | remove_land(u8)
@@ -193,13 +210,18 @@ fn homes_of(study: Study) -> Map<Text, Text?> {
   Map.of(species, node => (node.name, node.home.map(home => Text(study.lands[home].name))))
 }
 
-test "no run of edits panics, moves a species by itself, or makes a file that won't open" (
+// The ranges, by the names of their forks.
+fn ranges_of(study: Study) -> Map<Text, Range?> {
+  Map.of(study.family.nodes.filter(node => node.range is not none), node => (node.name, node.range))
+}
+
+test "no run of edits panics, moves a species or a range by itself, or makes a file that won't open" (
   edits: List<Edit>,
 ) {
   var study = parted(10, 5, [0, 1, 2])
   study.remove_keyframe(1, 20)
-  var homes = homes_of(study)
-  for step in edits {
+  var homes = homes_of(study), ranges = ranges_of(study)
+  for turn, step in edits {
     (nodes, lands) = (copy study.family.nodes, copy study.lands)
     land_ids = List.filled_by(lands.size, id => id)
     species = study.family.species_of(0)
@@ -220,6 +242,18 @@ test "no run of edits panics, moves a species by itself, or makes a file that wo
         } else if age <= study.span {
           study.add_keyframe(land, age)
         }
+      }
+      :set_range(pick, one_end, other_end) => {
+        (fork, range) = (picked(study.family.forks(), pick), Range.between(one_end, other_end))
+        expect study.rename_node(fork, "Fork {turn}")
+        study.set_range(fork, range)
+        ranges["Fork {turn}"] = range
+        _ = ranges.swap_remove(nodes[fork].name)
+      }
+      :clear_range(pick) => {
+        fork = picked(study.family.forks(), pick)
+        study.set_range(fork, none)
+        _ = ranges.swap_remove(nodes[fork].name)
       }
       :shorten => study.set_span(study.shortest_span())
       :add_land => study.add_land(triangle, Keyframe { age: study.span, x: 0, y: 0 })
@@ -243,12 +277,16 @@ test "no run of edits panics, moves a species by itself, or makes a file that wo
       }
       :remove_species(pick) => {
         id = picked(species, pick)
+        is_fork_lost = study.family.children(nodes[id].parent).size == 2
         study.remove_species(id)
-        if species.size > 2 { _ = homes.swap_remove(nodes[id].name) }
+        if species.size > 2 {
+          _ = homes.swap_remove(nodes[id].name)
+          if is_fork_lost { _ = ranges.swap_remove(nodes[nodes[id].parent].name) }
+        }
       }
     }
 
-    expect homes_of(study) == homes
+    expect homes_of(study) == homes and ranges_of(study) == ranges
     text = json.encode(study)
     expect Study.parse(text) == study and Study.restore(text) == study
   }
