@@ -22,6 +22,19 @@ pub fn enter(tab: BrowserTab, field: Str, text: Str) {
   tab.press("enter")
 }
 
+pub fn choose_fork(tab: BrowserTab, title: Str) { tab.press_in("Date of {title}", "enter") }
+
+pub fn give_range(tab: BrowserTab, title: Str, text: Str) {
+  choose_fork(tab, title)
+  enter(tab, "Range (Ma)", text)
+}
+
+// What's in the field for this fork's range.
+pub fn range_of(tab: BrowserTab, title: Str) -> Text {
+  choose_fork(tab, title)
+  tab.value("Range (Ma)")
+}
+
 // Asks for another start in the study's settings. Returns false if they refuse it.
 pub fn set_start(tab: BrowserTab, millions: Str) -> Bool {
   tab.click(css(".study"))

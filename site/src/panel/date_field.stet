@@ -1,6 +1,6 @@
-// A field for a date, in millions of years.
+// The fields for a date and for a fork's range, in millions of years.
 import widgets/toasts
-import ../rules/ages { Age, max_age }
+import ../rules/ages { Age, Range, max_age }
 import ../rules/study { Date, Refusal }
 import ../state/desk
 import ../state/playhead
@@ -10,15 +10,12 @@ import ../state/playhead
 pub view DateField(label: Str, age: Age?, blank: Str? = none, on.enter: Size?) {
   fn enter(text: Str) {
     if text.is_blank() and blank is not none { return on.enter(none) }
-    millions = text.trim().replace(",", ".").to_float() else -1.0
-    if not (millions >= 0.0) {
-      return toasts.show(
-        "Enter a number of millions of years, such as {desk.scale.number(25)}.",
-        kind: :warning,
-      )
-    }
+    wanted = desk.scale.read_date(text) else return toasts.show(
+      "Enter a number of millions of years, such as {desk.scale.number(25)}.",
+      kind: :warning,
+    )
 
-    on.enter(desk.scale.age_of(millions) else (max_age + 1))
+    on.enter(wanted)
   }
 
   <label>
@@ -48,6 +45,10 @@ pub fn enter_date(date: Date, wanted: Size) {
     )
   }
 
+  report_lengthening(old_span)
+}
+
+fn report_lengthening(old_span: Age) {
   if desk.span > old_span {
     toasts.show("The timeline was lengthened to start at {desk.scale.label(desk.span)}.")
   }
@@ -70,4 +71,39 @@ fn reason(date: Date, refusal: Refusal) -> Text {
     :longest_timeline(limit) => "The longest timeline starts at {scale.label(max_age)}, "
       + "so {name} can't {verb} before {scale.label(limit)}."
   }
+}
+
+pub view RangeField(fork: Size) {
+  <label>
+    "Range (Ma)"
+    <input
+      autocomplete="off"
+      placeholder="None"
+      value={desk.family.nodes[fork].range.map(range => as_typed(range)) else ""}
+      on.change={enter_range(fork, value)}
+    />
+  </label>
+}
+
+fn as_typed(range: Range) -> Text {
+  "{desk.scale.number(range.oldest)} to {desk.scale.number(range.youngest)}"
+}
+
+fn enter_range(fork: Size, text: Str) {
+  if text.is_blank() { return desk.change(study => study.set_range(fork, none)) }
+  (one_end, other_end) = desk.scale.read_ends(text) else {
+    example = as_typed(Range { oldest: 55, youngest: 30 })
+    return toasts.show("A range is two dates, such as {example}.", kind: :warning)
+  }
+
+  if max(one_end, other_end) > max_age {
+    return toasts.show(
+      "The longest timeline starts at {desk.scale.label(max_age)}, so a range can't go back beyond that.",
+      kind: :warning,
+    )
+  }
+
+  old_span = desk.span
+  desk.change(study => study.set_range(fork, Range.between(one_end, other_end)))
+  report_lengthening(old_span)
 }

@@ -5,7 +5,7 @@ import ../rules/family { max_species }
 import ../state/answer
 import ../state/desk
 import ../state/selection
-import ./date_field { DateField, enter_date }
+import ./date_field { DateField, RangeField, enter_date }
 
 fn rename_node(id: Size, typed: Str) {
   desk.change(study => if not study.rename_node(id, typed) {
@@ -57,6 +57,7 @@ pub view ForkDetails(id: Size) {
       age={@node.age}
       on.enter={if value is some(age) { enter_date(:fork(id), age) }}
     />
+    <RangeField fork={id}/>
     <RelativeButton id={id}/>
   </div>
   <Homes id={id}/>
