@@ -8,6 +8,7 @@
   --paper: light-dark(#fbf8f1, #191b1b);
   --sea: #123f52;
   --crossing: light-dark(#c8372d, #ff8a75);
+  --range: light-dark(#1c6b6338, #7fd6c940);
   /* The timeline's rows all keep this much room for their names, so that their ages line up. */
   --names-width: 9.5rem;
 }

@@ -16,6 +16,8 @@ p { margin: 0 }
 .swatch { display: grid; flex: none; place-items: center; width: 18px; height: 18px; font-size: 11px }
 .pie, .lineage { border: 1.5px solid var(--foreground); border-radius: 50% }
 .pie { background: conic-gradient(#e58a5e 33%, #9db4c6 0 67%, #7fb863 0) }
+.bar { height: 12px; border-radius: 3px; background: var(--range) }
+.alarm { border-radius: 50%; background: var(--foreground); color: var(--paper); font-weight: 800; scale: 0.8 }
 .waves { border-radius: 5px; background: var(--crossing); color: var(--paper) }
 .lineage { background: #fffdf4; color: #2c7a3f }
 .lineage.ghost { border-style: dashed; background: none; color: inherit }

@@ -18,6 +18,8 @@ pub view Guide() {
     }
     <ul class="legend">
       <li><span class="swatch pie"></span>"A fork, with every home that ties"</li>
+      <li><span class="swatch bar"></span>"A fork's range of dates"</li>
+      <li><span class="swatch alarm">"!"</span>"A fork that's outside its range"</li>
       <li><span class="swatch waves"><Icon name={icons.waves}/></span>"A sea crossing"</li>
       <li>
         <span class="swatch lineage"><Icon name={icons.sprout}/></span>

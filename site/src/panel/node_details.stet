@@ -60,6 +60,7 @@ pub view ForkDetails(id: Size) {
     <RangeField fork={id}/>
     <RelativeButton id={id}/>
   </div>
+  if @node.is_outside_range() { <p>"Its date is outside its range."</p> }
   <Homes id={id}/>
 }
 

@@ -17,6 +17,8 @@ pub data Node is Json {
 
 pub fn Node.is_species(self) -> Bool { @age == 0 }
 
+pub fn Node.is_outside_range(self) -> Bool { @range is some(range) and not range.has(@age) }
+
 // The root comes first, and every other node comes after its parent.
 pub type Family { pub readonly nodes: List<Node> }
   claim @nodes.size > 0

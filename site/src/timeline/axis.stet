@@ -1,11 +1,18 @@
 // The timeline runs from the oldest age on the left to today on the right.
 import page
+import ../rules/ages { Range }
 import ../state/desk
 
 // How far across the timeline a time is, in percent.
 pub fn across(time: F64) -> F64 { (100.0 - 100.0 * time / F64(desk.span)).round_to(3) }
 
 pub fn left_of(age: Int) -> F64 { across(F64(age)) }
+
+// The left and the width of a band that covers each step of a range, but stays on the timeline.
+pub fn band_of(range: Range) -> (F64, F64) {
+  left = max(across(F64(range.oldest) + 0.5), 0.0)
+  (left, (min(across(F64(range.youngest) - 0.5), 100.0) - left).round_to(3))
+}
 
 // How many steps of time a distance on the screen stands for.
 pub fn steps_in(pixels: F64) -> Int {

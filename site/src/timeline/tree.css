@@ -1,7 +1,31 @@
 .tree { position: relative; margin: 0.25rem var(--names-width) 0.25rem 0 }
-.tree > svg { display: block; width: 100%; height: 100%; overflow: visible }
+.tree > svg { position: relative; display: block; width: 100%; height: 100%; overflow: visible }
 
 .branch line { stroke: var(--land, var(--input)); stroke-width: 4; stroke-linecap: round }
+
+.range {
+  position: absolute;
+  height: 12px;
+  translate: 0 -50%;
+  border-radius: 3px;
+  background: var(--range);
+  box-shadow: 0 0 0 1px var(--range);
+}
+
+.range.is-selected { box-shadow: 0 0 0 1px var(--primary) }
+
+.outside {
+  position: absolute;
+  inset: -3px -5px auto auto;
+  width: 12px;
+  border-radius: 50%;
+  background: var(--foreground);
+  color: var(--paper);
+  box-shadow: 0 0 0 1px var(--paper);
+  font: 800 10px / 12px var(--font-sans);
+  text-align: center;
+  pointer-events: none;
+}
 
 .fork { border-radius: 50% }
 .fork:hover .pie { scale: 1.15 }

@@ -1,12 +1,13 @@
 // The family tree. Each branch has the color of the land that it's on, in the history that's shown.
 import icons { Icon }
+import ../rules/ages { Range }
 import ../rules/explanation { Move }
 import ../rules/family { Family }
 import ../rules/lands { LandId }
 import ../state/answer
 import ../state/desk
 import ../state/selection
-import ./axis { left_of }
+import ./axis { band_of, left_of }
 import ./handle { Handle }
 
 const row_height = 23.0
@@ -29,6 +30,9 @@ fn levels_of(tree: Family) -> List<F64> {
 
 pub view Tree() {
   <div class="tree" style.height="{F64(desk.family.species_count()) * row_height}px">
+    for id, node in desk.family.nodes key id {
+      if node.range is some(range) { <RangeBar id={id} range={range}/> }
+    }
     <svg aria-hidden="true">
       for id in 1..desk.family.nodes.size { <Branch id={id}/> }
     </svg>
@@ -86,6 +90,21 @@ view Branch(id: Size) {
   </g>
 }
 
+view RangeBar(id: Size, range: Range) {
+  live band = band_of(range)
+  live dates = desk.scale.range_label(range.oldest, range.youngest)
+
+  <span
+    class="range"
+    class.is-selected={selection.node == id}
+    role="img"
+    aria-label="Range of {desk.family.title(id)}, {@dates}"
+    style.left="{@band.0}%"
+    style.width="{@band.1}%"
+    style.top="{@levels[id]}px"
+  ></span>
+}
+
 view CrossingMark(move: Move) {
   live route = "{desk.lands[move.from].name} to {desk.lands[move.to].name}"
 
@@ -117,16 +136,20 @@ view Species(id: Size) {
 
 view Fork(id: Size) {
   live homes = answer.homes_of(id)
+  live is_outside = desk.family.nodes[id].is_outside_range()
+  live splits = if @is_outside { "Splits outside its range" } else { "Splits" }
 
   <Handle
     class="fork"
     class.is-selected={selection.node == id}
     date={:fork(id)}
     label="Date of {desk.family.title(id)}"
-    tip={if @homes.is_empty() { "Splits" } else { "Splits on {answer.home_names(id)}" }}
+    aria-description={if @is_outside { "Outside its range" } else { none }}
+    tip={if @homes.is_empty() { @splits } else { "{@splits} on {answer.home_names(id)}" }}
     style.top="{@levels[id]}px"
   >
     <Pie homes={@homes}/>
+    if @is_outside { <b class="outside">"!"</b> }
   </Handle>
 }
 

@@ -1,6 +1,6 @@
 import test_tabs { css, open_tab, role }
-import ../helpers { attribute_of, open_study, verdict }
-import ../rules/fixtures { parted }
+import ../helpers { attribute_of, choose_fork, open_study, verdict }
+import ../rules/fixtures { pair, parted, ranged }
 import ../rules/lands { LandId }
 
 with test_tabs
@@ -48,4 +48,29 @@ test "a branch hangs from its fork, and its crossing is marked halfway along" {
   expect ["x1", "y1", "y2"].map(name => attribute_of(tab, stem, name)) == ["60%", "23", "34.5"]
   style = attribute_of(tab, ".crossing", "style").replace(" ", "")
   expect style.contains("left:80%") and style.contains("top:34.5px")
+}
+
+test "a range is a bar behind its fork, and is shaded on that fork's chart alone" {
+  tab = open_study(ranged(pair(), [("X", 60, 40)]))
+  expect tab.count(css(".range")) == 1 and tab.count(role(:img, "Range of X, 60 to 40 Ma")) == 1
+  expect attribute_of(tab, ".range", "style").replace(" ", "").contains("top:23px")
+  choose_fork(tab, "X")
+  for selector in [".range", ".shade"] {
+    style = attribute_of(tab, selector, "style").replace(" ", "")
+    expect style.contains("left:39.5%") and style.contains("width:21%")
+  }
+
+  choose_fork(tab, "Y")
+  expect tab.count(css(".shade")) == 0
+}
+
+test "a fork is marked just while it's outside its range" {
+  (key, oldest, youngest) = each(("left", 50, 40), ("right", 60, 50))
+  tab = open_study(ranged(pair(), [("X", oldest, youngest)]))
+  choose_fork(tab, "X")
+  expect tab.count(css(".outside")) == 0 and not tab.is_visible("Its date is outside its range.")
+  tab.press_in("Date of X", key)
+  expect tab.texts(css(`[aria-label="Date of X"] .outside`)) == ["!"]
+  expect tab.attribute("Date of X", "aria-description") == "Outside its range"
+  expect tab.count(css(".outside")) == 1 and tab.is_visible("Its date is outside its range.")
 }

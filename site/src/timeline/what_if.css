@@ -26,6 +26,14 @@ h3 { font: 600 1.1rem var(--font-heading) }
 .bar:hover { filter: brightness(1.1) }
 .count { position: absolute; translate: -50%; line-height: 1.3; pointer-events: none }
 
+.shade {
+  position: absolute;
+  inset-block: 0;
+  border-inline: 1px dashed var(--foreground);
+  background: var(--range);
+  pointer-events: none;
+}
+
 .marker {
   position: absolute;
   bottom: -6px;

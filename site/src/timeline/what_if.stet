@@ -8,7 +8,7 @@ import ../state/desk
 import ../state/playhead
 import ../state/selection
 import ../words
-import ./axis { across, left_of }
+import ./axis { across, band_of, left_of }
 
 // A drag pushes dates from where they were when it began, so the chart holds still during one.
 live family = desk.settled.family
@@ -46,6 +46,10 @@ pub view WhatIf() {
         if i == 0 or @stretches[i - 1].finding.crossings != stretch.finding.crossings {
           <Count first={i}/>
         }
+      }
+      if @family.nodes[@fork].range is some(range) {
+        (left, width) = band_of(range)
+        <div class="shade" style.left="{left}%" style.width="{width}%"></div>
       }
       <div class="marker" style.left="{left_of(@age)}%"></div>
       <p class="key">"Crossings, colored by the fork's possible homes"</p>
