@@ -17,6 +17,9 @@ pub data Node is Json {
 
 pub fn Node.is_species(self) -> Bool { @age == 0 }
 
+// A node with no range can only have the date that it has.
+pub fn Node.plausible_dates(self) -> Range { @range else Range { oldest: @age, youngest: @age } }
+
 pub fn Node.is_outside_range(self) -> Bool { @range is some(range) and not range.has(@age) }
 
 // The root comes first, and every other node comes after its parent.

@@ -33,6 +33,26 @@ pub fn grown(seeds: [u8], span: Age, land_count: Int) -> Family {
   family.rehomed((id, _) => (Int(seeds.get(id % max(seeds.size, 1)) else 0) / 7 + id) % land_count)
 }
 
+// Every plausible dating, found by trying each date of each range.
+pub fn every_dating(family: Family) -> List<Family> {
+  var datings: List<List<Node>> = [family.nodes]
+  for id, node in family.nodes {
+    range = node.range else continue
+    var more = List<List<Node>>()
+    for dating in datings {
+      for age in range.youngest..=range.oldest {
+        var nodes = copy dating
+        nodes[id].age = age
+        more.push(nodes)
+      }
+    }
+
+    datings = more
+  }
+
+  datings.filter_map(nodes => Family.of(nodes))
+}
+
 pub fn study_of(entries: Entries) -> Study {
   Study.of(entries) else panic("the entries break a rule")
 }

@@ -1,0 +1,46 @@
+// Which datings of a tree are plausible, and what's in the way if none is.
+import ./family { Family, Node }
+
+// `dated` is the same tree. Each fork with a range is within it, each other node has its present
+// date, and every ancestor is at least a step older than its descendants.
+pub spec fn is_plausible(family: Family, dated: [Node]) -> Bool {
+  dated.size == family.nodes.size and every id, node in family.nodes {
+    dated[id] == Node { ..node, age: dated[id].age }
+      and (id == 0 or dated[node.parent].age > dated[id].age)
+      and match node.range {
+        some(range) => range.youngest <= dated[id].age <= range.oldest
+        none => dated[id].age == node.age
+      }
+  }
+}
+
+// The fork has no room. Either an ancestor can't be enough steps older than it, or else its own
+// range leaves no step for its species.
+pub data Squeeze { fork: Size, ancestor: Ancestor? }
+
+pub data Ancestor { fork: Size, generations: Int }
+
+// It's none just when some dating is plausible.
+pub fn find_squeeze(family: Family) -> Squeeze? {
+  // For each node so far, the fork that most limits how old it can be, which may be itself.
+  var limits = List<Ancestor>()
+  for id, node in family.nodes {
+    dates = node.plausible_dates()
+    youngest = max(dates.youngest, if node.is_species() { 0 } else { 1 })
+    if dates.oldest < youngest { return Squeeze { fork: id, ancestor: none } }
+    var limit = Ancestor { fork: id, generations: 0 }
+    if id > 0 and limits[node.parent].ceiling(family) <= dates.oldest {
+      limit = Ancestor { ..limits[node.parent], generations: limits[node.parent].generations + 1 }
+    }
+
+    if limit.ceiling(family) < youngest { return Squeeze { fork: id, ancestor: limit } }
+    limits.push(limit)
+  }
+
+  none
+}
+
+// The oldest date that this ancestor leaves for its descendant.
+fn Ancestor.ceiling(self, family: Family) -> Int {
+  family.nodes[@fork].plausible_dates().oldest - @generations
+}
