@@ -1,0 +1,75 @@
+import ./ages { Range }
+import ./eras { Contact, survey }
+import ./explanation { explain }
+import ./fixtures { every_dating, grown, pair, ranged }
+import ./lands { max_lands }
+import ./study { Study }
+
+fn best_of(study: Study) -> Prospect { best_case(study.family, survey(study.lands, study.span)) }
+
+// The count, and the forks' dates.
+fn summary(study: Study) -> (Int, List<Int>)? {
+  :found(best) = best_of(study) else return none
+  (best.crossings, best.dated.forks().map(id => Int(best.dated.nodes[id].age)))
+}
+
+test "forks move only as far as saves a crossing" {
+  expect summary(ranged(pair(), [("X", 60, 40), ("Y", 55, 40)])) == (0, [70, 55, 55])
+  expect summary(ranged(pair(), [("X", 60, 40), ("Y", 54, 40)])) == (1, [70, 55, 45])
+}
+
+test "a fork can only go back as far as its ancestor can" {
+  expect summary(ranged(pair(), [("X", 60, 40), ("Root", 55, 40)])) == (2, [55, 50, 45])
+  expect summary(ranged(pair(), [("X", 60, 40), ("Root", 56, 40)])) == (1, [56, 55, 45])
+}
+
+type Few = Int where 0 <= it < 4
+type Mark = Int where 0 <= it <= 8
+
+// A step in a world of four lands. Now and then they're all under the sea.
+data Scene { sunk: [Few?; 2], touching: [(Few, Few)?; 2], flood: u8 }
+
+fn Scene.era(self) -> Era {
+  var dry = [false; max_lands]
+  for land in 0..4 { dry[land] = not @sunk.has(land) and @flood % 32 != 7 }
+  Era(dry, @touching.filter_map(it => it).map(((first, second)) => Contact { first, second }))
+}
+
+fn steps_between(one: Family, other: Family) -> Int {
+  one.ids().sum(id => (Int(one.nodes[id].age) - other.nodes[id].age).abs())
+}
+
+test "the best case is what solving each plausible dating in turn gives" (
+  scenes: [Scene; 8],
+  seeds: [u8; 2],
+  ranges: [(Few, Few, Mark)?; 4],
+  homeless: Mark,
+) {
+  set_time_limit(120s)
+  today = Scene { sunk: [none, none], touching: [none, none], flood: 0 }
+  eras = ([today][..] + scenes[..]).map(scene => scene.era())
+  var family = grown(seeds, 8, 4).rehomed((id, home) => if id == homeless { none } else { home })
+
+  // Most ranges hold their fork's date, or else few of these trees would have a plausible dating.
+  for i, fork in family.forks() {
+    (older, younger, elsewhere) = ranges[i] else continue
+    middle: Int = if seeds[0] % 4 == i { elsewhere } else { family.nodes[fork].age }
+    family =
+      family.with_range(fork, Range.between(min(middle + older, 8), max(middle - younger, 0)))
+  }
+
+  datings = every_dating(family)
+  solved = datings.filter_map(dated => some((dated, explain(dated, eras) catch _ { return none })))
+  fewest = solved.map(((_, shown)) => shown.crossings).min()
+  match best_case(family, eras) {
+    :no_dating(_) => expect datings.is_empty()
+    :no_history => expect datings.size > 0 and solved.is_empty()
+    :found(best) => {
+      expect best.crossings == fewest
+      winners = solved.filter(((_, shown)) => shown.crossings == fewest)
+      expect winners.any(((dated, _)) => dated == best.dated)
+      expect steps_between(family, best.dated)
+        == winners.map(((dated, _)) => steps_between(family, dated)).min()
+    }
+  }
+}
