@@ -1,7 +1,7 @@
 import ./ages { Range }
 import ./eras { Contact, survey }
 import ./explanation { explain }
-import ./fixtures { every_dating, grown, pair, ranged }
+import ./fixtures { every_dating, grown, pair, parted, ranged }
 import ./lands { max_lands }
 import ./study { Study }
 
@@ -21,6 +21,15 @@ test "forks move only as far as saves a crossing" {
 test "a fork can only go back as far as its ancestor can" {
   expect summary(ranged(pair(), [("X", 60, 40), ("Root", 55, 40)])) == (2, [55, 50, 45])
   expect summary(ranged(pair(), [("X", 60, 40), ("Root", 56, 40)])) == (1, [56, 55, 45])
+}
+
+test "a fork's homes include those of the datings that move it further" {
+  // As it's dated, a + b can only be on West, since East has parted from it by then.
+  study = ranged(parted(30, 10, [0, 0, 1]), [("a + b", each(19, 20), 10)])
+  :found(best) = best_of(study) else panic("it has a best case")
+  expect best.crossings == 0 and best.dated == study.family
+  expect best.homes[1].has(0)
+    and best.homes[1].has(1) == (study.family.nodes[1].range?.oldest == 20)
 }
 
 type Few = Int where 0 <= it < 4
@@ -70,6 +79,10 @@ test "the best case is what solving each plausible dating in turn gives" (
       expect winners.any(((dated, _)) => dated == best.dated)
       expect steps_between(family, best.dated)
         == winners.map(((dated, _)) => steps_between(family, dated)).min()
+      for id in family.ids() {
+        homes = winners.flat_map(((dated, shown)) => shown.tied_at(id, dated.nodes[id].age))
+        expect best.homes[id] == Set.of(homes).keys().sorted()
+      }
     }
   }
 }

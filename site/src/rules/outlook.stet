@@ -7,7 +7,9 @@ import ./lands { LandId, max_lands }
 
 // A score counts the crossings, and a point for each step that a fork is moved. A crossing is worth
 // more than all the steps that there could be, so those only break ties.
-pub const per_crossing = 100_000
+const per_crossing = 100_000
+
+pub fn crossings_in(score: Int) -> Int { score / per_crossing }
 
 // There's a score for each land. It's none where no plausible dating has a way to go on.
 pub type Scores = [Int?; max_lands]
