@@ -11,7 +11,7 @@
 
 /* The count stays in sight while a tall tree scrolls. */
 .history { display: grid; grid-template: auto minmax(0, 1fr) / minmax(0, 1fr); height: 100%; padding-top: 0.75rem }
-.history > :global(.verdict) { padding-inline: 1.25rem 1rem }
+.history > :global(.headline) { padding-inline: 1.25rem 1rem }
 .history > .side { padding-top: 0 }
 
 /* On a phone, the selection's details stay at the foot of the screen, within reach of the tree.

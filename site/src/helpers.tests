@@ -63,6 +63,9 @@ pub fn point_at_age(tab: BrowserTab, age: Int, span: Int = 40) {
 
 pub fn verdict(tab: BrowserTab) -> Text { tab.texts(css(".verdict h2")).join("") }
 
+// What the page says of the best case, which is empty if it says nothing.
+pub fn best_case_of(tab: BrowserTab) -> Text { tab.texts(css("#best-case p")).join("") }
+
 // The newest comes first.
 pub fn messages(tab: BrowserTab) -> List<Text> {
   tab.texts(css(".toasts [data-kind]")).map(text => text.replace(" ×", ""))

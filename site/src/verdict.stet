@@ -1,10 +1,19 @@
 // The headline: how many crossings the study needs, or why it has no history at all.
+import ./best_case_line { BestCaseLine }
 import ./rules/course { Stranded }
 import ./state/answer
+import ./state/best
 import ./state/desk
 import ./words
 
 pub view Verdict() {
+  <div class="headline">
+    <Count/>
+    if best.is_wanted { <BestCaseLine/> }
+  </div>
+}
+
+view Count() {
   <div class="verdict" role="status">
     match answer.outcome {
       :explained(shown) => {

@@ -35,6 +35,7 @@ pub live eras = survey(@lands, @span)
 pub live can_undo = @history.can_undo()
 pub live can_redo = @history.can_redo()
 pub live is_dragging = @held_pointer is not none
+pub live is_previewing = @draft is not none
 
 // A change that fails leaves the study and Undo as they were.
 pub fn change<E>(make_change: fn(edit Study) fails E) fails E {

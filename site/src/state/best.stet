@@ -1,0 +1,17 @@
+// The best case of the study that's open.
+import ../rules/best_case { Prospect, best_case }
+import ./desk
+
+pub live is_wanted = desk.family.nodes.any(node => node.range is not none)
+
+// It's none during a drag, which it would slow down. The answer from before the drag would be stale.
+pub live prospect: Prospect? = if @is_wanted and not desk.is_previewing {
+  best_case(desk.family, desk.eras)
+} else {
+  none
+}
+
+pub fn use_dates() {
+  some(:found(found)) = @prospect else return
+  desk.change(study => study.replace_family(found.dated))
+}
