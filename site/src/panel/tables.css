@@ -1,2 +1,2 @@
 .by-sea { font-weight: 600; color: var(--crossing) }
-.link { white-space: nowrap }
+.link, .dates { white-space: nowrap }

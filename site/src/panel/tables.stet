@@ -1,16 +1,27 @@
 // The history and the geography, written out.
 import fields
-import extra/data_table { Footer, Table, column }
+import extra/data_table { Column, Footer, Table, column }
 import ../rules/eras { Contact }
 import ../rules/explanation { Move }
 import ../state/answer
+import ../state/best
 import ../state/desk
 import ../state/playhead
 
 // `age` is the time that a row's link shows on the map, and what its dates sort by.
 data MoveRow { id: Text, age: Int, dates: Text, lineage: Text, route: Text, way: Text }
-data AncestorRow { id: Text, age: Int, ancestor: Text, homes: Text }
 data ContactRow { id: Text, age: Int, dates: Text, lands: Text }
+
+// A range sorts by its older end.
+data AncestorRow {
+  id: Text,
+  age: Int,
+  ancestor: Text,
+  homes: Text,
+  oldest: Int?,
+  range: Text,
+  best_homes: Text,
+}
 
 MoveRow is fields.Fields
 AncestorRow is fields.Fields
@@ -52,27 +63,40 @@ pub view MovesTable() {
 }
 
 fn ancestor_row(id: Size) -> AncestorRow {
+  range = desk.family.nodes[id].range
   AncestorRow {
     id: "{id}",
     age: desk.family.nodes[id].age,
     ancestor: desk.family.title(id),
     homes: answer.home_names(id),
+    oldest: range.map(it => Int(it.oldest)),
+    range: range.map(it => desk.scale.range_label(it.oldest, it.youngest)) else "",
+    best_homes: if best.prospect is none { "…" } else { best.home_names(id) },
   }
+}
+
+fn ancestor_columns() -> List<Column> {
+  var columns: List<Column> = [
+    column("ancestor", "Ancestor"), column("age", "Splits"), column("homes", "Possible homes"),
+  ]
+  if best.is_wanted {
+    columns.extend([column("oldest", "Range"), column("best_homes", "Best-case homes")])
+  }
+
+  columns
 }
 
 pub view AncestorsTable() {
   live rows = desk.family.forks().map(id => ancestor_row(id))
-  live columns = [
-    column("ancestor", "Ancestor"), column("age", "Splits"), column("homes", "Possible homes"),
-  ]
+  live columns = ancestor_columns()
   live table = data_table.table(@rows, row => row.id, @columns, default_sort: "-age")
 
   <Table table={@table} label="Ancestors">
     view cell(row, field) {
-      if field == "age" {
-        <TimeLink age={row.age} text={desk.scale.label(row.age)}/>
-      } else {
-        "{@table.cell_text(row, field)}"
+      match field {
+        "age" => <TimeLink age={row.age} text={desk.scale.label(row.age)}/>
+        "oldest" => <span class="dates">{row.range}</span>
+        else => "{@table.cell_text(row, field)}"
       }
     }
   </Table>

@@ -1,6 +1,6 @@
 import test_tabs { BrowserTab, css, open_tab }
-import ../helpers { open_study }
-import ../rules/fixtures { parted }
+import ../helpers { give_range, hold, open_study, point_at_age }
+import ../rules/fixtures { pair, parted, ranged }
 
 with test_tabs
 
@@ -22,6 +22,33 @@ test "the ancestors list every home that ties, and follow a fork as it's moved" 
   expect rows(tab) == ["a + c 30 Ma West or East", "a + b 11 Ma West or East"]
   tab.click("a")
   expect tab.value("Species") == "a"
+}
+
+test "once a fork has a range, the ancestors have their ranges and their best-case homes" {
+  tab = open_tab("/")
+  give_range(tab, "N. cunninghamii + N. menziesii", "90 to 15")
+  give_range(tab, "Lophozonia", "95 to 30")
+  give_range(tab, "Nothofagus", "110 to 55")
+  tab.click("Ancestors")
+  expect tab.texts(css("tbody tr:first-child td")) == [
+    "Nothofagus",
+    "68 Ma",
+    "South America, Antarctica or Australia",
+    "110 to 55 Ma",
+    "South America, Africa, Antarctica, Australia or New Zealand",
+  ]
+  expect rows(tab).has("N. pumilio + N. dombeyi 18 Ma South America South America")
+}
+
+test "there are no best-case homes during a drag, or when no dating is plausible" {
+  tab = open_study(ranged(pair(), [("X", 60, 56)]))
+  tab.click("Ancestors")
+  expect rows(tab)[1] == "X 50 Ma West or East 60 to 56 Ma West or East"
+  hold(tab, "Date of Root")
+  point_at_age(tab, 52, span: 100)
+  expect rows(tab)[1] == "X 50 Ma West or East 60 to 56 Ma …"
+  tab.pointer_up()
+  expect rows(tab)[1] == "X 50 Ma West or East 60 to 56 Ma"
 }
 
 test "Gondwana breaks up in order, and no contact flickers" {

@@ -1,5 +1,6 @@
 // The best case of the study that's open.
 import ../rules/best_case { Prospect, best_case }
+import ../words
 import ./desk
 
 pub live is_wanted = desk.family.nodes.any(node => node.range is not none)
@@ -9,6 +10,12 @@ pub live prospect: Prospect? = if @is_wanted and not desk.is_previewing {
   best_case(desk.family, desk.eras)
 } else {
   none
+}
+
+// A fork's best-case homes. It's empty if there's no best case.
+pub fn home_names(fork: Size) -> Text {
+  some(:found(found)) = @prospect else return ""
+  words.either(found.homes[fork].map(land => desk.lands[land].name))
 }
 
 pub fn use_dates() {
