@@ -1,16 +1,28 @@
 // Reads and writes trees in Newick format, which is what dating programs produce. Branch lengths
 // are in millions of years, and a species can name its home, as in `fusca[&home="New Zealand"]:6`.
+// A fork's range is noted as BEAST does it, as in `(a:5,b:5)[&height_95%_HPD={3.1,8.4}]`.
 import scan { Scanner }
-import ./ages { Age, Scale, max_age }
+import ./ages { Age, Range, Scale, max_age }
 import ./family { Family, Node, max_species }
 import ./lands { Land, LandId }
 
 pub data BadTree { reason: Text }
 
 // `nudged` counts the forks that were made older, because they rounded to a descendant's date.
-pub data Reading { family: Family, nudged: Int, unknown_homes: List<Text> }
+// `stretched` counts the ranges that had to grow to hold such a date, and `cut` those that passed
+// the longest timeline.
+pub data Reading {
+  family: Family,
+  nudged: Int,
+  stretched: Int,
+  cut: Int,
+  unknown_homes: List<Text>,
+}
 
-data Clade { name: Text, home: Text?, length: F64?, children: List<Clade> }
+// What the comments say of a clade. A range's ends are in millions of years, in either order.
+data Notes { home: Text? = none, range: (F64, F64)? = none }
+
+data Clade { name: Text, notes: Notes, length: F64?, children: List<Clade> }
 
 // A species, and how many millions of years it is from the root.
 data Tip { name: Text, depth: F64 }
@@ -22,12 +34,16 @@ const delimiters = ascii_set("()[],:; \t\r\n")
 
 // A comment can hold several notes, as in `[&rate=1,home=Africa]`.
 const note_ends = ascii_set(",]")
+const key_ends = ascii_set("=,]")
+
+const range_key = "height_95%_HPD"
 
 pub fn read(text: Str, lands: [Land], scale: Scale) -> Reading {
   root = parse(text) catch problem {
     match problem {
       scan.ParseError(error) => fail BadTree { reason: "That isn't a Newick tree: {error}." }
       TooDeep(_) => fail BadTree { reason: "That tree has too many brackets inside each other." }
+      BadTree(bad) => fail bad
     }
   }
 
@@ -47,7 +63,8 @@ pub fn read(text: Str, lands: [Land], scale: Scale) -> Reading {
 
   family = Family.of(builder.nodes)
     else fail BadTree { reason: "A tree needs from 2 to {max_species} species." }
-  Reading { family, nudged: builder.nudged, unknown_homes: builder.unknown_homes }
+  Builder { nudged, stretched, cut, unknown_homes, .. } = take builder
+  Reading { family, nudged, stretched, cut, unknown_homes }
 }
 
 // The clade's species, given that it's this far from the root.
@@ -64,7 +81,7 @@ fn to_the_year(millions: F64) -> Text { "{(millions * 1e6).round() / 1e6}" }
 
 fn parse(text: Str) -> Clade {
   var input = scan.new(text)
-  _ = read_comments(edit input)
+  _ = read_comments(edit input, Notes {}, is_fork: false)
   root = parse_clade(edit input)
   _ = input.eat_token(";")
   input.expect_end()
@@ -84,25 +101,26 @@ fn parse_clade(edit input: Scanner) -> Clade {
   is_quoted = input.eat_token("'")
   name = if is_quoted { read_quoted_name(edit input) } else { read_bare_name(edit input) }
   if children.is_empty() and name.is_blank() { fail input.error("expected the name of a species") }
-  var home = read_comments(edit input), length: F64? = none
+  is_fork = children.size > 1
+  var notes = read_comments(edit input, Notes {}, is_fork), length: F64? = none
   if input.eat_token(":") {
-    home = read_comments(edit input) else home
+    notes = read_comments(edit input, notes, is_fork)
     length = read_length(edit input)
-    home = read_comments(edit input) else home
+    notes = read_comments(edit input, notes, is_fork)
   }
 
   // A fork with one branch is no fork.
   if children is [only] {
     return Clade {
       ..only,
-      home: only.home else home,
+      notes: Notes { ..only.notes, home: only.notes.home else notes.home },
       length: only.length.map(it => it + (length else 0.0)),
     }
   }
 
   // A bare number in place of a fork's name is only a support value.
   is_support = not children.is_empty() and not is_quoted and name.to_float() is not none
-  Clade { name: if is_support { "" } else { name }, home, length, children }
+  Clade { name: if is_support { "" } else { name }, notes, length, children }
 }
 
 fn read_bare_name(edit input: Scanner) -> Text {
@@ -126,13 +144,21 @@ fn read_length(edit input: Scanner) -> F64 {
   length
 }
 
-// Skips any comments in square brackets, and returns the home that one of them names.
-fn read_comments(edit input: Scanner) -> Text? {
-  var home: Text? = none
+// Skips any comments in square brackets, and adds to `notes` the home or the fork's range in them.
+fn read_comments(edit input: Scanner, take notes: Notes, is_fork: Bool) -> Notes {
   while input.eat_token("[") {
     _ = input.eat_token("&")
     loop {
-      if input.eat_token("home") and input.eat_token("=") { home = read_home(edit input) }
+      key = input.eat_until_one_of(key_ends).trim()
+      has_value = input.eat("=")
+      if key == "home" and has_value {
+        notes.home = read_home(edit input)
+      } else if key == range_key and is_fork {
+        notes.range = read_range(edit input)
+      } else {
+        skip_quoted(edit input)
+      }
+
       _ = input.eat_until_one_of(note_ends)
       if not input.eat(",") { break }
     }
@@ -140,7 +166,36 @@ fn read_comments(edit input: Scanner) -> Text? {
     input.expect_token("]")
   }
 
-  home
+  notes
+}
+
+// A comma between quotes doesn't begin another note.
+fn skip_quoted(edit input: Scanner) {
+  if not input.eat_token("\"") { return }
+  (comment, _) = input.rest.cut(']')
+  if comment.has('"') { _ = input.eat_until('"') }
+}
+
+fn read_range(edit input: Scanner) -> (F64, F64) {
+  start = input.offset()
+  if two_dates(edit input) is some(ends) { return ends }
+  at = scan.position(input.text, start)
+  fail BadTree {
+    reason: "A fork's {range_key} has to be two dates, as in \{30,55}. "
+      + "The one at line {at.line}, column {at.column} isn't.",
+  }
+}
+
+fn two_dates(edit input: Scanner) -> (F64, F64)? {
+  if not input.eat_token("\{") { return none }
+  (first, second) = input.eat_until('}').cut(',')
+  if not input.eat("}") or not input.eat_until_one_of(note_ends).is_blank() { return none }
+  (try as_date(first), try as_date(try second))
+}
+
+fn as_date(text: Str) -> F64? {
+  millions = try text.trim().to_float()
+  if millions.is_finite() and millions >= 0.0 { millions } else { none }
 }
 
 fn read_home(edit input: Scanner) -> Text {
@@ -155,6 +210,8 @@ type Builder {
   scale: Scale,
   nodes: List<Node> = [],
   nudged: Int = 0,
+  stretched: Int = 0,
+  cut: Int = 0,
   unknown_homes: List<Text> = [],
 }
 
@@ -163,7 +220,7 @@ fn Builder.add(edit self, clade: Clade, parent: Size, millions: F64, lands: [Lan
   id = @nodes.size
   @nodes.push(Node { name: clade.name, parent })
   if clade.children.is_empty() {
-    if clade.home is some(home) { @nodes[id].home = @find_home(home, lands) }
+    if clade.notes.home is some(home) { @nodes[id].home = @find_home(home, lands) }
     return
   }
 
@@ -179,6 +236,22 @@ fn Builder.add(edit self, clade: Clade, parent: Size, millions: F64, lands: [Lan
   @nodes[id].age = Age.of(max(rounded, least_age)) else fail BadTree {
     reason: "This study's timeline can't go back beyond {@scale.label(max_age)}.",
   }
+
+  (one_end, other_end) = clade.notes.range else return
+  var range = @range_of(one_end, other_end)
+  age = @nodes[id].age
+  if age > rounded and not range.has(age) {
+    range = Range.between(max(range.oldest, age), min(range.youngest, age))
+    @stretched += 1
+  }
+
+  @nodes[id].range = range
+}
+
+fn Builder.range_of(edit self, one_end: F64, other_end: F64) -> Range {
+  (one, other) = (@scale.age_of(one_end), @scale.age_of(other_end))
+  if one is none or other is none { @cut += 1 }
+  Range.between(one else max_age, other else max_age)
 }
 
 fn Builder.find_home(edit self, name: Str, lands: [Land]) -> LandId? {
@@ -197,6 +270,10 @@ fn write_clade(family: Family, id: Size, lands: [Land], scale: Scale) -> Text {
   var text = if node.is_species() { "" } else { "({children.join(",")})" }
   text.add(write_name(node.name))
   if node.home is some(home) { text.add("[&home=\"{escaped(lands[home].name)}\"]") }
+  if node.range is some(range) {
+    text.add("[&{range_key}=\{{scale.number(range.youngest)},{scale.number(range.oldest)}}]")
+  }
+
   if id > 0 {
     text.add(":{scale.number(family.nodes[node.parent].age - node.age)}")
   }

@@ -49,6 +49,64 @@ test "a species' home is used or reported, wherever and however it's noted" {
   expect reading.unknown_homes.has("Mu") == (name == "Mu")
 }
 
+// The root's range, as its older and younger ends, when it has this note.
+fn root_range(note: Str, scale: Scale = :continents) -> (Int, Int)? {
+  range = try read("(a:5,b:5){note};", atlas, scale).family.nodes[0].range
+  (range.oldest, range.youngest)
+}
+
+test "a fork's height_95%_HPD is its range, to the nearest steps, wherever it's noted" {
+  hpd = each(`height_95%_HPD={3.44,8.46}`, ` height_95%_HPD = { 846E-2 , 3.44 } `)
+  before = each("", `height_range={1,2},`, `CAheight_95%_HPD={1,2},`, `size=5",`)
+  note = "[&{before}{hpd}{each("", `,length_95%_HPD={1,2}`)}]"
+  placed = each(note, "name[x]{note}:0", ":{note}0", ":0{note}")
+  expect root_range(placed) == (8, 3) and root_range(placed, scale: :islands) == (85, 34)
+}
+
+test "no other note is a range, and nor is one on a species or on a fork with one branch" {
+  key = each("CAheight_95%_HPD", "height_95%_HPD_2", "length_95%_HPD", "height_range")
+  expect root_range("[&{key}=\{1,2}]") is none
+  expect root_range(`[&remark="see,height_95%_HPD={1,2},above"]`) is none
+  note = "[&height_95%_HPD={each(`{1,2}`, "junk")}]"
+  nodes = read("(a{note}:5,((b:1,c:1):1){note}:3);", atlas, :continents).family.nodes
+  expect nodes.all(node => node.range is none)
+}
+
+test "a range that isn't two dates refuses the tree" {
+  value = each(
+    "",
+    "=",
+    "=5",
+    `={}`,
+    `={5}`,
+    `={5,}`,
+    `={1,2,3}`,
+    `={a,b}`,
+    `={-1,2}`,
+    `={NaN,2}`,
+    `={1,inf}`,
+    `={1,2`,
+    `={1,2}3`,
+  )
+  expect refusal("(a:5,b:5)[&height_95%_HPD{value}];").contains("has to be two dates")
+}
+
+test "a range is stretched only to hold a fork that's made older, and is cut at the longest timeline" {
+  (length, ends, range, stretched, cut) = each(
+    ("0.2", "0,0.4", (1, 0), 1, 0),
+    ("0.2", "0,0.5", (1, 0), 0, 0),
+    ("0.2", "5,9", (9, 1), 1, 0),
+    ("1", "5,9", (9, 5), 0, 0),
+    ("1", "5,500.4", (500, 5), 0, 0),
+    ("1", "5,500.5", (500, 5), 0, 1),
+    ("1", "600,1e300", (500, 500), 0, 1),
+    ("0.2", "5,600", (500, 1), 1, 1),
+  )
+  reading = read("(a:{length},b:{length})[&height_95%_HPD=\{{ends}}];", atlas, :continents)
+  expect reading.family.nodes[0].range == Range { oldest: range.0, youngest: range.1 }
+  expect reading.stretched == stretched and reading.cut == cut and reading.family.root_age() == 1
+}
+
 test "each mistake has its own reason" {
   expect refusal("(a:5,b:5").starts_with("That isn't a Newick tree")
   expect refusal("(a:5,:5)").contains("the name of a species")
@@ -114,6 +172,15 @@ test "a tree reads back as it was written" (seeds: List<u8>, name: Text, scale: 
   expect write(reading.family, atlas, scale) == text and reading.nudged == 0
   expect reading.family.root_age() == tree.root_age()
     and reading.family.nodes.size == tree.nodes.size
+}
+
+test "any ranges read back as they were written, even those that don't hold their forks" (
+  ranges: [Range?; 2],
+  scale: Scale,
+) {
+  tree = trio(30, 1, [0, 1, 2]).with_range(0, ranges[0]).with_range(1, ranges[1])
+  reading = read(write(tree, atlas, scale), atlas, scale)
+  expect reading.family == tree and reading.stretched == 0 and reading.cut == 0
 }
 
 // Names are built from what means something in Newick, since random text seldom has it.

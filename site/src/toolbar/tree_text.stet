@@ -1,5 +1,7 @@
 // A dialog that shows the tree as Newick text, and takes another in its place.
 import widgets/dialog
+import ../rules/ages { max_age }
+import ../rules/family { Family }
 import ../rules/newick { Reading }
 import ../state/answer
 import ../state/desk
@@ -16,11 +18,26 @@ fn attempt(text: Str) -> Attempt {
 fn remarks(reading: Reading) -> Text {
   root = reading.family.root_age()
   var text = "{reading.family.species_count()} species, from {desk.scale.label(root)}."
-  if root > desk.span { text.add(" The timeline will be lengthened to fit.") }
+  if reading.family.reach() > desk.span { text.add(" The timeline will be lengthened to fit.") }
   if reading.nudged > 0 {
     text.add(
       " {reading.nudged.with_noun("fork is", "forks are")} made older, to stay a step before a descendant."
     )
+  }
+
+  ranges = reading.family.nodes.count(node => node.range is not none)
+  if ranges > 0 {
+    text.add(" {ranges.with_noun("range was", "ranges were")} read.")
+  }
+
+  if reading.stretched > 0 {
+    text.add(
+      " {reading.stretched.with_noun("was", "were")} stretched to hold a fork that's made older."
+    )
+  }
+
+  if reading.cut > 0 {
+    text.add(" {reading.cut.with_noun("was", "were")} cut at {desk.scale.label(max_age)}.")
   }
 
   if reading.unknown_homes.size > 0 {
@@ -37,12 +54,17 @@ fn remarks(reading: Reading) -> Text {
   text
 }
 
+fn as_text(family: Family) -> Text { newick.write(family, desk.lands, desk.scale) }
+
 pub view TreeDialog(on.close) {
-  var text = newick.write(desk.family, desk.lands, desk.scale)
+  var text = as_text(desk.family)
   live tried = attempt(@text)
 
   fn use_tree() {
     :usable(reading) = @tried else return
+
+    // The same tree may list its nodes in another order, which shouldn't count as a change.
+    if as_text(reading.family) == as_text(desk.family) { return on.close() }
     selection.clear()
     answer.forget_preference()
     desk.change(study => study.replace_family(reading.family))
@@ -55,7 +77,8 @@ pub view TreeDialog(on.close) {
       <p>
         "Paste a dated tree in Newick format, with branch lengths in millions of years. A species "
         "keeps its home if its name is in the present tree, or you can write one, as in "
-        <code>`fusca[&home="New Zealand"]:8`</code> "."
+        <code>`fusca[&home="New Zealand"]:8`</code> ". A fork's "
+        <code>"height_95%_HPD"</code> " is its range."
       </p>
       <textarea aria-label="Newick" spellcheck="false" value={edit @text}></textarea>
       <p class="remarks" class.danger={@tried is :refused(_)} role="status">

@@ -1,6 +1,6 @@
 import test_tabs { css }
-import ../helpers { date_of, open_study, saved_study, verdict }
-import ../rules/fixtures { parted }
+import ../helpers { best_case_of, date_of, open_study, range_of, saved_study, verdict }
+import ../rules/fixtures { pair, parted, ranged }
 
 with test_tabs
 
@@ -89,4 +89,44 @@ test "a home that's written after its species' length is used" {
   tab.type("Newick", `((a:10,b:10[&home="East"]):20,c:30);`)
   tab.click("Use this tree")
   expect verdict(tab) == "1 sea crossing"
+}
+
+test "the dialog counts the ranges that it read, stretched and cut" {
+  tab = open_study(pair())
+  tab.click("Paste a tree")
+  tab.type(
+    "Newick",
+    `(((a:0.2,b:0.2)[&height_95%_HPD={0.1,0.4}]:0.4,c:0.6)[&height_95%_HPD={0.3,1.2}]:399.4,`
+      + `d:400)[&height_95%_HPD={350,520}];`,
+  )
+
+  expect tab.texts(css(".remarks")) == [
+    "4 species, from 400 Ma. The timeline will be lengthened to fit. "
+      + "2 forks are made older, to stay a step before a descendant. 3 ranges were read. "
+      + "2 were stretched to hold a fork that's made older. 1 was cut at 500 Ma.",
+  ]
+  tab.click("Use this tree")
+  forks = ["a + b", "a + c", "a + d"]
+  expect forks.map(fork => date_of(tab, "Date of {fork}")) == ["1 Ma", "2 Ma", "400 Ma"]
+  expect forks.map(fork => range_of(tab, fork)) == ["1 to 0", "2 to 0", "500 to 350"]
+  expect saved_study(tab).span == 500 and verdict(tab) == "1 sea crossing"
+  expect best_case_of(tab) == "Best case: 1 sea crossing. The tree is already at its best case."
+}
+
+test "the dialog's own text changes nothing, even for a tree that was built by hand" {
+  var study = ranged(pair(), [("X", 60, 55), ("Root", 100, 0)])
+  study.add_relative(2)
+  tab = open_study(study)
+  tab.click("Paste a tree")
+  expect tab.value("Newick").contains(`)X[&height_95%_HPD={55,60}]:20,`)
+  tab.click("Use this tree")
+  expect saved_study(tab) == study and tab.is_disabled("Undo")
+}
+
+test "a pasted tree has just the ranges that are written in it" {
+  tab = open_study(ranged(pair(), [("X", 60, 40)]))
+  tab.click("Paste a tree")
+  tab.type("Newick", "((a:50,b:50)X:20,(c:45,d:45)Y:25)Root;")
+  tab.click("Use this tree")
+  expect saved_study(tab) == pair()
 }
