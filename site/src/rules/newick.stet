@@ -5,6 +5,7 @@ import scan { Scanner }
 import ./ages { Age, Range, Scale, max_age }
 import ./family { Family, Node, max_species }
 import ./lands { Land, LandId }
+import ./nexus
 
 pub data BadTree { reason: Text }
 
@@ -20,9 +21,9 @@ pub data Reading {
 }
 
 // What the comments say of a clade. A range's ends are in millions of years, in either order.
-data Notes { home: Text? = none, range: (F64, F64)? = none }
+pub data Notes { home: Text? = none, range: (F64, F64)? = none }
 
-data Clade { name: Text, notes: Notes, length: F64?, children: List<Clade> }
+pub data Clade { name: Text, notes: Notes, length: F64?, children: List<Clade> }
 
 // A species, and how many millions of years it is from the root.
 data Tip { name: Text, depth: F64 }
@@ -38,10 +39,13 @@ const key_ends = ascii_set("=,]")
 
 const range_key = "height_95%_HPD"
 
+// The text is a tree by itself, or a NEXUS file that has one.
 pub fn read(text: Str, lands: [Land], scale: Scale) -> Reading {
-  root = parse(text) catch problem {
+  is_nexus = nexus.is_nexus(text)
+  root = (if is_nexus { nexus.parse(text) } else { parse(text) }) catch problem {
+    format = if is_nexus { "NEXUS" } else { "Newick" }
     match problem {
-      scan.ParseError(error) => fail BadTree { reason: "That isn't a Newick tree: {error}." }
+      scan.ParseError(error) => fail BadTree { reason: "That isn't a {format} tree: {error}." }
       TooDeep(_) => fail BadTree { reason: "That tree has too many brackets inside each other." }
       BadTree(bad) => fail bad
     }
@@ -88,7 +92,7 @@ fn parse(text: Str) -> Clade {
   root
 }
 
-fn parse_clade(edit input: Scanner) -> Clade {
+pub fn parse_clade(edit input: Scanner) -> Clade {
   max_depth 100
 
   var children = List<Clade>()
@@ -98,8 +102,8 @@ fn parse_clade(edit input: Scanner) -> Clade {
     input.expect_token(")")
   }
 
-  is_quoted = input.eat_token("'")
-  name = if is_quoted { read_quoted_name(edit input) } else { read_bare_name(edit input) }
+  is_quoted = input.skip_to_token() == '\''
+  name = read_name(edit input)
   if children.is_empty() and name.is_blank() { fail input.error("expected the name of a species") }
   is_fork = children.size > 1
   var notes = read_comments(edit input, Notes {}, is_fork), length: F64? = none
@@ -123,7 +127,8 @@ fn parse_clade(edit input: Scanner) -> Clade {
   Clade { name: if is_support { "" } else { name }, notes, length, children }
 }
 
-fn read_bare_name(edit input: Scanner) -> Text {
+pub fn read_name(edit input: Scanner) -> Text {
+  if input.eat_token("'") { return read_quoted_name(edit input) }
   input.eat_until_one_of(delimiters).replace("_", " ").trim()
 }
 

@@ -75,8 +75,9 @@ pub view TreeDialog(on.close) {
     <h2>"Tree as text"</h2>
     <form on.submit={use_tree()}>
       <p>
-        "Paste a dated tree in Newick format, with branch lengths in millions of years. A species "
-        "keeps its home if its name is in the present tree, or you can write one, as in "
+        "Paste a dated tree in Newick format, or a BEAST summary tree in NEXUS, with branch lengths "
+        "in millions of years. A species keeps its home if its name is in the present tree, or you "
+        "can write one, as in "
         <code>`fusca[&home="New Zealand"]:8`</code> ". A fork's "
         <code>"height_95%_HPD"</code> " is its range."
       </p>

@@ -130,3 +130,54 @@ test "a pasted tree has just the ranges that are written in it" {
   tab.click("Use this tree")
   expect saved_study(tab) == pair()
 }
+
+const beast_line = `  tree TREE1 = [&R] ((1[&height_95%_HPD={0.0,1.4E-14}]:50,2:50)`
+  + `[&height_95%_HPD={40.4,54.6},length_95%_HPD={9,31}]:20,(3:45,4:45)`
+  + `[&CAheight_95%_HPD={30,60},height_95%_HPD={38.2,54.4}]:25)`
+  + `[&height_range={50,140},height_95%_HPD={61.0,112.3}];`
+
+const beast_file = """
+  #NEXUS
+  Begin taxa;
+    Dimensions ntax=4;
+    Taxlabels a b c d;
+  End;
+  Begin trees;
+    Translate 1 a, 2 b, 3 c, 4 d;
+  {beast_line}
+  End;
+  """
+
+test "a BEAST summary tree is pasted whole" {
+  tab = open_study(pair())
+  tab.click("Paste a tree")
+  tab.type("Newick", beast_file)
+  expect tab.texts(css(".remarks"))
+    == ["4 species, from 70 Ma. The timeline will be lengthened to fit. 3 ranges were read."]
+  tab.click("Use this tree")
+  pasted = saved_study(tab)
+  expect pasted.family.nodes.filter_map(node => node.home) == [0, 1, 0, 1] and pasted.span == 112
+  expect ["a + b", "c + d", "a + d"].map(fork => range_of(tab, fork))
+    == ["55 to 40", "54 to 38", "112 to 61"]
+  expect verdict(tab) == "2 sea crossings"
+  expect best_case_of(tab) == "Best case: 1 sea crossing. It moves a + b to 55 Ma."
+  tab.click("Paste a tree")
+  tab.click("Use this tree")
+  expect saved_study(tab) == pasted
+  tab.click("Undo")
+  expect saved_study(tab) == pair()
+}
+
+test "NEXUS with two trees, or a species that its table lacks, can't be used" {
+  (text, reason) = each(
+    (
+      beast_file.replace(beast_line, "{beast_line}\n{beast_line}"),
+      "That NEXUS has several trees. Paste just one, such as the summary tree.",
+    ),
+    (beast_file.replace(", 4 d", ""), "The Translate table has no species 4."),
+  )
+  tab = open_study(pair())
+  tab.click("Paste a tree")
+  tab.type("Newick", text)
+  expect tab.texts(css(".remarks")) == [reason] and tab.is_disabled("Use this tree")
+}
