@@ -9,7 +9,7 @@ h2 {
   color: var(--crossing);
 }
 
-h2.is-free { color: var(--primary-text) }
+h2.is-free, h2.is-inviting { color: var(--primary-text) }
 p { margin: 0; line-height: 1.25; color: var(--muted-foreground) }
 
 @media (width < 36rem) {

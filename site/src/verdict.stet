@@ -20,6 +20,10 @@ view Count() {
         <h2 class.is-free={shown.crossings == 0}>{words.crossings(shown.crossings)}</h2>
         <p>{summary()}</p>
       }
+      :stranded(_) if desk.lands.is_empty() => {
+        <h2 class="is-inviting">"Sketch some land"</h2>
+        <p>"There's no land yet. Sketch some on the map."</p>
+      }
       :stranded(lineage) => {
         <h2>"No possible history"</h2>
         <p>{why_stranded(lineage)}</p>
@@ -45,7 +49,6 @@ fn summary() -> Text {
 }
 
 fn why_stranded(lineage: Stranded) -> Text {
-  if desk.lands.is_empty() { return "There's no land yet. Sketch some on the map." }
   node = desk.family.nodes[lineage.node]
   if lineage.age == 0 and node.home is some(home) {
     return "{node.name} lives on {desk.lands[home].name}, which is under the sea today."

@@ -38,6 +38,7 @@ test "a study is built from nothing" {
   tab = open_tab("/")
   choose(tab, "New, in steps of a million years")
   expect tab.is_visible("There's no land yet. Sketch some on the map.")
+  expect verdict(tab) == "Sketch some land"
   for x in [200, 600] {
     tab.click("Sketch a land")
     drag_on_map(tab, [(x, 300), (x + 100, 300), (x + 100, 400), (x, 400)])
