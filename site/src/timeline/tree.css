@@ -1,4 +1,4 @@
-.tree { position: relative; margin: 0.25rem var(--names-width) 0.25rem 0 }
+.tree { container-type: inline-size; position: relative; margin: 0.25rem var(--names-width) 0.25rem 0 }
 .tree > svg { position: relative; display: block; width: 100%; height: 100%; overflow: visible }
 
 .branch line { stroke: var(--land, var(--input)); stroke-width: 4; stroke-linecap: round }
@@ -27,9 +27,10 @@
   pointer-events: none;
 }
 
-.fork { border-radius: 50% }
+/* A young fork overlaps the start of the species' buttons. */
+.fork { z-index: 1; border-radius: 50% }
 .fork:hover .pie { scale: 1.15 }
-.fork.is-selected { z-index: 1; box-shadow: 0 0 0 2px var(--paper), 0 0 0 5px var(--primary) }
+.fork.is-selected { z-index: 2; box-shadow: 0 0 0 2px var(--paper), 0 0 0 5px var(--primary) }
 
 .pie {
   display: block;
@@ -43,8 +44,24 @@
 
 .pie circle { fill: none; stroke: var(--land); stroke-width: 10 }
 
+.mark { display: contents; --shift: var(--shift-180) }
+@container (width >= 300px) { .mark { --shift: var(--shift-300) } }
+@container (width >= 440px) { .mark { --shift: var(--shift-440) } }
+@container (width >= 700px) { .mark { --shift: var(--shift-700) } }
+
+.leader {
+  position: absolute;
+  width: max(var(--shift), -1 * var(--shift));
+  height: 2px;
+  margin-left: min(var(--shift), 0%);
+  translate: 0 -50%;
+  background: var(--crossing);
+}
+
 .crossing {
   position: absolute;
+  z-index: 1;
+  margin-left: var(--shift);
   translate: -50% -50%;
   display: grid;
   place-items: center;

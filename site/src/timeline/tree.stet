@@ -2,30 +2,36 @@
 import icons { Icon }
 import ../rules/ages { Range }
 import ../rules/explanation { Move }
-import ../rules/family { Family }
+import ../rules/geometry { Point }
 import ../rules/lands { LandId }
 import ../state/answer
 import ../state/desk
 import ../state/selection
 import ./axis { band_of, left_of }
 import ./handle { Handle }
+import ./layout { Mark, levels_of, row_height }
 
-const row_height = 23.0
+// The marks are laid out for an axis of each of these widths, and tree.css picks one that fits.
+// Measuring the axis would make every test of the page need a real browser.
+const widths = [180.0, 300.0, 440.0, 700.0]
 
 live levels = levels_of(desk.family)
+live crossings = answer.moves.filter(move => move.is_crossing)
+live shifts = widths.map(width => shifts_at(width))
 
-// How far down each node is, in pixels. A fork is midway between its outer branches.
-fn levels_of(tree: Family) -> List<F64> {
-  var found = List.filled(tree.nodes.size, 0.0)
-  for row, id in tree.species_of(0) { found[id] = (F64(row) + 0.5) * row_height }
-  for id in reverse 0..tree.nodes.size {
-    children = tree.children(id)
-    if children.size > 0 {
-      found[id] = (found[children[0]] + found[children[children.size - 1]]) / 2.0
-    }
-  }
+// How far each crossing's mark is moved aside, in percent.
+fn shifts_at(width: F64) -> List<F64> {
+  (nodes, per_percent) = (desk.family.nodes, width / 100.0)
+  places =
+    desk.family.ids().map(id => Point { x: left_of(nodes[id].age) * per_percent, y: @levels[id] })
+  marks = @crossings.map(move => Mark {
+    at: Point { x: left_of(move.age) * per_percent, y: @levels[move.node] },
+    start: places[nodes[move.node].parent].x,
+    end: places[move.node].x,
+  })
 
-  found
+  forks = desk.family.forks().map(id => places[id])
+  layout.shifts(marks, forks, width).map(pixels => (pixels / per_percent).round_to(3))
 }
 
 pub view Tree() {
@@ -36,8 +42,8 @@ pub view Tree() {
     <svg aria-hidden="true">
       for id in 1..desk.family.nodes.size { <Branch id={id}/> }
     </svg>
-    for i, move in answer.moves key i {
-      if move.is_crossing { <CrossingMark move={move}/> }
+    for i, move in @crossings key i {
+      <CrossingMark move={move} shifts={@shifts.map(by_mark => by_mark[i])}/>
     }
     for id, node in desk.family.nodes key id {
       if node.is_species() { <Species id={id}/> } else { <Fork id={id}/> }
@@ -105,19 +111,34 @@ view RangeBar(id: Size, range: Range) {
   ></span>
 }
 
-view CrossingMark(move: Move) {
+// If it has to stand aside, a line leads back to its date.
+view CrossingMark(move: Move, shifts: [F64]) {
   live route = "{desk.lands[move.from].name} to {desk.lands[move.to].name}"
 
-  <span
-    class="crossing"
-    role="img"
-    aria-label="Sea crossing from {@route}"
-    data-tip="{@route}, {desk.scale.range_label(move.oldest, move.youngest)}"
-    style.left="{left_of(move.age)}%"
-    style.top="{@levels[move.node]}px"
+  <div
+    class="mark"
+    style.--shift-180="{shifts[0]}%"
+    style.--shift-300="{shifts[1]}%"
+    style.--shift-440="{shifts[2]}%"
+    style.--shift-700="{shifts[3]}%"
   >
-    <Icon name={icons.waves}/>
-  </span>
+    <span
+      class="leader"
+      style.left="{left_of(move.age)}%"
+      style.top="{@levels[move.node]}px"
+    ></span>
+    <span
+      class="crossing"
+      role="img"
+      aria-label="Sea crossing from {@route}"
+      data-tip="{@route}, {desk.scale.range_label(move.oldest, move.youngest)}"
+      data-tip-side="left"
+      style.left="{left_of(move.age)}%"
+      style.top="{@levels[move.node]}px"
+    >
+      <Icon name={icons.waves}/>
+    </span>
+  </div>
 }
 
 view Species(id: Size) {
@@ -134,6 +155,7 @@ view Species(id: Size) {
   </button>
 }
 
+// Its tooltip keeps to its own row, so that it doesn't cover the next fork.
 view Fork(id: Size) {
   live homes = answer.homes_of(id)
   live is_outside = desk.family.nodes[id].is_outside_range()
@@ -144,6 +166,7 @@ view Fork(id: Size) {
     class.is-selected={selection.node == id}
     date={:fork(id)}
     label="Date of {desk.family.title(id)}"
+    data-tip-side="left"
     aria-description={if @is_outside { "Outside its range" } else { none }}
     tip={if @homes.is_empty() { @splits } else { "{@splits} on {answer.home_names(id)}" }}
     style.top="{@levels[id]}px"

@@ -1,7 +1,10 @@
-import test_tabs { css, open_tab, role }
+import page { Rect }
+import test_tabs { BrowserTab, css, open_tab, role, wait }
 import ../helpers { attribute_of, choose_fork, open_study, verdict }
-import ../rules/fixtures { pair, parted, ranged }
+import ../rules/fixtures { pair, parted, ranged, study_of }
 import ../rules/lands { LandId }
+import ../rules/newick
+import ../rules/study { Entries, Study }
 
 with test_tabs
 
@@ -73,4 +76,43 @@ test "a fork is marked just while it's outside its range" {
   expect tab.texts(css(`[aria-label="Date of X"] .outside`)) == ["!"]
   expect tab.attribute("Date of X", "aria-description") == "Outside its range"
   expect tab.count(css(".outside")) == 1 and tab.is_visible("Its date is outside its range.")
+}
+
+// Every fork is a step from its parent, and the youngest are a step from today.
+fn crowded() -> Study {
+  lands = parted(2, 1, [0, 0, 0]).lands
+  text = "(((a:1,b:1)P:1,(c:1,d:1)Q:1,(e:1,f:1)R:1)S:1,(g:2,(h:1,i:1)T:1)U:1)V;"
+  tree = newick.read(text, lands, :continents).family catch _ { panic("it's a tree") }
+  family = tree.rehomed((id, _) => id % 3)
+  study_of(Entries { title: "Crowded", scale: :continents, span: 500, lands, family })
+}
+
+fn box_of(tab: BrowserTab, selector: Str) -> Rect {
+  box = tab.bounding_box(css(selector))
+  Rect { x: box.x, y: box.y, width: box.width, height: box.height }
+}
+
+test "forks a step apart can each be seen and chosen, and so can each crossing's mark" {
+  set_time_limit(120s)
+  study = crowded()
+  tab = open_study(study)
+  tab.resize(each(360, 1000, 1280, 1920), 900)
+  titles = study.family.forks().map(id => study.family.title(id))
+  marks = tab.count(css(".crossing"))
+  expect verdict(tab) == "{marks} sea crossings" and marks > 3
+
+  // The marks follow the tree's first child, which is its drawing.
+  boxes = List.filled_by(marks, i => box_of(tab, ".mark:nth-child({i + 2}) .crossing"))
+    + titles.map(title => box_of(tab, "[aria-label='Date of {title}']"))
+  for i, box in boxes { expect not boxes[..i].any(other => other.overlaps(box)) }
+
+  // Nor is a fork covered by a species, or by the tooltip of the one that's next to it.
+  rows: List<Text> = ["P", "S", "Q", "R", "V", "U", "T"]
+  for title in rows + rows.reversed() {
+    tab.click("Date of {title}")
+    expect tab.value("Ancestor") == title
+    tab.hover("Play")
+    tab.hover("Date of {title}")
+    wait(400ms)
+  }
 }
