@@ -12,7 +12,11 @@
 /* The count stays in sight while a tall tree scrolls. */
 .history { display: grid; grid-template: auto minmax(0, 1fr) / minmax(0, 1fr); height: 100%; padding-top: 0.75rem }
 .history > :global(.headline) { padding-inline: 1.25rem 1rem }
-.history > .side { padding-top: 0 }
+.history > .side { padding-block: 0 }
+
+/* On a phone the chart would hide most of the tree, so it comes into sight only for a drag. */
+.stacked:not(.is-moving) :global(.what-if) { position: static }
+.stacked.is-moving :global(.fork.is-selected) { z-index: 3 }
 
 /* On a phone, the selection's details stay at the foot of the screen, within reach of the tree.
    They rise only once the finger has lifted, or the tap that chose a fork would press a button too. */

@@ -62,7 +62,7 @@ view SideBySide() {
 }
 
 view Stacked() {
-  <main class="stacked" class.is-still={not desk.is_dragging}>
+  <main class="stacked" class.is-still={not desk.is_dragging} class.is-moving={desk.is_previewing}>
     <MapView/><Verdict/><Timeline/><Panel/>
   </main>
 }

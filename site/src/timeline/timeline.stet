@@ -2,7 +2,8 @@
 import icons { Icon }
 import ../state/desk
 import ../state/playhead
-import ./axis { across, left_of }
+import ./axis { left_of }
+import ./grid { Grid }
 import ./lanes { Lanes }
 import ./tree { Tree }
 import ./what_if { WhatIf }
@@ -19,13 +20,6 @@ pub view Timeline() {
       }
     </div>
   </section>
-}
-
-view Grid() {
-  <div class="grid">
-    for age in axis.ticks(desk.span) { <div class="rule" style.left="{left_of(age)}%"></div> }
-    <div class="playhead" style.left="{across(playhead.time)}%"></div>
-  </div>
 }
 
 view Ruler() {

@@ -105,3 +105,6 @@
 @media (width < 30rem) {
   .species { gap: 0.25rem; font-size: 0.95rem }
 }
+
+/* One that gets the focus is scrolled clear of the ruler and the chart, which stay in sight. */
+.fork, .species { scroll-margin-block: 4rem 12rem }

@@ -1,7 +1,20 @@
-.what-if { position: relative; margin-top: 0.5rem; border-top: 1px solid var(--border) }
+/* It stays in sight while a tall tree scrolls behind it. */
+.what-if {
+  position: sticky;
+  bottom: 0;
+  z-index: 2;
+  margin: 0.5rem 0 0 -1.25rem;
+  padding-left: 1.25rem;
+  border-top: 1px solid var(--border);
+  background: var(--paper);
+}
 
-/* The words cover the grid's lines, which would otherwise run through them. */
-h3, .thresholds { margin: 0 0 0 -2px; padding: 0.35rem 0 0.35rem 2px; background: var(--paper) }
+/* A short window has room for the chart, but not for the advice under it. */
+@media (height < 32rem) {
+  .what-if { bottom: -3.5rem }
+}
+
+h3, .thresholds { margin: 0; padding: 0.35rem 0 }
 h3 { font: 600 1.1rem var(--font-heading) }
 
 .chart { position: relative; height: 62px; margin-right: var(--names-width) }

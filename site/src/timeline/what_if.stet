@@ -9,6 +9,7 @@ import ../state/playhead
 import ../state/selection
 import ../words
 import ./axis { across, band_of, left_of }
+import ./grid { Grid }
 
 // A drag pushes dates from where they were when it began, so the chart holds still during one.
 live family = desk.settled.family
@@ -41,6 +42,7 @@ pub view WhatIf() {
   <section class="what-if">
     <h3>"What if " <i>{@family.title(@fork)}</i> " split at another date?"</h3>
     <div class="chart">
+      <Grid/>
       for i, stretch in @stretches key i {
         <Bar stretch={stretch}/>
         if i == 0 or @stretches[i - 1].finding.crossings != stretch.finding.crossings {

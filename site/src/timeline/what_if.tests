@@ -1,6 +1,7 @@
 import test_tabs { css, open_tab }
 import ../helpers { date_of, hold, open_study, point_at_age, verdict }
-import ../rules/fixtures { parted }
+import ../rules/fixtures { grown, parted, study_of }
+import ../rules/study { Entries }
 
 with test_tabs
 
@@ -54,4 +55,20 @@ test "a reason is given once, though two forks are pushed past the same change" 
   expect tab.texts(css(".thresholds li")) == [
     "Move it forward to 20 Ma for 2 sea crossings. That puts another fork at 19 Ma, when West and East have parted.",
   ]
+}
+
+test "with 40 species, the chart is in view while the highest or the lowest fork is dragged" {
+  set_time_limit(120s)
+  tree = grown(List.filled_by(37, i => u8(i * 37 % 251)), 40, 2)
+  tab = open_study(study_of(Entries { ..parted(2, 1, [0, 0, 0]).entries(), family: tree }))
+  (width, height) = each((1280, 720), (390, 800), (800, 400))
+  tab.resize(width, height)
+  species = tree.species_of(0)
+  handle = "Date of {tree.title(tree.nodes[species[each(0, 39)]].parent)}"
+  tab.focus(handle)
+  hold(tab, handle)
+  point_at_age(tab, 20)
+  (chart, held) = (tab.bounding_box(css(".chart")), tab.bounding_box(handle))
+  expect tab.texts(css(".when")) == ["20 Ma"]
+  expect 0.0 < held.y and held.y + held.height < chart.y and chart.y + chart.height < F64(height)
 }
