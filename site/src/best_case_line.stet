@@ -30,7 +30,7 @@ view Found(found: BestCase) {
   </p>
   if @moved.size > 0 {
     <button
-      class="small"
+      class="small primary"
       on.click={
         best.use_dates()
         Window.focus("best-case")  // This button is about to go.

@@ -1,5 +1,6 @@
 // What the study is about and how to read the pictures, for when nothing is selected.
 import icons { Icon }
+import ../state/best
 import ../state/desk
 
 pub view Guide() {
@@ -18,8 +19,6 @@ pub view Guide() {
     }
     <ul class="legend">
       <li><span class="swatch pie"></span>"A fork, with every home that ties"</li>
-      <li><span class="swatch bar"></span>"A fork's range of dates"</li>
-      <li><span class="swatch alarm">"!"</span>"A fork that's outside its range"</li>
       <li><span class="swatch waves"><Icon name={icons.waves}/></span>"A sea crossing"</li>
       <li>
         <span class="swatch lineage"><Icon name={icons.sprout}/></span>
@@ -33,6 +32,10 @@ pub view Guide() {
       <li><span class="swatch keyframe"></span>"A keyframe of a land's drift"</li>
       <li><span class="swatch touch"></span>"A place where two lands touch"</li>
       <li><span class="swatch ramp"></span>"When a land emerges or sinks"</li>
+      if best.is_wanted {
+        <li><span class="swatch bar"></span>"A fork's range of dates"</li>
+        <li><span class="swatch alarm">"!"</span>"A fork that's outside its range"</li>
+      }
     </ul>
   </div>
 }

@@ -91,7 +91,7 @@ pub view AncestorsTable() {
   live columns = ancestor_columns()
   live table = data_table.table(@rows, row => row.id, @columns, default_sort: "-age")
 
-  <Table table={@table} label="Ancestors">
+  <Table table={@table} label="Ancestors" class.is-crowded={best.is_wanted}>
     view cell(row, field) {
       match field {
         "age" => <TimeLink age={row.age} text={desk.scale.label(row.age)}/>

@@ -21,6 +21,10 @@ pub view HelpDialog(on.close) {
       <li>
         "When histories tie, one is drawn, and each fork shows every home that it could have had."
       </li>
+      <li>
+        "Give forks ranges of dates to see the best case. That's the fewest crossings of any dating "
+        "that keeps those forks within their ranges, and the others where they are."
+      </li>
     </ul>
     <p>
       "The fewest crossings is a lower limit, and not a record of what happened. The examples are "
