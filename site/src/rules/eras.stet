@@ -105,6 +105,30 @@ pub proof fn contacts_are_free(era: Era, lands: [Land], age: Int, a: LandId, b: 
   claim era.is_crossing(a, c) == era.is_crossing(b, c)
 }
 
+// The lands alone settle which moves are free, however long the timeline is.
+pub proof fn same_lands_same_moves(
+  one: Era,
+  other: Era,
+  lands: [Land],
+  age: Int,
+  a: LandId,
+  b: LandId,
+) {
+  require is_era_of(one, lands, age) and is_era_of(other, lands, age)
+  claim one.is_crossing(a, b) == other.is_crossing(a, b)
+
+  prove is_strait(other.contacts, shore_of(one, a))
+  prove is_strait(one.contacts, shore_of(other, a))
+}
+
+spec fn shore_of(era: Era, home: LandId) -> [Bool; max_lands] {
+  claim every land in 0..max_lands { result[land] == (era.regions[land] == era.regions[home]) }
+
+  var shore = [false; max_lands]
+  for land in 0..max_lands { shore[land] = era.regions[land] == era.regions[home] }
+  shore
+}
+
 // It has just the contacts of this age that come before the pair of `first` and `second`.
 spec fn lists_contacts(
   found: [(Contact, Point)],

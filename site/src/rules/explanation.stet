@@ -1,11 +1,13 @@
 // The answer that the page shows: one of the best histories, its moves, and the homes that tie.
 import ./ages { Age }
-import ./course { Course, Stage, has_room, is_ascending }
-import ./eras { Era }
-import ./family { Family, spans }
+import ./course { Course, Stage, has_room, is_ascending, position }
+import ./eras { Era, is_era_of, same_lands_same_moves }
+import ./family { Family, Node, spans }
 import ./geometry { Point }
-import ./lands { LandId, max_lands }
+import ./lands { Land, LandId, max_lands }
 import ./parsimony { LandSet, Parsimony, is_history, is_history_with }
+
+part proofs/explanation
 
 // A wish to see a history in which this node is on this land. It's met only if one of the best is.
 pub data Pin { node: Size, land: LandId }
@@ -159,6 +161,30 @@ pub fn Explanation.tied_at(self, node: Size, age: Int) -> List<LandId> {
 
   index = @course.stage_at(node, age)
   @course.stages[index].lands.filter(land => @tied[index][land])
+}
+
+// They're one tree on one map, though its ranges and the length of its timeline may differ.
+pub spec fn differ_only_in_ranges(one: Course, other: Course, lands: [Land]) -> Bool {
+  one.nodes.size == other.nodes.size
+    and (every id, node in one.nodes {
+      other.nodes[id] == Node { ..node, range: other.nodes[id].range }
+    })
+    and (every age, era in one.eras { is_era_of(era, lands, age) })
+    and every age, era in other.eras { is_era_of(era, lands, age) }
+}
+
+// The harm to avoid: a range that changes the main count or its ties.
+pub proof fn ranges_change_nothing(before: Explanation, after: Explanation, lands: [Land]) {
+  require differ_only_in_ranges(before.course, after.course, lands)
+  claim before.crossings == after.crossings
+  claim every id, node in before.course.nodes {
+    every land: LandId {
+      is_best_home(before.course, before.crossings, id, node.age, land)
+        == is_best_home(after.course, after.crossings, id, node.age, land)
+    }
+  }
+
+  histories_match(before.course, after.course, lands)
 }
 
 // The shown history makes this move, from where the lineage was just before.
