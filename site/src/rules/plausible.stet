@@ -4,14 +4,20 @@ import ./family { Family, Node }
 // `dated` is the same tree. Each fork with a range is within it, each other node has its present
 // date, and every ancestor is at least a step older than its descendants.
 pub spec fn is_plausible(family: Family, dated: [Node]) -> Bool {
-  dated.size == family.nodes.size and every id, node in family.nodes {
-    dated[id] == Node { ..node, age: dated[id].age }
-      and (id == 0 or dated[node.parent].age > dated[id].age)
-      and match node.range {
-        some(range) => range.youngest <= dated[id].age <= range.oldest
-        none => dated[id].age == node.age
-      }
-  }
+  dated.size == family.nodes.size
+    and every id in 0..dated.size { is_plausible_at(family, dated, id) }
+}
+
+pub spec fn is_plausible_at(family: Family, dated: [Node], id: Size) -> Bool {
+  require id < dated.size <= family.nodes.size
+
+  node = family.nodes[id]
+  dated[id] == Node { ..node, age: dated[id].age }
+    and (id == 0 or dated[node.parent].age > dated[id].age)
+    and match node.range {
+      some(range) => range.youngest <= dated[id].age <= range.oldest
+      none => dated[id].age == node.age
+    }
 }
 
 // The fork has no room. Either an ancestor can't be enough steps older than it, or else its own
@@ -22,9 +28,31 @@ pub data Ancestor { fork: Size, generations: Int }
 
 // It's none just when some dating is plausible.
 pub fn find_squeeze(family: Family) -> Squeeze? {
+  claim (result is none) == any dated: List<Node> { is_plausible(family, dated) }
+
   // For each node so far, the fork that most limits how old it can be, which may be itself.
   var limits = List<Ancestor>()
+  spec var oldest = List<Node>()
   for id, node in family.nodes {
+    invariant limits.size == id and oldest.size == id
+    invariant every i, limit in limits {
+      limit.fork <= i and 0 <= limit.generations <= i and oldest[i].age == limit.ceiling(family)
+    }
+
+    // The oldest dates so far are plausible, and no plausible dating has any that are older.
+    invariant every i in 0..id { is_plausible_at(family, oldest, i) }
+    invariant every dated: List<Node> {
+      if is_plausible(family, dated) {
+        every i in 0..id { dated[i].age <= oldest[i].age }
+      }
+    }
+
+    prove every dated: List<Node> {
+      if is_plausible(family, dated) and not node.is_species() { dated[id].age > 0 }
+    } by {
+      prove node.is_species() or family.nodes[id + 1..].count(other => other.parent == id) > 0
+    }
+
     dates = node.plausible_dates()
     youngest = max(dates.youngest, if node.is_species() { 0 } else { 1 })
     if dates.oldest < youngest { return Squeeze { fork: id, ancestor: none } }
@@ -35,8 +63,10 @@ pub fn find_squeeze(family: Family) -> Squeeze? {
 
     if limit.ceiling(family) < youngest { return Squeeze { fork: id, ancestor: limit } }
     limits.push(limit)
+    spec oldest.push(Node { ..node, age: limit.ceiling(family) })
   }
 
+  prove is_plausible(family, oldest)
   none
 }
 

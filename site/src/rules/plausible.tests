@@ -31,5 +31,18 @@ test "a fork is named just when no dating is plausible" (
     family = family.with_range(fork, ranges[i].map(((a, b)) => Range.between(a, b)))
   }
 
-  expect (find_squeeze(family) is none) == (every_dating(family).size > 0)
+  found = find_squeeze(family)
+  expect (found is none) == (every_dating(family).size > 0)
+
+  // The forks that are named leave no room by themselves, however free the others are.
+  squeeze = found else return
+  (fork, ancestor) = (squeeze.fork, squeeze.ancestor?.fork else squeeze.fork)
+  expect family.forks().has(fork) and family.is_within(fork, ancestor)
+  for other in family.forks() {
+    if other != fork and other != ancestor {
+      family = family.with_range(other, Range.between(0, 10))
+    }
+  }
+
+  expect every_dating(family).is_empty()
 }
