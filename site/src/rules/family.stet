@@ -49,6 +49,34 @@ fn is_well_formed(nodes: [Node]) -> Bool {
   true
 }
 
+// Each fork has two or more branches, so there are fewer forks than species.
+pub proof fn has_few_nodes(family: Family) {
+  claim family.nodes.size < 2 * max_species
+
+  species_outnumber_forks(family, 1)
+  prove family.nodes[1..].count(node => node.parent < 1)
+    == family.nodes[1..].count(node => node.parent == 0)
+}
+
+// The nodes from `first` on are whole clades, and each has one more species than forks, or more.
+proof fn species_outnumber_forks(family: Family, first: Size) {
+  require 1 <= first <= family.nodes.size
+
+  spec rest = family.nodes[first..]
+  claim 2 * rest.count(node => node.is_species())
+    >= rest.size + rest.count(node => node.parent < first)
+
+  decreases family.nodes.size - first
+
+  if first < family.nodes.size {
+    species_outnumber_forks(family, first + 1)
+    later = family.nodes[first + 1..]
+    prove rest == [family.nodes[first]] + later
+    prove later.count(node => node.parent < first + 1)
+      == later.count(node => node.parent < first) + later.count(node => node.parent == first)
+  }
+}
+
 // Every family is made here, so every edit is checked against the rules.
 pub fn Family.of(take nodes: List<Node>) -> Family? {
   claim if result is some(family) { family.nodes == old nodes }
@@ -166,6 +194,15 @@ pub fn Family.is_scattered(self, name: Str) -> Bool {
 pub spec fn Family.is_same_tree(self, other: Family) -> Bool {
   @nodes.size == other.nodes.size
     and every id, node in @nodes { other.nodes[id] == Node { ..node, age: other.nodes[id].age } }
+}
+
+pub proof fn a_fork_stays_a_fork(one: Family, other: Family, id: Size) {
+  require id < other.nodes.size
+  claim if one.is_same_tree(other) and other.nodes[id].is_species() { one.nodes[id].is_species() }
+
+  if id < one.nodes.size and not one.nodes[id].is_species() {
+    prove one.nodes[id + 1..].count(node => node.parent == id) > 0
+  }
 }
 
 // No dating that fits in `span` has the fork any nearer to `wanted`, or pushes the others less.

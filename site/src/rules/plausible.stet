@@ -1,4 +1,5 @@
 // Which datings of a tree are plausible, and what's in the way if none is.
+import ./ages { max_age }
 import ./family { Family, Node }
 
 // `dated` is the same tree. Each fork with a range is within it, each other node has its present
@@ -18,6 +19,16 @@ pub spec fn is_plausible_at(family: Family, dated: [Node], id: Size) -> Bool {
       some(range) => range.youngest <= dated[id].age <= range.oldest
       none => dated[id].age == node.age
     }
+}
+
+// How many steps the first `count` nodes have been moved, in total.
+pub spec fn steps_moved(family: Family, dated: [Node], count: Int) -> Int {
+  require 0 <= count <= dated.size and dated.size == family.nodes.size
+  claim 0 <= result <= max_age * count
+
+  if count == 0 { return 0 }
+  (was, now) = (family.nodes[count - 1].age, dated[count - 1].age)
+  steps_moved(family, dated, count - 1) + max(was - now, now - was)
 }
 
 // The fork has no room. Either an ancestor can't be enough steps older than it, or else its own

@@ -6,7 +6,7 @@ import ./dating {
   keeps_other_keyframes,
 }
 import ./eras { Contact, is_contact }
-import ./family { Family, Node }
+import ./family { Family, Node, a_fork_stays_a_fork }
 import ./lands { Coast, Drift, Keyframe, Land, LandId, Name, max_lands, moves_alike }
 
 pub const min_span = 10
@@ -364,9 +364,21 @@ pub fn Study.replace_family(edit self, next: Family) {
     }
   }
 
+  // The best case's dates are used this way, so the same tree has to come out just as it went in.
+  claim if (old @family).is_same_tree(next) { @family.nodes == next.nodes }
+
   housed = next.rehomed((id, home) => {
     if home is not none { home } else { @family.home_of(next.nodes[id].name) }
   })
+
+  prove every id in 0..next.nodes.size {
+    if @family.is_same_tree(next) { housed.nodes[id] == next.nodes[id] }
+  } by {
+    a_fork_stays_a_fork(@family, next, id)
+    if next.nodes[id].home is none and housed.nodes[id].home is some(land) {
+      prove not @family.lives_only_on(next.nodes[id].name, land)
+    }
+  }
 
   @span = max(@span, next.reach())
   @family = housed

@@ -5,7 +5,7 @@ import ./desk
 
 pub live is_wanted = desk.family.nodes.any(node => node.range is not none)
 
-// It's none during a drag, which it would slow down. The answer from before the drag would be stale.
+// It waits for a drag to end, and is none meanwhile, since the last answer would be stale.
 pub live prospect: Prospect? = if @is_wanted and not desk.is_previewing {
   best_case(desk.family, desk.eras)
 } else {
