@@ -54,8 +54,6 @@ pub proof fn has_few_nodes(family: Family) {
   claim family.nodes.size < 2 * max_species
 
   species_outnumber_forks(family, 1)
-  prove family.nodes[1..].count(node => node.parent < 1)
-    == family.nodes[1..].count(node => node.parent == 0)
 }
 
 // The nodes from `first` on are whole clades, and each has one more species than forks, or more.
@@ -71,7 +69,6 @@ proof fn species_outnumber_forks(family: Family, first: Size) {
   if first < family.nodes.size {
     species_outnumber_forks(family, first + 1)
     later = family.nodes[first + 1..]
-    prove rest == [family.nodes[first]] + later
     prove later.count(node => node.parent < first + 1)
       == later.count(node => node.parent < first) + later.count(node => node.parent == first)
   }

@@ -98,6 +98,7 @@ fn scores_of_branch(ending: [Scores], eras: [Era]) -> List<Scores> {
 
   var going_on: List<Scores> = [[none; max_lands]]
   for age in 1..eras.size {
+    // Each age is scored from the next younger one.
     invariant going_on.size == age and is_branch(ending, going_on, eras)
 
     after = lesser_of(ending[age - 1], going_on[age - 1])
@@ -133,12 +134,6 @@ fn with_branch(fork: [Scores], going_on: [Scores], eras: [Era]) -> List<Scores> 
 
   var table = List<Scores>()
   for age, era in eras {
-    invariant table.size == age and every at in 0..age {
-      every land: LandId {
-        table[at][land] == plus(fork[at][land], cheapest(eras[at], land, going_on[at], max_lands))
-      }
-    }
-
     var scores: Scores = [none; max_lands]
     for land in 0..max_lands {
       invariant every other: LandId {
@@ -217,8 +212,6 @@ pub fn Outlook.best_start(self) -> Start? {
 
   var best: Start? = none
   for age, scores in @ending[0] {
-    invariant is_best_start_so_far(self, best, age, 0)
-
     for land in 0..max_lands {
       invariant is_best_start_so_far(self, best, age, land)
 
@@ -255,7 +248,6 @@ pub fn Outlook.dating(self, start: Start) -> Family {
   nodes[0].age = start.age
   for id in 1..nodes.size {
     invariant trails.size == id and are_best(self, trails) and is_dated_by(@family, nodes, trails)
-    invariant trails[0].age == start.age and trails[0].lands[start.age] == start.land
 
     fork = trails[nodes[id].parent]
     proof branch_has_a_score(self, id, fork.age, fork.lands[fork.age], nodes[id].parent + 1)

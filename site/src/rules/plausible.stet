@@ -58,10 +58,9 @@ pub fn find_squeeze(family: Family) -> Squeeze? {
       }
     }
 
+    // A fork has a branch, and so can't be today.
     prove every dated: List<Node> {
       if is_plausible(family, dated) and not node.is_species() { dated[id].age > 0 }
-    } by {
-      prove node.is_species() or family.nodes[id + 1..].count(other => other.parent == id) > 0
     }
 
     dates = node.plausible_dates()
@@ -77,7 +76,6 @@ pub fn find_squeeze(family: Family) -> Squeeze? {
     spec oldest.push(Node { ..node, age: limit.ceiling(family) })
   }
 
-  prove is_plausible(family, oldest)
   none
 }
 

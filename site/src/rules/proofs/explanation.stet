@@ -40,9 +40,7 @@ proof fn crossings_match(one: Course, other: Course, lands: [Land], homes: [Land
 
 proof fn histories_match(one: Course, other: Course, lands: [Land]) {
   require differ_only_in_ranges(one, other, lands)
-  claim every id in 0..one.nodes.size { one.ends[id] == other.ends[id] } by {
-    ends_match(one, other, lands, id)
-  }
+  claim every id in 0..one.nodes.size { one.ends[id] == other.ends[id] }
 
   claim every homes: List<LandId> {
     is_history(one, homes) == is_history(other, homes)
@@ -50,7 +48,6 @@ proof fn histories_match(one: Course, other: Course, lands: [Land]) {
         or parsimony.crossings(one, homes, homes.size)
           == parsimony.crossings(other, homes, homes.size))
   } by {
-    ends_match(one, other, lands, one.nodes.size - 1)
     prove every index in 0..one.stages.size {
       every land: LandId {
         one.stages[index].lands.has(land) == other.stages[index].lands.has(land)

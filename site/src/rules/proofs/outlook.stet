@@ -278,7 +278,6 @@ proof fn branch_is_bounded(
   after = if is_end { ending[land] } else { going_on[land] }
   rest = paid_by(course, homes, course.ends[id]) - paid_by(course, homes, at) + end
   prove is_at_most(after, rest)
-  prove if keeps_to(best, course, homes, trails) { after == rest }
   prove if keeps_to(best, course, homes, trails) {
     expected == plus(toll(best.eras[age], homes[previous], land), after)
   }
@@ -287,7 +286,6 @@ proof fn branch_is_bounded(
     prove course.stages[previous].lands.has(homes[previous])
     prove expected
       == cheapest(best.eras[age], homes[previous], lesser_of(ending, going_on), max_lands)
-    prove is_at_most(lesser_of(ending, going_on)[land], rest)
   }
 }
 
@@ -411,11 +409,7 @@ proof fn trail_has_land(best: Outlook, nodes: [Node], trails: [Trail], id: Size,
   claim any land: LandId { may_live(nodes[id], age, best.eras[age], land) }
   decreases id
 
-  if spans(nodes, id, age) {
-    prove may_live(nodes[id], age, best.eras[age], trails[id].lands[age])
-  } else {
-    trail_has_land(best, nodes, trails, nodes[id].parent, age)
-  }
+  if not spans(nodes, id, age) { trail_has_land(best, nodes, trails, nodes[id].parent, age) }
 }
 
 proof fn trails_give_a_history(best: Outlook, nodes: [Node], trails: [Trail], score: Int) {
