@@ -1,7 +1,8 @@
 import test_tabs { BrowserTab, css, open_blank_tab, open_tab, role, wait }
-import ./helpers { date_of, enter, open_study, verdict }
-import ./rules/fixtures { grown, square, study_of }
-import ./rules/study { Entries }
+import ./helpers { best_case_of, date_of, enter, open_study, verdict }
+import ./rules/ages { Range }
+import ./rules/fixtures { grown, pair, ranged, square, study_of }
+import ./rules/study { Entries, Study }
 
 with test_tabs
 
@@ -67,8 +68,7 @@ test "it fits a phone" {
   expect tab.count(css(".details")) == 0
 }
 
-test "the largest study can be shown, and takes no more species" {
-  set_time_limit(120s)
+fn largest() -> Study {
   world = List.filled_by(
     12,
     i => square(
@@ -79,14 +79,12 @@ test "the largest study can be shown, and takes no more species" {
     ),
   )
   tree = grown(List.filled_by(37, i => u8(i * 37 % 251)), 500, 12)
-  tab = open_study(study_of(Entries {
-    title: "Largest",
-    scale: :continents,
-    span: 500,
-    lands: world,
-    family: tree,
-  }))
+  study_of(Entries { title: "Largest", scale: :continents, span: 500, lands: world, family: tree })
+}
 
+test "the largest study can be shown, and takes no more species" {
+  set_time_limit(120s)
+  tab = open_study(largest())
   expect tab.count(css(".sprout")) == 40
     and verdict(tab) == "{tab.count(css(".crossing"))} sea crossings"
   tab.click("L0")
@@ -96,7 +94,25 @@ test "the largest study can be shown, and takes no more species" {
   expect tab.is_disabled("40 species at most")
 }
 
+test "the largest study has a best case, with every fork free to be anywhere" {
+  set_time_limit(120s)
+  var study = largest()
+  for fork in study.family.forks() { study.set_range(fork, Range.between(0, 500)) }
+  tab = open_study(study)
+  expect verdict(tab) == "18 sea crossings"
+  promised = best_case_of(tab).cut('.').0
+  tab.click("Use these dates")
+  expect verdict(tab) != "18 sea crossings"
+    and promised == "Best case: {verdict(tab).lower_ascii()}"
+  expect best_case_of(tab) == "{promised}. The tree is already at its best case."
+}
+
 test "nothing that someone does at random makes it panic" {
   set_time_limit(120s)
   open_tab("/").run_random_steps(80)
+}
+
+test "nor does it with ranges" {
+  set_time_limit(120s)
+  open_study(ranged(pair(), [("X", 60, 40), ("Root", 80, 58)])).run_random_steps(80)
 }
