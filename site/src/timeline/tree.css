@@ -44,7 +44,7 @@
 
 .pie circle { fill: none; stroke: var(--land); stroke-width: 10 }
 
-.mark { display: contents; --shift: var(--shift-180) }
+.mark { display: contents; --shift: var(--shift-200) }
 @container (width >= 300px) { .mark { --shift: var(--shift-300) } }
 @container (width >= 440px) { .mark { --shift: var(--shift-440) } }
 @container (width >= 700px) { .mark { --shift: var(--shift-700) } }

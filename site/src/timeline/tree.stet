@@ -13,7 +13,7 @@ import ./layout { Mark, levels_of, row_height }
 
 // The marks are laid out for an axis of each of these widths, and tree.css picks one that fits.
 // Measuring the axis would make every test of the page need a real browser.
-const widths = [180.0, 300.0, 440.0, 700.0]
+const widths = [200.0, 300.0, 440.0, 700.0]
 
 live levels = levels_of(desk.family)
 live crossings = answer.moves.filter(move => move.is_crossing)
@@ -117,7 +117,7 @@ view CrossingMark(move: Move, shifts: [F64]) {
 
   <div
     class="mark"
-    style.--shift-180="{shifts[0]}%"
+    style.--shift-200="{shifts[0]}%"
     style.--shift-300="{shifts[1]}%"
     style.--shift-440="{shifts[2]}%"
     style.--shift-700="{shifts[3]}%"

@@ -96,7 +96,7 @@ test "forks a step apart can each be seen and chosen, and so can each crossing's
   set_time_limit(120s)
   study = crowded()
   tab = open_study(study)
-  tab.resize(each(360, 1000, 1280, 1920), 900)
+  tab.resize(each(330, 1000, 1280, 1920), 900)
   titles = study.family.forks().map(id => study.family.title(id))
   marks = tab.count(css(".crossing"))
   expect verdict(tab) == "{marks} sea crossings" and marks > 3

@@ -70,5 +70,6 @@ h3 { font: 600 1.1rem var(--font-heading) }
   color: var(--muted-foreground);
 }
 
-.thresholds { min-height: 3.5rem; margin-top: 6px; list-style: none; line-height: 1.35 }
+/* Long advice scrolls, so that it never covers the tree. */
+.thresholds { min-height: 3.5rem; max-height: 20dvh; overflow-y: auto; margin-top: 6px; list-style: none; line-height: 1.35 }
 .thresholds li { margin: 0 }
