@@ -70,6 +70,8 @@ fn reason(date: Date, refusal: Refusal) -> Text {
     }
     :longest_timeline(limit) => "The longest timeline starts at {scale.label(max_age)}, "
       + "so {name} can't {verb} before {scale.label(limit)}."
+    :root_too_old(limit) => "The root would pass the longest timeline ({scale.label(max_age)}), "
+      + "so {name} can't be recalibrated to more than {scale.label(limit)}."
   }
 }
 

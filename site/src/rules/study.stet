@@ -8,6 +8,7 @@ import ./dating {
 import ./eras { Contact, is_contact }
 import ./family { Family, Node, a_fork_stays_a_fork }
 import ./lands { Coast, Drift, Keyframe, Land, LandId, Name, max_lands, moves_alike }
+import ./recalibration { Factor, Report, oldest_calibration, recalibrated, report_on }
 
 pub const min_span = 10
 
@@ -172,6 +173,7 @@ pub type Refusal =
   | emerges_at(Age)
   | descendants(limit: Int)
   | longest_timeline(limit: Int)
+  | root_too_old(limit: Int)
 
 // Takes a date that's been typed. It's kept, and the timeline lengthens if it has to, or else it's
 // refused. But an emergence that's older than the longest timeline is before the start.
@@ -212,6 +214,23 @@ pub fn Study.enter_date(edit self, date: Date, wanted: Size) {
     }
     :keyframe(_, _) => panic("a keyframe has no field for its date")
   }
+}
+
+// Gives a fork a date that's been typed, and scales the rest of the tree to match. The timeline
+// lengthens if it has to.
+pub fn Study.recalibrate(edit self, fork: Size, wanted: Size) -> Report {
+  require fork < @family.nodes.size and not @family.nodes[fork].is_species()
+
+  (youngest, _) = @family.date_limits(fork, max_age)
+  oldest = oldest_calibration(@family, fork)
+  if wanted < youngest { fail Refusal.descendants(youngest) }
+  if wanted > oldest { fail Refusal.root_too_old(oldest) }
+  factor = Factor { wanted, present: @family.nodes[fork].age }
+  scaled = recalibrated(@family, fork, factor)
+  report = report_on(@family, scaled, factor)
+  @span = max(@span, scaled.reach())
+  @family = scaled
+  report
 }
 
 // Moves a date as near to `wanted` as the rules allow, for a handle or the chart.

@@ -185,6 +185,7 @@ type Edit =
   | toggle_keyframe(u8, Mark)
   | set_range(u8, Mark, Mark)
   | clear_range(u8)
+  | recalibrate(u8, Mark)
   | shorten
   | add_land
   | remove_land(u8)
@@ -254,6 +255,20 @@ test "no run of edits panics, moves a species or a range by itself, or makes a f
         fork = picked(study.family.forks(), pick)
         study.set_range(fork, none)
         _ = ranges.swap_remove(nodes[fork].name)
+      }
+      :recalibrate(pick, age) => {
+        factor = study.recalibrate(picked(study.family.forks(), pick), age).factor catch _ {
+          continue
+        }
+
+        for _, edit range in ranges {
+          range = range.map(
+            it => Range.between(
+              min(factor.times(it.oldest), 500),
+              min(factor.times(it.youngest), 500),
+            )
+          )
+        }
       }
       :shorten => study.set_span(study.shortest_span())
       :add_land => study.add_land(triangle, Keyframe { age: study.span, x: 0, y: 0 })
