@@ -1,5 +1,7 @@
 import test_tabs { BrowserTab, css, open_blank_tab, open_tab, role, wait }
-import ./helpers { best_case_of, date_of, enter, open_study, verdict }
+import ./helpers {
+  best_case_of, date_of, enter, open_study, recalibrate, saved_study, messages, verdict,
+}
 import ./rules/ages { Range }
 import ./rules/fixtures { grown, pair, ranged, square, study_of }
 import ./rules/study { Entries, Study }
@@ -105,6 +107,20 @@ test "the largest study has a best case, with every fork free to be anywhere" {
   expect verdict(tab) != "18 sea crossings"
     and promised == "Best case: {verdict(tab).lower_ascii()}"
   expect best_case_of(tab) == "{promised}. The tree is already at its best case."
+}
+
+test "the largest study can be shrunk as far as its forks allow, and stretched again" {
+  set_time_limit(120s)
+  var study = largest()
+  for fork in study.family.forks() { study.set_range(fork, Range.between(0, 500)) }
+  (root, (youngest, _)) = (study.family.title(0), study.family.date_limits(0, 500))
+  tab = open_study(study)
+  recalibrate(tab, root, "{youngest}")
+  expect date_of(tab, "Date of {root}") == "{youngest} Ma"
+  recalibrate(tab, root, "500")
+  expect date_of(tab, "Date of {root}") == "500 Ma"
+    and tab.count(css(".range")) == study.family.forks().size
+  expect verdict(tab) == "{tab.count(css(".crossing"))} sea crossings"
 }
 
 test "nothing that someone does at random makes it panic" {

@@ -29,6 +29,12 @@ pub fn give_range(tab: BrowserTab, title: Str, text: Str) {
   enter(tab, "Range (Ma)", text)
 }
 
+pub fn recalibrate(tab: BrowserTab, title: Str, text: Str) {
+  choose_fork(tab, title)
+  tab.click("Recalibrate")
+  enter(tab, "New date (Ma)", text)
+}
+
 // What's in the field for this fork's range.
 pub fn range_of(tab: BrowserTab, title: Str) -> Text {
   choose_fork(tab, title)

@@ -10,11 +10,7 @@ import ../state/playhead
 pub view DateField(label: Str, age: Age?, blank: Str? = none, on.enter: Size?) {
   fn enter(text: Str) {
     if text.is_blank() and blank is not none { return on.enter(none) }
-    wanted = desk.scale.read_date(text) else return toasts.show(
-      "Enter a number of millions of years, such as {desk.scale.number(25)}.",
-      kind: :warning,
-    )
-
+    wanted = desk.scale.read_date(text) else return toasts.show(not_a_date(), kind: :warning)
     on.enter(wanted)
   }
 
@@ -28,6 +24,10 @@ pub view DateField(label: Str, age: Age?, blank: Str? = none, on.enter: Size?) {
       on.change={enter(value)}
     />
   </label>
+}
+
+pub fn not_a_date() -> Text {
+  "Enter a number of millions of years, such as {desk.scale.number(25)}."
 }
 
 // Sets a date and moves the playhead there, or says why not. It also says if it had to make room.
@@ -48,13 +48,13 @@ pub fn enter_date(date: Date, wanted: Size) {
   report_lengthening(old_span)
 }
 
-fn report_lengthening(old_span: Age) {
+pub fn report_lengthening(old_span: Age) {
   if desk.span > old_span {
     toasts.show("The timeline was lengthened to start at {desk.scale.label(desk.span)}.")
   }
 }
 
-fn reason(date: Date, refusal: Refusal) -> Text {
+pub fn reason(date: Date, refusal: Refusal) -> Text {
   (name, verb) = match date {
     :fork(node) => (desk.family.title(node), "split")
     :emergence(land) | :sinking(land) | :keyframe(land, _) => (Text(desk.lands[land].name), "sink")

@@ -6,6 +6,7 @@ import ../state/answer
 import ../state/desk
 import ../state/selection
 import ./date_field { DateField, RangeField, enter_date }
+import ./recalibrate { RecalibrateButton }
 
 fn rename_node(id: Size, typed: Str) {
   desk.change(study => if not study.rename_node(id, typed) {
@@ -58,6 +59,7 @@ pub view ForkDetails(id: Size) {
       on.enter={if value is some(age) { enter_date(:fork(id), age) }}
     />
     <RangeField fork={id}/>
+    <RecalibrateButton fork={id}/>
     <RelativeButton id={id}/>
   </div>
   if @node.is_outside_range() { <p>"Its date is outside its range."</p> }

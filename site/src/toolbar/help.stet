@@ -25,6 +25,9 @@ pub view HelpDialog(on.close) {
         "Give forks ranges of dates to see the best case. That's the fewest crossings of any dating "
         "that keeps those forks within their ranges, and the others where they are."
       </li>
+      <li>
+        "Recalibrate, in a fork's details, gives it a new date and scales every other fork and range to match."
+      </li>
     </ul>
     <p>
       "The fewest crossings is a lower limit, and not a record of what happened. The examples are "
