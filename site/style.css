@@ -9,8 +9,6 @@
   --sea: #123f52;
   --crossing: light-dark(#c8372d, #ff8a75);
   --range: light-dark(#1c6b6338, #7fd6c940);
-  /* The timeline's rows all keep this much room for their names, so that their ages line up. */
-  --names-width: 9.5rem;
 }
 
 body { background: var(--paper) }

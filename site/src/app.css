@@ -2,10 +2,6 @@
 .side { height: 100%; overflow: auto; padding: 0.75rem 1rem 0.75rem 1.25rem }
 .stacked { display: grid; grid-template-columns: minmax(0, 1fr); gap: 0.5rem; padding: 0.75rem 0.75rem 2rem 1.25rem }
 
-@media (width < 30rem) {
-  .stacked { --names-width: 7.25rem }
-}
-
 /* In a short window the map shrinks, to leave room for what's under it. */
 .atlas { max-width: max((100dvh - 18.5rem) * 1.25, 26rem); margin-inline: auto }
 

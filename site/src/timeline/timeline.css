@@ -1,4 +1,13 @@
-.timeline { --thumb: 18px }
+/* The rows all keep this much room for their names, so that their ages line up. It grows to hold a
+   species' dot and the first two words of its name. */
+.timeline {
+  --thumb: 18px;
+  --names-width: clamp(9.5rem, 1.35rem + var(--name-ems) * 1.05rem, min(25vw, 20rem));
+}
+
+@media (width < 30rem) {
+  .timeline { --names-width: 7.25rem }
+}
 
 .ruler {
   position: sticky;

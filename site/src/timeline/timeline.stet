@@ -5,11 +5,15 @@ import ../state/playhead
 import ./axis { left_of }
 import ./grid { Grid }
 import ./lanes { Lanes }
+import ./names { room_for }
 import ./tree { Tree }
 import ./what_if { WhatIf }
 
 pub view Timeline() {
-  <section class="timeline" aria-label="Timeline">
+  live species = desk.family.nodes.filter(node => node.is_species())
+  live name_ems = @species.map(node => room_for(node.name)).max() else 0.0
+
+  <section class="timeline" aria-label="Timeline" style.--name-ems="{@name_ems.round_to(2)}">
     <Ruler/>
     <div class="tracks">
       <Grid/>

@@ -89,7 +89,13 @@
 }
 
 .species[aria-pressed=true] { background: none; color: var(--primary-text); font-weight: 700 }
-.species span { overflow: hidden; padding-right: 2px; text-overflow: ellipsis; white-space: nowrap }
+
+/* A full name that fits squeezes the short one to nothing. Any other wraps out of sight, and leaves
+   the line to the short one. */
+.name { display: flex; flex: 1; flex-wrap: wrap; min-width: 0; height: 22px; overflow: clip; line-height: 22px; text-align: start }
+.name > span { overflow: hidden; text-overflow: ellipsis; white-space: nowrap }
+.short { flex: 1 1 0 }
+.full { flex: 9999 1 auto; padding-right: 2px }
 
 .species::before {
   content: "";

@@ -10,6 +10,7 @@ import ../state/selection
 import ./axis { band_of, left_of }
 import ./handle { Handle }
 import ./layout { Mark, levels_of, row_height }
+import ./names { abbreviated }
 
 // The marks are laid out for an axis of each of these widths, and tree.css picks one that fits.
 // Measuring the axis would make every test of the page need a real browser.
@@ -151,7 +152,12 @@ view Species(id: Size) {
     class.is-homeless={@node.home is none}
     style.top="{@levels[id]}px"
   >
-    <span>{@node.name}</span>
+    <span class="name">
+      if abbreviated(@node.name) is some(short) {
+        <span class="short" aria-hidden="true">{short}</span>
+      }
+      <span class="full">{@node.name}</span>
+    </span>
   </button>
 }
 
