@@ -8,7 +8,10 @@ import ./dating {
 import ./eras { Contact, is_contact }
 import ./family { Family, Node, a_fork_stays_a_fork }
 import ./lands { Coast, Drift, Keyframe, Land, LandId, Name, max_lands, moves_alike }
-import ./recalibration { Factor, Report, oldest_calibration, recalibrated, report_on }
+import ./recalibration {
+  Factor, Report, has_scaled_dates, has_scaled_ranges, keeps_order, oldest_calibration,
+  recalibrated, report_on,
+}
 
 pub const min_span = 10
 
@@ -220,6 +223,31 @@ pub fn Study.enter_date(edit self, date: Date, wanted: Size) {
 // lengthens if it has to.
 pub fn Study.recalibrate(edit self, fork: Size, wanted: Size) -> Report {
   require fork < @family.nodes.size and not @family.nodes[fork].is_species()
+
+  spec before = old @family.nodes
+  spec ratio = Factor { wanted, present: before[fork].age }
+  claim if fails {
+    identical(self, old self)
+      and (ratio.times(before[0].age) > max_age or is_impossible(old self, :fork(fork), wanted))
+  } else {
+    ratio.times(before[0].age) <= max_age
+      and result.factor == ratio
+      and @entries() == Entries { ..old @entries(), family: @family, span: @span }
+      and @span == max(old @span, @family.reach())
+      and has_scaled_ranges(before, @family.nodes, ratio)
+      and has_scaled_dates(before, @family.nodes, ratio)
+  }
+
+  claim if succeeds and keeps_order(before, ratio) {
+    every id, node in before { @family.nodes[id].age == ratio.times(node.age) }
+  }
+
+  claim if wanted == before[fork].age { succeeds and identical(self, old self) }
+
+  // The harm to avoid: a fossil's date that's swapped for another, or a fork that's rounded away
+  // to today and so becomes a species.
+  claim fails or @age_of(:fork(fork)) == wanted
+  claim every id, node in before { @family.nodes[id].is_species() == node.is_species() }
 
   (youngest, _) = @family.date_limits(fork, max_age)
   oldest = oldest_calibration(@family, fork)
