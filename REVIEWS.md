@@ -77,3 +77,75 @@ Ma, a and c live on West, b and d on East, and the tree is `((a:50,b:50)X:20,(c:
 - **A copy of the page from before ranges erases them** at its first change to the saved study.
 - **A tree with a slightly negative branch is refused,** as `((a:5,b:5):-0.01,c:4.99);` is, though a
   BEAST summary tree can have one.
+
+## 2027-01-09, a second look, at 2d1c7e4
+
+The code hasn't changed since the review above, whose findings aren't repeated here.
+
+### What was tried
+
+All of it was on the built page in Chromium, with emulated touch for phones.
+
+- 60 generated studies of squares that drift, emerge and sink, against a separate model. The chart
+  agreed at every date of every fork. So did its nearest dates, the Contacts table, and the map's
+  lineages and ghosts. Each reason under the chart was true, each date in the Moves table allowed
+  the count, and each tied home could be picked.
+- Two fingers, double clicks, pressing a button while a field is half typed, keys in fields and
+  dialogs, letting go outside the window, resizing during a drag, sketching while zoomed, short
+  windows, dark mode, four other languages, and sorting or paging a table that then shrinks.
+- Downloading with odd names, opening one file twice, a file with a byte order mark, going Back after
+  another tab's change, blocked storage, cleared storage, and killing the browser. Nothing panicked.
+
+### Bugs, worst first
+
+1. **Pinching the map moves a land and saves it, if either finger is on one.**
+   - Input: the southern beeches, today, on a touch screen 390 wide. Put a finger on Antarctica and
+     then one on Australia, and spread them to nearly twice as far apart.
+   - Right answer: the map zooms and the study stays as it was, as happens when both fingers are on
+     the sea. Zooming in on a coast shouldn't change the answer.
+   - Seen: no zoom. Antarctica's only keyframe goes from (500, 525) to (406, 491), so it's moved at
+     every date. The count goes from 3 crossings to 6, and that's saved, with no message.
+   - With the first finger on the sea and the second on Australia, Australia moves. At a date that
+     has no keyframe, one is added. The count often stays at 3, so it's easy to miss.
+
+2. **"Add a keyframe here" can delete a keyframe.**
+   - Input: on the southern beeches, choose New Zealand and scrub to 40 Ma. Type 82 in "Emerges",
+     and without pressing Enter, click "Add a keyframe here".
+   - Right answer: New Zealand emerges at 82 Ma, and keeps its three keyframes. README.md says that
+     adding a keyframe never changes a contact or a count, and that it keeps the others.
+   - Seen: no keyframe is added, and the one at 82 Ma is deleted, with no message. New Zealand no
+     longer touches Australia, as it should from 82 to 81 Ma. This happens when the typed date
+     has a keyframe, as when a land is made to emerge where its drift begins.
+   - It can change the count. In the pair study with Root at 56 and X at 55, do the same for East,
+     from 30 Ma and with 55. There are 2 crossings, where that emergence alone gives 1.
+   - It goes the other way too. In the pair study, choose East's keyframe at 55 Ma, type 80 in
+     "Emerges" and click "Remove this keyframe". That one stays, and another is added at 80 Ma.
+
+3. **Deleting a land turns the tied home that was picked into another.**
+   - Input: on the southern beeches, choose Nothofagus and pick "On Antarctica". Delete Africa, and
+     choose Nothofagus again.
+   - Right answer: the history still passes through Antarctica, which still ties. Or else it's the
+     one with the fewest and shortest moves, which a reload shows to be on South America.
+   - Seen: "On Australia" is marked, which nobody picked. The count and the ties aren't affected.
+
+### For the owner to decide
+
+- **Ctrl+Z just after typing a date undoes only part of it.** In the pair study, type 120 for X,
+  press Enter, and then Ctrl+Z, which the help gives as Undo. The field says 50, but the study still
+  has 120. Click "Done", and X goes to 50 while Root and the timeline stay at 121 Ma, not 70 and 100.
+- **A crash loses recent work, and the page doesn't say so.** README.md names this limit. A date
+  that was typed 1 or 10 seconds before the browser was killed came back as its earlier value. One
+  typed 70 seconds before was kept.
+- **Clearing the site's storage from another tab takes the open study too.** The page goes to the
+  southern beeches with no message and no Undo, so the study can't be downloaded first.
+- **Scrolling a phone can change a date.** A swipe down the page that began on Australia's keyframe
+  at 38 Ma, and strayed 10 pixels sideways, moved it to 32 Ma.
+- **On a phone, a tap can be lost after typing a range.** Type "90-80" for Nothofagus, which is
+  outside that, and tap "Recalibrate" or "Add a sister species". The range is saved, but the button
+  does nothing.
+- **A double click on "Remove this keyframe" seems to do nothing, but changes the drift.** In the
+  pair study, East still has a keyframe at 55 Ma, but it's at today's place, far from West.
+- **A no-break space counts as part of a name,** and text from a web page can have them. Paste the
+  pair study's tree with one before b and d. They lose their homes, and there are no crossings. The
+  headline says that two species have no home, but the dialog doesn't. After such a space,
+  "Argyroxiphium sandwicense" is shortened to " . sandwicense".
