@@ -1,6 +1,6 @@
 import test_tabs { BrowserTab, css, open_tab }
-import ../helpers { open_study, verdict }
-import ../rules/fixtures { square, study_of }
+import ../helpers { keyframes_of, open_study, saved_study, verdict }
+import ../rules/fixtures { pair, square, study_of }
 import ../rules/family { Family, Node }
 import ../rules/study { Entries, Study }
 
@@ -61,4 +61,28 @@ test "a keyframe that's added just after two lands have parted doesn't save a cr
   expect before[..2] == ["1 sea crossing", "West and East 100 to 55 Ma"]
   press_at(tab, "East", 54, "Add a keyframe here")
   expect findings(tab) == before and tab.count(css(`[data-lane="East"] .keyframe`)) == 3
+}
+
+// Leaves a date half typed for a land, with the playhead at `age`.
+fn type_at(tab: BrowserTab, land: Str, age: Int, field: Str, text: Str) {
+  tab.click(css(".lane button", text: land))
+  tab.type("Time", "{age}")
+  tab.type(field, text)
+}
+
+test "a keyframe is added at the time that was showing, though an emergence is half typed" {
+  tab = open_tab("/")
+  type_at(tab, "New Zealand", 40, "Emerges (Ma)", "82")
+  tab.click("Add a keyframe here")
+  land = saved_study(tab).lands.first_where(it => it.name == "New Zealand") else panic("it's there")
+  expect land.emerged == 82 and land.drift.keyframes.map(it => Int(it.age)) == [0, 40, 60, 82]
+  found = findings(tab)
+  expect found[0] == "3 sea crossings" and found.has("Australia and New Zealand 82 to 81 Ma")
+}
+
+test "a keyframe is removed at the time that was showing, though an emergence is half typed" {
+  tab = open_study(pair())
+  type_at(tab, "East", 55, "Emerges (Ma)", "80")
+  tab.click("Remove this keyframe")
+  expect saved_study(tab).lands[1].emerged == 80 and keyframes_of(tab, 1) == [(0, 850, 400, 0)]
 }
