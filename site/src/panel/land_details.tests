@@ -1,8 +1,8 @@
-import test_tabs { BrowserTab, css, open_tab }
+import test_tabs { BrowserTab, css, open_tab, wait }
 import ../helpers { keyframes_of, open_study, saved_study, verdict }
 import ../rules/fixtures { pair, square, study_of }
 import ../rules/family { Family, Node }
-import ../rules/study { Entries, Study }
+import ../rules/study { Date, Entries, Study }
 
 with test_tabs
 
@@ -85,4 +85,52 @@ test "a keyframe is removed at the time that was showing, though an emergence is
   type_at(tab, "East", 55, "Emerges (Ma)", "80")
   tab.click("Remove this keyframe")
   expect saved_study(tab).lands[1].emerged == 80 and keyframes_of(tab, 1) == [(0, 850, 400, 0)]
+}
+
+type Press = mouse | finger
+
+test "whatever date is half typed, it's kept, and the button does what it said, when it said it" {
+  set_time_limit(120s)
+  (id, age, label) = each(
+    (0, 40, "Add a keyframe here"),
+    (1, 40, "Add a keyframe here"),
+    (1, 55, "Remove this keyframe"),
+  )
+  (field, date) = each(("Emerges (Ma)", Date.emergence(id)), ("Sinks (Ma)", Date.sinking(id)))
+  typed = each(0, 55, 120)
+  var study = pair()
+  tab = open_study(study)
+  type_at(tab, study.lands[id].name, age, field, "{typed}")
+  match each(Press.all) {
+    :mouse => tab.click(label)
+    :finger => tab.tap(label)
+  }
+
+  study.enter_date(date, typed)
+  if label.starts_with("Add") {
+    study.add_keyframe(id, age)
+  } else {
+    study.remove_keyframe(id, age)
+  }
+
+  expect saved_study(tab) == study and tab.value("Time") == "{typed}"
+}
+
+test "a double click doesn't reach the keyframe at the date that was half typed" {
+  tab = open_study(pair())
+  type_at(tab, "East", 40, "Emerges (Ma)", "55")
+  tab.double_click("Add a keyframe here")
+  expect keyframes_of(tab, 1).map(keyframe => keyframe.0) == [0, 40, 55]
+}
+
+test "the button acts at the time that it was pressed, though play would go on to a keyframe" {
+  tab = open_study(pair())
+  tab.click("East")
+  tab.type("Time", "58")
+  tab.click("Play")
+  tab.hover("Add a keyframe here")
+  tab.pointer_down()
+  wait(500ms)
+  tab.pointer_up()
+  expect keyframes_of(tab, 1).map(keyframe => keyframe.0) == [0, 55, 58]
 }

@@ -1,6 +1,6 @@
 import test_tabs { css, open_tab }
-import ../helpers { date_of, hold, open_study, point_at_age, verdict }
-import ../rules/fixtures { grown, parted, study_of }
+import ../helpers { choose_fork, date_of, hold, open_study, point_at_age, verdict }
+import ../rules/fixtures { grown, pair, parted, study_of }
 import ../rules/study { Entries }
 
 with test_tabs
@@ -71,4 +71,15 @@ test "with 40 species, the chart is in view while the highest or the lowest fork
   (chart, held) = (tab.bounding_box(css(".chart")), tab.bounding_box(handle))
   expect tab.texts(css(".when")) == ["20 Ma"]
   expect 0.0 < held.y and held.y + held.height < chart.y and chart.y + chart.height < F64(height)
+}
+
+test "the line and the bars give the date that they offered, whatever date is half typed" {
+  tab = open_study(pair())
+  choose_fork(tab, "X")
+  typed = each("10", "60", "400")
+  tab.type("Splits (Ma)", typed)
+  tab.click(each("Move it back to 55 Ma", css(".bar[aria-label^='99 to']")))
+  expect date_of(tab, "Date of X") == "55 Ma"
+  tab.click("Undo")
+  expect date_of(tab, "Date of X") == "{typed} Ma"
 }
