@@ -2,9 +2,11 @@
 import icons { Icon }
 import widgets/toasts
 import ../map/sketching
+import ../rules/ages { Age }
 import ../rules/lands { LandId, Name }
 import ../state/desk
 import ../state/playhead
+import ../state/typing
 import ./date_field { DateField, enter_date }
 
 fn rename_land(id: LandId, typed: Str) {
@@ -60,17 +62,31 @@ pub view LandDetails(id: LandId) {
 }
 
 view KeyframeButton(id: LandId) {
+  var last_age: Age? = none
+
   live drift = desk.lands[id].drift
   live is_on_keyframe = @drift.has(playhead.age)
 
-  fn toggle() {
+  fn toggle(event: PointerEvent) {
     playhead.pause()
-    age = playhead.age
-    if @is_on_keyframe { return desk.change(study => study.remove_keyframe(id, age)) }
+    (age, is_removing) = (playhead.age, @is_on_keyframe)
+
+    // A typed date moves the playhead, and a double click mustn't follow it to another keyframe.
+    if event.click_count > 1 and @last_age != age { return }
+    @last_age = age
+    await typing.finish()
+    Window.focus("keyframe-button")
+    if is_removing { return desk.change(study => study.remove_keyframe(id, age)) }
     desk.change(study => study.add_keyframe(id, age))
   }
 
-  <button disabled={@is_on_keyframe and @drift.keyframes.size == 1} on.click={toggle()}>
+  <button
+    id="keyframe-button"
+    disabled={@is_on_keyframe and @drift.keyframes.size == 1}
+    on.pointerdown={playhead.pause()}
+    on.mousedown={typing.keep_focus(event)}
+    on.click={await toggle(event)}
+  >
     <Icon name={icons.diamond}/>
     if @is_on_keyframe { "Remove this keyframe" } else { "Add a keyframe here" }
   </button>

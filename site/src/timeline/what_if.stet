@@ -7,6 +7,7 @@ import ../state/answer
 import ../state/desk
 import ../state/playhead
 import ../state/selection
+import ../state/typing
 import ../words
 import ./axis { across, band_of, left_of }
 import ./grid { Grid }
@@ -33,6 +34,7 @@ fn charted_fork() -> Size {
 
 fn redate(wanted: Int) {
   id = @fork
+  await typing.finish()
   desk.change(study => study.set_date(:fork(id), wanted))
   selection.select(:node(id))
   playhead.go_to(wanted)
@@ -81,7 +83,8 @@ view Bar(stretch: Stretch) {
     style.left="{@left}%"
     style.width="{across(F64(stretch.youngest) - 0.5) - @left}%"
     style.height="{height_of(stretch)}px"
-    on.click={redate(@age.clamp(stretch.youngest, stretch.oldest))}
+    on.mousedown={typing.keep_focus(event)}
+    on.click={await redate(@age.clamp(stretch.youngest, stretch.oldest))}
   >
     for land in stretch.finding.homes { <span class="land-{desk.lands[land].color}"></span> }
   </button>
@@ -129,7 +132,7 @@ view Threshold(direction: Direction, stretch: Stretch, turning_points: [Age]) {
   live date = if direction == :older { stretch.youngest } else { stretch.oldest }
 
   <li>
-    <button class="link" on.click={redate(@date)}>
+    <button class="link" on.mousedown={typing.keep_focus(event)} on.click={await redate(@date)}>
       if direction == :older { "Move it back to " } else { "Move it forward to " }
       {desk.scale.label(@date)}
     </button>
