@@ -1,6 +1,8 @@
 import test_tabs { css, open_tab }
-import ../helpers { choose_fork, date_of, hold, open_study, point_at_age, verdict }
-import ../rules/fixtures { grown, pair, parted, study_of }
+import ../helpers {
+  choose_fork, date_of, enter, hold, messages, open_study, point_at_age, saved_study, verdict,
+}
+import ../rules/fixtures { canaries, grown, pair, parted, study_of }
 import ../rules/study { Entries }
 
 with test_tabs
@@ -82,4 +84,39 @@ test "the line and the bars give the date that they offered, whatever date is ha
   expect date_of(tab, "Date of X") == "55 Ma"
   tab.click("Undo")
   expect date_of(tab, "Date of X") == "{typed} Ma"
+}
+
+test "the line offers a date that's older than the timeline, and following it is one Undo step" {
+  tab = open_study(canaries())
+  tab.click("Paste a tree")
+  tab.type("Newick", "(a[&home=Tenerife]:5,b[&home=Tenerife]:5)Root;")
+  tab.click("Use this tree")
+  choose_fork(tab, "Root")
+  expect tab.texts(css(".thresholds li")) == ["No date for this fork changes the count."]
+  tab.click("Tenerife")
+  enter(tab, "Emerges (Ma)", "11.6")
+  choose_fork(tab, "Root")
+  expect tab.texts(css(".thresholds li"))
+    == ["Move it back to 11.7 Ma for 2 sea crossings. At 11.7 Ma, Tenerife hasn't emerged yet."]
+  tab.click("Move it back to 11.7 Ma")
+  expect date_of(tab, "Date of Root") == "11.7 Ma" and saved_study(tab).span == 117
+  expect messages(tab)[0] == "The timeline was lengthened to start at 11.7 Ma."
+  expect verdict(tab) == "2 sea crossings" and tab.value("Time") == "117"
+  tab.click("Undo")
+  expect date_of(tab, "Date of Root") == "5.0 Ma" and saved_study(tab).span == 116
+  expect verdict(tab) == "No sea crossings"
+}
+
+test "the line offers a date that pushes the root off the timeline, and the chart doesn't" {
+  var study = pair()
+  study.set_date(:keyframe(1, 1), 100)
+  tab = open_study(study)
+  choose_fork(tab, "X")
+  expect tab.texts(css(".thresholds li"))
+    == ["Move it back to 100 Ma for 1 sea crossing. At 100 Ma, West and East still touch."]
+  expect tab.texts(css(".count")) == ["2"]
+  expect tab.is_visible("99 to 1 Ma: 2 sea crossings, from West or East")
+  tab.click("Move it back to 100 Ma")
+  expect ["X", "Root"].map(fork => date_of(tab, "Date of {fork}")) == ["100 Ma", "101 Ma"]
+  expect saved_study(tab).span == 101 and verdict(tab) == "1 sea crossing"
 }
