@@ -2,8 +2,11 @@ import test_tabs { css, open_tab }
 import ../helpers {
   choose_fork, date_of, enter, hold, messages, open_study, point_at_age, saved_study, verdict,
 }
-import ../rules/fixtures { canaries, grown, pair, parted, study_of }
-import ../rules/study { Entries }
+import ../rules/eras { survey }
+import ../rules/explanation { explain }
+import ../rules/fixtures { canaries, grown, pair, parted, square, study_of }
+import ../rules/lands { Land, LandId }
+import ../rules/study { Entries, Study }
 
 with test_tabs
 
@@ -119,4 +122,73 @@ test "the line offers a date that pushes the root off the timeline, and the char
   tab.click("Move it back to 100 Ma")
   expect ["X", "Root"].map(fork => date_of(tab, "Date of {fork}")) == ["100 Ma", "101 Ma"]
   expect saved_study(tab).span == 101 and verdict(tab) == "1 sea crossing"
+}
+
+// Ages on a timeline that starts at 10, where most that happens is near the start.
+table Mark | age: Age {
+  midway   | 4
+  near     | 9
+  start    | 10
+}
+
+// A land that touches West from the start to `parts`, if it ever does.
+data Plan { emerges: Mark?, sinks: Mark?, parts: Mark? }
+
+fn Plan.land(self, name: Str, id: LandId, side: Int) -> Land {
+  (far, near) = (500 + 400 * side, 500 + 100 * side)
+  track: List<(Age, Int)> = [
+    (0, far),
+    (@parts?.age else 1, if @parts is none { far } else { near }),
+  ]
+  emerged = @emerges?.age
+  sank = if (@sinks?.age else 0) < (emerged else 11) { @sinks?.age } else { none }
+  Land { ..square(name, id, track), emerged, sank }
+}
+
+// What the line should say of typing this date. It's none if the date is refused.
+fn on_typing(study: Study, fork: Size, date: Size) -> Text? {
+  var typed = copy study
+  typed.enter_date(:fork(fork), date) catch _ { return none }
+  shown = explain(typed.family, survey(typed.lands, typed.span)) catch _ {
+    return "and there's no possible history"
+  }
+
+  "for {words.crossings(shown.crossings).lower_ascii()}"
+}
+
+test "the line gives the nearest typed date each way that changes the count, or there's none" (
+  west_emerges: Mark?,
+  plans: [Plan; 2],
+  seeds: [u8; 2],
+  pick: u8,
+) {
+  set_time_limit(120s)
+  lands: List<Land> = [
+    Land { ..square("West", 0, [(0, 500)]), emerged: west_emerges?.age },
+    plans[0].land("East", 1, 1),
+    plans[1].land("Isle", 2, -1),
+  ]
+  tree = grown(seeds, 10, 3)
+  study = study_of(Entries { ..pair().entries(), span: 10, lands, family: tree })
+  id = tree.forks()[Int(pick) % tree.forks().size]
+  present = tree.nodes[id].age
+
+  // Dates are tried to twice the timeline's length, long after everything has come to rest.
+  outcomes = List.filled_by(21, date => on_typing(study, id, date))
+  changes = List
+    .filled_by(21, date => date)
+    .filter(date => outcomes[date] is not none and outcomes[date] != outcomes[present])
+  var expected = List<Text>()
+  if changes.first_where(date => date > present) is some(date) {
+    expected.push("Move it back to {date} Ma {outcomes[date] else ""}")
+  }
+
+  if changes.last_where(date => date < present) is some(date) {
+    expected.push("Move it forward to {date} Ma {outcomes[date] else ""}")
+  }
+
+  if expected.is_empty() { expected.push("No date for this fork changes the count") }
+  tab = open_study(study)
+  choose_fork(tab, tree.title(id))
+  expect tab.texts(css(".thresholds li")).map(line => Text(line.cut('.').0)) == expected
 }
