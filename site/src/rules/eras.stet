@@ -1,5 +1,5 @@
 // The geography of one step in time: which lands are dry, and which of them touch.
-import ./ages { Age }
+import ./ages { Age, max_age }
 import ./geometry { Point, Polygon }
 import ./lands { Land, LandId, coast_width, max_lands }
 
@@ -182,4 +182,12 @@ pub fn survey(lands: [Land], span: Age) -> List<Era> {
   var eras = List<Era>()
   for age in 0..span + 1 { eras.push(era_at(lands, age)) }
   eras
+}
+
+// Carries a study's survey back to the start of the longest timeline. No land has a date that's
+// older than its study's timeline, so one more step stands for all the rest.
+pub fn prolonged(eras: [Era], lands: [Land]) -> List<Era> {
+  require lands.size <= max_lands and eras.size <= max_age + 1
+
+  eras + List.filled(max_age + 1 - eras.size, era_at(lands, eras.size))
 }

@@ -261,7 +261,7 @@ pub fn Study.recalibrate(edit self, fork: Size, wanted: Size) -> Report {
   report
 }
 
-// Moves a date as near to `wanted` as the rules allow, for a handle or the chart.
+// Moves a date as near to `wanted` as the rules allow, for a handle.
 pub fn Study.set_date(edit self, date: Date, wanted: Int) {
   claim changes_only(old self, self, date) and is_set(old self, self, date, wanted)
 

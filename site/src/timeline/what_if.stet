@@ -1,11 +1,13 @@
 // A chart of the crossings that each date for one fork would need, and where the count next
 // changes.
+import ../panel/date_field { enter_date }
 import ../rules/ages { Age }
+import ../rules/eras { prolonged }
 import ../rules/events { Direction, changes }
 import ../rules/sweep { Stretch, sweep }
+import ../rules/thresholds { Threshold, cut_at, nearest_change }
 import ../state/answer
 import ../state/desk
-import ../state/playhead
 import ../state/selection
 import ../state/typing
 import ../words
@@ -15,12 +17,13 @@ import ./grid { Grid }
 // A drag pushes dates from where they were when it began, so the chart holds still during one.
 live family = desk.settled.family
 live fork = charted_fork()
-live stretches = sweep(@family, @fork, desk.eras)
+
+// The line looks through every date that could be typed. The chart has those that fit the timeline.
+live longest_survey = prolonged(desk.eras, desk.lands)
+live typable = sweep(@family, @fork, @longest_survey)
+live stretches = cut_at(@typable, @family.date_limits(@fork, desk.span).1)
 
 live age = desk.family.nodes[@fork].age
-
-live current =
-  @stretches.find_where(stretch => @age <= stretch.oldest) else panic("the chart has every date")
 
 live most = max(@stretches.map(stretch => stretch.finding.crossings else 0).max() else 0, 1)
 
@@ -32,12 +35,12 @@ fn charted_fork() -> Size {
   @family.nodes[node].parent
 }
 
-fn redate(wanted: Int) {
+// It's as if the date had been typed, though a bar's dates never need a longer timeline.
+fn redate(wanted: Age) {
   id = @fork
   await typing.finish()
-  desk.change(study => study.set_date(:fork(id), wanted))
+  enter_date(:fork(id), wanted)
   selection.select(:node(id))
-  playhead.go_to(wanted)
 }
 
 pub view WhatIf() {
@@ -107,41 +110,33 @@ view Count(first: Size) {
 }
 
 view Thresholds() {
-  live count = @stretches[@current].finding.crossings
-  live older = @stretches[@current..].find_where(it => it.finding.crossings != @count)
-  live younger = @stretches[..@current].find_last_where(it => it.finding.crossings != @count)
+  live older = nearest_change(@typable, @age, :older)
+  live younger = nearest_change(@typable, @age, :younger)
 
   <ul class="thresholds">
-    if @older is some(distance) {
-      stretch = @stretches[@current + distance]
-      <Threshold direction={:older} stretch={stretch} turning_points={stretch.turning_points}/>
-    }
-    if @younger is some(index) {
-      <Threshold
-        direction={:younger}
-        stretch={@stretches[index]}
-        turning_points={@stretches[index + 1].turning_points}
-      />
-    }
+    if @older is some(threshold) { <Advice direction={:older} threshold={threshold}/> }
+    if @younger is some(threshold) { <Advice direction={:younger} threshold={threshold}/> }
     if @older is none and @younger is none { <li>"No date for this fork changes the count."</li> }
   </ul>
 }
 
 // The nearest date in one direction that changes the count, and what's different there.
-view Threshold(direction: Direction, stretch: Stretch, turning_points: [Age]) {
-  live date = if direction == :older { stretch.youngest } else { stretch.oldest }
-
+view Advice(direction: Direction, threshold: Threshold) {
   <li>
-    <button class="link" on.mousedown={typing.keep_focus(event)} on.click={await redate(@date)}>
+    <button
+      class="link"
+      on.mousedown={typing.keep_focus(event)}
+      on.click={await redate(threshold.date)}
+    >
       if direction == :older { "Move it back to " } else { "Move it forward to " }
-      {desk.scale.label(@date)}
+      {desk.scale.label(threshold.date)}
     </button>
-    if stretch.finding.crossings is some(count) {
+    if threshold.crossings is some(count) {
       " for " <b>{words.crossings(count).lower_ascii()}</b> "."
     } else {
       " and there's " <b>"no possible history"</b> "."
     }
-    for point in turning_points { " {reason(point, direction, @date)}" }
+    for point in threshold.turning_points { " {reason(point, direction, threshold.date)}" }
   </li>
 }
 
@@ -153,7 +148,7 @@ fn reason(turning_point: Int, direction: Direction, date: Int) -> Text {
     (turning_point, turning_point - 1)
   }
 
-  found = changes(desk.eras[from], desk.eras[to], direction, desk.lands).join(", and ")
+  found = changes(@longest_survey[from], @longest_survey[to], direction, desk.lands).join(", and ")
   when = desk.scale.label(to)
   if to == date { "At {when}, {found}." } else { "That puts another fork at {when}, when {found}." }
 }
