@@ -1,7 +1,7 @@
 // The geography of one step in time: which lands are dry, and which of them touch.
 import ./ages { Age, max_age }
 import ./geometry { Point, Polygon }
-import ./lands { Land, LandId, coast_width, max_lands }
+import ./lands { Land, LandId, coast_width, is_at_rest, max_lands, stays_at_rest }
 
 pub data Contact { first: LandId, second: LandId }
 
@@ -184,10 +184,31 @@ pub fn survey(lands: [Land], span: Age) -> List<Era> {
   eras
 }
 
+pub spec fn is_survey_of(eras: [Era], lands: [Land]) -> Bool {
+  every age, era in eras { is_era_of(era, lands, age) }
+}
+
 // Carries a study's survey back to the start of the longest timeline. No land has a date that's
 // older than its study's timeline, so one more step stands for all the rest.
 pub fn prolonged(eras: [Era], lands: [Land]) -> List<Era> {
   require lands.size <= max_lands and eras.size <= max_age + 1
+  claim result.size == max_age + 1
+  claim if is_survey_of(eras, lands) and (every land in lands { is_at_rest(land, eras.size) }) {
+    is_survey_of(result, lands)
+  }
 
-  eras + List.filled(max_age + 1 - eras.size, era_at(lands, eras.size))
+  last = era_at(lands, eras.size)
+  prove every age in eras.size..max_age + 1 {
+    if (every land in lands { is_at_rest(land, eras.size) }) { is_era_of(last, lands, age) }
+  } by {
+    prove every id in 0..lands.size {
+      if is_at_rest(lands[id], eras.size) {
+        identical(lands[id].outline_at(F64(age)), lands[id].outline_at(F64(eras.size)))
+      }
+    } by {
+      stays_at_rest(lands[id], eras.size, age)
+    }
+  }
+
+  eras + List.filled(max_age + 1 - eras.size, last)
 }

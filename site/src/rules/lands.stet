@@ -211,3 +211,21 @@ pub fn Land.outline_at(self, time: F64) -> Polygon {
   way = heading(pose.turn)
   Polygon(@corners().map(corner => pose.center + corner.turned_toward(way)))
 }
+
+// All of the land's dates are younger than this age.
+pub spec fn is_at_rest(land: Land, age: Int) -> Bool {
+  (land.emerged else 0) < age
+    and (land.sank else 0) < age
+    and every keyframe in land.drift.keyframes { keyframe.age < age }
+}
+
+pub proof fn stays_at_rest(land: Land, age: Age, older: Age) {
+  require age <= older
+  claim if is_at_rest(land, age) {
+    identical(land.outline_at(F64(older)), land.outline_at(F64(age)))
+  }
+
+  if is_at_rest(land, age) {
+    prove identical(land.drift.pose_at(F64(older)), land.drift.pose_at(F64(age)))
+  }
+}

@@ -127,7 +127,7 @@ fn Periods.finding(self, family: Family, fork: Size) -> Finding {
 
 // Each date from `youngest` to `oldest` is in just one stretch, and neighbors have different
 // findings.
-spec fn is_covered(stretches: [Stretch], youngest: Int, oldest: Int) -> Bool {
+pub spec fn is_covered(stretches: [Stretch], youngest: Int, oldest: Int) -> Bool {
   stretches.size > 0
     and stretches[0].youngest == youngest
     and stretches[stretches.size - 1].oldest == oldest
@@ -136,6 +136,11 @@ spec fn is_covered(stretches: [Stretch], youngest: Int, oldest: Int) -> Bool {
       stretches[i].youngest == stretches[i - 1].oldest + 1
         and stretches[i].finding != stretches[i - 1].finding
     }
+}
+
+pub spec fn is_unbroken(stretches: [Stretch]) -> Bool {
+  stretches.size > 0
+    and is_covered(stretches, stretches[0].youngest, stretches[stretches.size - 1].oldest)
 }
 
 // The chart's promise: move the fork to this date, and the page will show this finding.
@@ -155,6 +160,13 @@ pub fn sweep(family: Family, fork: Size, eras: [Era]) -> List<Stretch> {
 
   spec limits = family.date_limits(fork, eras.size - 1)
   claim is_covered(result, limits.0, limits.1)
+  claim is_unbroken(result)
+  claim every other: Family {
+    if family.is_same_tree(other) and other.root_age() < eras.size {
+      result[0].youngest <= other.nodes[fork].age <= result[result.size - 1].oldest
+    }
+  }
+
   claim every stretch in result {
     every date in stretch.youngest..stretch.oldest + 1 {
       is_foretold(stretch.finding, family, fork, eras, date)

@@ -1,7 +1,9 @@
 // A field saves what's been typed when it loses the focus, but not if it leaves the page first.
 import browser
 
-fn is_in_field() -> Bool { Window.find(".details input", "").any(((_, has_focus)) => has_focus) }
+fn is_in_field() -> Bool {
+  Window.find(".details input", "").any(((_, has_focus)) => has_focus)
+}
 
 // Call this before anything that could replace the fields, and that doesn't move the focus itself.
 pub fn finish() {
