@@ -1,4 +1,4 @@
-.map { position: relative; overflow: hidden; background: var(--sea); border-radius: var(--radius) }
+.map { position: relative; overflow: hidden; background: var(--sea); border-radius: var(--radius); touch-action: none }
 #map { display: block; width: 100%; height: auto; user-select: none; touch-action: none }
 
 .graticule { fill: none; stroke: #ffffff14; stroke-width: 2 }

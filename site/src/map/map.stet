@@ -1,5 +1,5 @@
 // The map: the sea, and the lands as they are at the playhead's time.
-import extra/zoomable { Zoomable }
+import extra/zoomable { Zoom, Zoomable }
 import ../rules/eras { meetings }
 import ../rules/lands { Coast, Land, LandId, coast_width, map_height, map_width }
 import ../state/desk
@@ -7,12 +7,15 @@ import ../state/playhead
 import ../state/selection
 import ./lineages { Journeys, Lineages }
 import ./moving { Movable, Rigging }
+import ./pinching { Pinchable, most_zoom }
 import ./placing { moved_to, posed }
 import ./sketching { SketchButtons, SketchPad }
 
 pub view MapView() {
-  <div class="map">
-    <Zoomable label="Map">
+  var zoom = Zoom.new()
+
+  <Pinchable class="map" zoom={edit @zoom}>
+    <Zoomable label="Map" zoom={edit @zoom} most={most_zoom}>
       <svg id="map" viewBox="0 0 {map_width} {map_height}">
         <Sea/>
         for id, land in desk.lands key id {
@@ -42,7 +45,7 @@ pub view MapView() {
     </Zoomable>
     <p class="when">{desk.scale.label(playhead.age)}</p>
     <SketchButtons/>
-  </div>
+  </Pinchable>
 }
 
 view Sea() {

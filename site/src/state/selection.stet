@@ -6,9 +6,9 @@ pub type Item = land(LandId) | node(Size)
 
 // Items are known by their positions, which shift as others come and go. So a choice holds only
 // while the study has as many of them as it had then.
-data Choice { item: Item, land_count: Size, node_count: Size }
+pub type Choice { item: Item, land_count: Size, node_count: Size }
 
-var choice: Choice? = none
+pub var choice: Choice? = none
 var latest_node_choice: Choice? = none
 
 pub live item = item_of(@choice)
@@ -35,6 +35,8 @@ pub fn select(chosen: Item) {
   @choice = choice_of(chosen)
   if chosen is :node(_) { @latest_node_choice = @choice }
 }
+
+pub fn put_back(earlier: Choice?) { @choice = earlier }
 
 pub fn clear() {
   @choice = none
