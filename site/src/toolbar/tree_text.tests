@@ -181,3 +181,31 @@ test "NEXUS with two trees, or a species that its table lacks, can't be used" {
   tab.type("Newick", text)
   expect tab.texts(css(".remarks")) == [reason] and tab.is_disabled("Use this tree")
 }
+
+test "a home is used from Taxlabels, a Translate table, an NHX comment or single quotes" {
+  tab = open_study(pair())
+  tab.click("Paste a tree")
+  tab.type(
+    "Newick",
+    each(
+      `#NEXUS begin taxa; taxlabels a[&home="West"] b[&home="West"]; end; begin trees; tree t = (a:5,b:5); end;`,
+      "#NEXUS begin trees; translate 1 a, 2 b[&home=West]; tree t = (1:5,2:5); end;",
+      "#NEXUS begin taxa; taxlabels a b[&home=East]; end; begin trees; tree t = (a:5,b[&home=West]:5); end;",
+      "(a:5,b:5[&&NHX:S=x:home=West:B=90]);",
+      "(a:5,b[&home='West']:5);",
+    ),
+  )
+  expect tab.texts(css(".remarks")) == ["2 species, from 5 Ma."]
+  tab.click("Use this tree")
+  expect saved_study(tab).family.nodes[1..].map(node => node.home else -1) == [0, 0]
+  expect verdict(tab) == "No sea crossings"
+}
+
+test "a home in an NHX comment that names no land is reported, and its species stays put" {
+  tab = open_study(pair())
+  tab.click("Paste a tree")
+  tab.type("Newick", "(a:5,b:5[&&NHX:home=Tasmania]);")
+  expect tab.texts(css(".remarks")) == ["2 species, from 5 Ma. No land is called Tasmania."]
+  tab.click("Use this tree")
+  expect saved_study(tab).family.nodes[2].home == 1 and verdict(tab) == "1 sea crossing"
+}
