@@ -205,3 +205,9 @@ expect write(trio(30, 20, [0, 1, 0]), atlas, :islands)
   == `((a[&home="West"]:2.0,b[&home="East"]:2.0):1.0,c[&home="West"]:3.0);`
 
 test "no text makes it panic" (text: Text) { _ = refusal(text) }
+
+test "a colon ends a home only in an NHX comment, and a quote needn't be one of a pair" {
+  text =
+    "(a[&home=A:B]:5,b[&&NHX:home=C:D=1]:5,c[&home='Eua]:5,d[&home='Uta]:5,e[&home='x, [y]']:5);"
+  expect read(text, atlas, :continents).unknown_homes == ["A:B", "C", "'Eua", "'Uta", "x, [y]"]
+}

@@ -1,3 +1,5 @@
+import ./fixtures { square }
+import ./lands { Land }
 import ./newick
 
 // The species' names, or else why the text is refused.
@@ -60,4 +62,90 @@ const pieces = [
 
 test "no NEXUS makes it panic or hang" (picks: List<u8>) {
   _ = outcome("#NEXUS " + picks.map(pick => pieces[Int(pick) % pieces.size]).join(""))
+}
+
+const atlas: List<Land> = [
+  square("West", 0, [(0, 100)]),
+  square("New Zealand", 1, [(0, 300)]),
+  square("Hawai'i", 2, [(0, 500)]),
+  square("'Eua", 3, [(0, 700)]),
+]
+
+// Each species' home, or "-" if it has none, and then any that name no land.
+fn homes(text: Str) -> List<Text> {
+  reading = newick.read(text, atlas, :continents)
+  species = reading.family.nodes.filter(node => node.is_species())
+  species.map(node => node.home.map(home => Text(atlas[home].name)) else "-")
+    + reading.unknown_homes
+}
+
+table Place | name: Str {
+  west      | "West"
+  zealand   | "New Zealand"
+  hawaii    | "Hawai'i"
+  eua       | "'Eua"
+  nowhere   | "Mu"
+}
+
+// What can be written before and after a home, in its comment or in others.
+table Style   | before: Str                        | after: Str {
+  plain       | "[&"                               | "]"
+  among_notes | " [it's] [&rate=1,old_home=West, " | `,note='a,home=West',set="b,home=West"][x]`
+  nhx         | "[&&NHX:"                          | "]"
+  among_nhx   | "[&&NHX:S=x:"                      | ":B=90:old_home=West]"
+}
+
+type Quotes = bare | single | double
+data Written { place: Place, style: Style, quotes: Quotes }
+
+fn comment(written: Written?) -> Text {
+  Written { place, style, quotes } = written else return ""
+  value = match quotes {
+    :bare => Text(place.name)
+    :single => "'{place.name.replace("'", "''")}'"
+    :double => "\"{place.name}\""
+  }
+
+  "{style.before}home={value}{style.after}"
+}
+
+test "a species gets the last home that's written for it, anywhere and in any form" (
+  in_taxa: Written?,
+  in_table: [Written?; 2],
+  in_tree: [Written?; 2],
+) {
+  (has_table, label, taxa_come_first) = each(
+    (true, "7", true),
+    (true, "b", true),
+    (false, "2", true),
+    (false, "b", true),
+    (true, "7", false),
+  )
+  taxa = "begin taxa; taxlabels a b{comment(in_taxa)} c; end;"
+  table = "translate 7{comment(in_table[0])} b{comment(in_table[1])}, 2 a, 3 c;"
+  tree = "tree t = (a:5,{label}{comment(in_tree[0])}:5{comment(in_tree[1])},c:5);"
+  trees = "begin trees; {if has_table { table } else { "" }} {tree} end;"
+  var written: List<Written?> = if has_table { in_table[..] + in_tree[..] } else { in_tree[..] }
+  written.insert(if taxa_come_first { 0 } else { written.size }, in_taxa)
+  expected: List<Text> = match written.filter_map(it => it).last()?.place {
+    none => ["-", "-", "-"]
+    some(:nowhere) => ["-", "-", "-", "Mu"]
+    some(place) => ["-", place.name, "-"]
+  }
+
+  expect homes(if taxa_come_first { "#NEXUS {taxa} {trees}" } else { "#NEXUS {trees} {taxa}" })
+    == expected
+}
+
+test "species that share a name each get the home that's written by their number" {
+  (taxa, table) = each(
+    ("Taxlabels a[&home=West] a[&home='New Zealand'] a;", ""),
+    ("", "Translate 2 a[&home='New Zealand'], 1 a[&home=West], 3 a;"),
+  )
+  expect homes(file(taxa, "{table} tree T = (1:5,2:5,3:5);")) == ["West", "New Zealand", "-"]
+}
+
+test "a list's other comments don't hide its homes, and a taxon that isn't in the tree has no say" {
+  taxa = `Taxlabels a[see [1]][&home=West] b[&from="see [2]",home=West] c[&home=Mu];`
+  expect homes(file(taxa, "tree T = (a:5,b:5);")) == ["West", "West"]
 }
