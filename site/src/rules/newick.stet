@@ -33,9 +33,11 @@ const rounding = 1e-9
 
 const delimiters = ascii_set("()[],:; \t\r\n")
 
-// A comment can hold several notes, as in `[&rate=1,home=Africa]`.
+// A comment can hold several notes, as in `[&rate=1,home=Africa]` or `[&&NHX:B=90:home=Africa]`.
 const note_ends = ascii_set(",]")
 const key_ends = ascii_set("=,]")
+const nhx_note_ends = ascii_set(":,]")
+const nhx_key_ends = ascii_set("=:,]")
 
 const range_key = "height_95%_HPD"
 
@@ -152,26 +154,33 @@ fn read_length(edit input: Scanner) -> F64 {
 // Skips any comments in square brackets, and adds to `notes` the home or the fork's range in them.
 fn read_comments(edit input: Scanner, take notes: Notes, is_fork: Bool) -> Notes {
   while input.eat_token("[") {
-    _ = input.eat_token("&")
-    loop {
-      key = input.eat_until_one_of(key_ends).trim()
-      has_value = input.eat("=")
-      if key == "home" and has_value {
-        notes.home = read_home(edit input)
-      } else if key == range_key and is_fork {
-        notes.range = read_range(edit input)
-      } else {
-        skip_quoted(edit input)
-      }
-
-      _ = input.eat_until_one_of(note_ends)
-      if not input.eat(",") { break }
-    }
-
+    notes = read_notes(edit input, notes, is_fork)
     input.expect_token("]")
   }
 
   notes
+}
+
+// Reads the inside of a comment, as far as a closing bracket.
+pub fn read_notes(edit input: Scanner, take notes: Notes, is_fork: Bool) -> Notes {
+  is_nhx = input.eat_token("&&NHX")
+  ends = if is_nhx { nhx_note_ends } else { note_ends }
+  _ = input.eat_token("&")
+  loop {
+    is_nhx_tag = is_nhx and input.eat(":")
+    key = input.eat_until_one_of(if is_nhx { nhx_key_ends } else { key_ends }).trim()
+    has_value = input.eat("=")
+    if key == "home" and has_value {
+      notes.home = read_home(edit input, ends)
+    } else if key == range_key and is_fork and not is_nhx_tag {
+      notes.range = read_range(edit input)
+    } else if read_single_quoted(edit input, ends) is none {
+      skip_quoted(edit input)
+    }
+
+    _ = input.eat_until_one_of(ends)
+    if not input.eat(",") and input.peek_byte() != ':' { return notes }
+  }
 }
 
 // A comma between quotes doesn't begin another note.
@@ -179,6 +188,18 @@ fn skip_quoted(edit input: Scanner) {
   if not input.eat_token("\"") { return }
   (comment, _) = input.rest.cut(']')
   if comment.has('"') { _ = input.eat_until('"') }
+}
+
+// A name can begin with an apostrophe, as 'Eua does. So this reads nothing, and is none, unless
+// there's a closing quote at the end of this same note.
+fn read_single_quoted(edit input: Scanner, ends: AsciiSet) -> Text? {
+  var ahead = copy input
+  if not ahead.eat_token("'") { return none }
+  value = read_quoted_name(edit ahead) catch _ { return none }
+  leaves_comment = value.cut('[').0.has(']')
+  if leaves_comment or not ends.has(try ahead.skip_to_token()) { return none }
+  input = ahead
+  value
 }
 
 fn read_range(edit input: Scanner) -> (F64, F64) {
@@ -203,9 +224,10 @@ fn as_date(text: Str) -> F64? {
   if millions.is_finite() and millions >= 0.0 { millions } else { none }
 }
 
-fn read_home(edit input: Scanner) -> Text {
+fn read_home(edit input: Scanner, ends: AsciiSet) -> Text {
   if input.eat_token("\"") { return unescaped(input.eat_until('"')) }
-  input.eat_until_one_of(note_ends).trim()
+  if read_single_quoted(edit input, ends) is some(home) { return home }
+  input.eat_until_one_of(ends).trim()
 }
 
 fn escaped(home: Str) -> Text { home.replace("%", "%25").replace("\"", "%22") }

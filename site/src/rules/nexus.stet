@@ -1,11 +1,17 @@
 // Finds the one tree in a NEXUS file, such as a summary tree from BEAST. The file is a run of
 // commands, each of which ends at a semicolon, and the tree itself is in Newick format.
 import scan { Scanner }
-import ./newick { BadTree, Clade, parse_clade, read_name }
+import ./newick { BadTree, Clade, Notes, parse_clade, read_name, read_notes }
 
 const header = "#nexus"
 const word_ends = ascii_set("[],;= \t\r\n")
 const brackets = ascii_set("[]")
+
+// A species as Taxlabels or a Translate table lists it. `number` is what the tree may call it.
+data Taxon { number: Text, name: Text, home: Text? }
+
+// The taxa of one list, by their names.
+type Namesakes = Map<Text, List<Taxon>>
 
 pub fn is_nexus(text: Str) -> Bool {
   text.trim_start().first_bytes(header.size).lower_ascii() == header
@@ -15,10 +21,19 @@ pub fn parse(text: Str) -> Clade {
   var input = scan.new(text)
   _ = next_word(edit input)
   var taxa = List<Text>(), translations: Map<Text, Text>? = none, tree: Clade? = none
+  var lists = List<Namesakes>()
   while has_more(edit input) {
     match next_word(edit input).lower_ascii()[..] {
-      "taxlabels" => taxa = read_taxa(edit input)
-      "translate" => translations = read_translations(edit input)
+      "taxlabels" => {
+        listed = read_taxa(edit input)
+        taxa = listed.map(taxon => taxon.name)
+        lists.push(by_name(listed))
+      }
+      "translate" => {
+        listed = read_translations(edit input)
+        translations = Map.of(listed, taxon => (taxon.number, taxon.name))
+        lists.push(by_name(listed))
+      }
       "tree" | "utree" => {
         if tree is not none {
           fail BadTree {
@@ -27,32 +42,51 @@ pub fn parse(text: Str) -> Clade {
         }
 
         var root = read_tree(edit input)
-        name_species(edit root, translations, taxa)
+        name_species(edit root, translations, taxa, lists)
         tree = root
+        lists.clear()
       }
       else => while not ends_command(edit input) { skip_token(edit input) }
     }
   }
 
-  tree else fail BadTree { reason: "That NEXUS has no tree." }
+  var root = tree else fail BadTree { reason: "That NEXUS has no tree." }
+  rehome(edit root, lists)
+  root
 }
 
-// Skips spaces and comments, which may be inside each other, and says if anything follows them.
+// Skips spaces and comments, and says if anything follows them.
 fn has_more(edit input: Scanner) -> Bool {
+  while input.eat_token("[") { finish_comment(edit input) }
+  input.skip_to_token() is not none
+}
+
+// Skips what follows an opening bracket. Comments may be inside each other.
+fn finish_comment(edit input: Scanner) {
+  var depth = 1
+  while depth > 0 {
+    _ = input.eat_until_one_of(brackets)
+    if input.eat("[") {
+      depth += 1
+    } else {
+      input.expect_token("]")
+      depth -= 1
+    }
+  }
+}
+
+// Skips the comments that come next, and adds to `notes` the home in them.
+fn next_notes(edit input: Scanner, take notes: Notes) -> Notes {
   while input.eat_token("[") {
-    var depth = 1
-    while depth > 0 {
-      _ = input.eat_until_one_of(brackets)
-      if input.eat("[") {
-        depth += 1
-      } else {
-        input.expect_token("]")
-        depth -= 1
-      }
+    var inside = copy input
+    finish_comment(edit input)
+    while inside.offset() < input.offset() {
+      notes = read_notes(edit inside, notes, is_fork: false)
+      inside.expect_token("]")
     }
   }
 
-  input.skip_to_token() is not none
+  notes
 }
 
 fn ends_command(edit input: Scanner) -> Bool { not has_more(edit input) or input.eat(";") }
@@ -81,26 +115,53 @@ fn next_name(edit input: Scanner) -> Text {
   name
 }
 
-fn read_taxa(edit input: Scanner) -> List<Text> {
-  var taxa = List<Text>()
-  while not ends_command(edit input) { taxa.push(next_name(edit input)) }
+fn read_taxa(edit input: Scanner) -> List<Taxon> {
+  var taxa = List<Taxon>()
+  while not ends_command(edit input) {
+    name = next_name(edit input)
+    taxa.push(Taxon {
+      number: "{taxa.size + 1}",
+      name,
+      home: next_notes(edit input, Notes {}).home,
+    })
+  }
+
   taxa
 }
 
-fn read_translations(edit input: Scanner) -> Map<Text, Text> {
-  var names = Map<Text, Text>()
+fn read_translations(edit input: Scanner) -> List<Taxon> {
+  var taxa = Map<Text, Taxon>()
   while not ends_command(edit input) {
     number = next_name(edit input)
-    if names.has(number) {
+    if taxa.has(number) {
       fail BadTree { reason: "The Translate table has species {number} twice." }
     }
 
-    names[number] = next_name(edit input)
+    notes = next_notes(edit input, Notes {})
+    name = next_name(edit input)
+    taxa[number] = Taxon { number, name, home: next_notes(edit input, notes).home }
     if ends_command(edit input) { break }
     input.expect_token(",")
   }
 
-  names
+  taxa.values()
+}
+
+fn by_name(taxa: [Taxon]) -> Namesakes {
+  var found = Map<Text, List<Taxon>>()
+  for taxon in taxa { found.get_or_insert(taxon.name, []).push(taxon) }
+  found
+}
+
+// The last home that these lists give a species. Its label in the tree tells it from its namesakes.
+fn listed_home(lists: [Namesakes], label: Str, name: Str) -> Text? {
+  lists
+    .filter_map(list => {
+      namesakes = try list.get(name)
+      if namesakes.first_where(taxon => taxon.number == label) is some(own) { return own.home }
+      namesakes.filter_map(taxon => taxon.home).last()
+    })
+    .last()
 }
 
 // Reads what follows the word "tree", as in `TREE1 = [&R] (1:5,2:5);`.
@@ -113,10 +174,29 @@ fn read_tree(edit input: Scanner) -> Clade {
   root
 }
 
-// Gives each species the name that its number stands for.
-fn name_species(edit clade: Clade, translations: Map<Text, Text>?, taxa: [Text]) {
-  if clade.children.is_empty() { clade.name = name_for(clade.name, translations, taxa) }
-  for edit child in clade.children { name_species(edit child, translations, taxa) }
+// Gives each species the name that its number stands for, and its listed home if the tree has none.
+fn name_species(
+  edit clade: Clade,
+  translations: Map<Text, Text>?,
+  taxa: [Text],
+  lists: [Namesakes],
+) {
+  if clade.children.is_empty() {
+    name = name_for(clade.name, translations, taxa)
+    if clade.notes.home is none { clade.notes.home = listed_home(lists, clade.name, name) }
+    clade.name = name
+  }
+
+  for edit child in clade.children { name_species(edit child, translations, taxa, lists) }
+}
+
+// A home in a list that comes after the tree is written later, and so it wins.
+fn rehome(edit clade: Clade, lists: [Namesakes]) {
+  if clade.children.is_empty() and listed_home(lists, clade.name, clade.name) is some(home) {
+    clade.notes.home = home
+  }
+
+  for edit child in clade.children { rehome(edit child, lists) }
 }
 
 // With no Translate table, a number is a position among the taxa, if those are listed.

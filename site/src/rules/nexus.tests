@@ -57,7 +57,7 @@ test "each mistake has its own reason" {
 
 const pieces = [
   " tree ", " translate ", " taxlabels ", "=", ";", ",", "[", "]", "'", "\"", "(1:5,2:5)", " 1 ",
-  "é",
+  "é", "[&home=", "[&&NHX:", ":",
 ]
 
 test "no NEXUS makes it panic or hang" (picks: List<u8>) {
