@@ -1,6 +1,8 @@
-import test_tabs { css, role, wait }
-import ../helpers { date_of, drag_on_map, enter, keyframes_of, open_study, saved_study, verdict }
-import ../rules/fixtures { parted }
+import test_tabs { BrowserTab, css, role, wait }
+import ../helpers {
+  choose_fork, date_of, drag_on_map, enter, keyframes_of, open_study, saved_study, verdict,
+}
+import ../rules/fixtures { pair, parted }
 import ../rules/study { Study }
 
 with test_tabs
@@ -186,4 +188,41 @@ test "whatever takes a field away, what was typed in it is saved, and a drag sti
   }
 
   expect field.saved_in(saved_study(tab)) == "15"
+}
+
+// X's field, the dates of X and Root, the timeline's start and the count.
+fn dating(tab: BrowserTab) -> List<Text> {
+  start = tab.attribute("Time", "max") else ""
+  [
+    tab.value("Splits (Ma)"),
+    date_of(tab, "Date of X"),
+    date_of(tab, "Date of Root"),
+    start,
+    verdict(tab),
+  ]
+}
+
+test "the keys take back a typed date, its pushes and the timeline's length, and put them back" {
+  tab = open_study(pair())
+  choose_fork(tab, "X")
+  enter(tab, "Splits (Ma)", "120")
+  tab.press("ctrl+z")
+  expect dating(tab) == ["50", "50 Ma", "70 Ma", "100", "2 sea crossings"]
+  tab.press("ctrl+shift+z")
+  expect dating(tab) == ["120", "120 Ma", "121 Ma", "121", "1 sea crossing"]
+  tab.press("ctrl+z")
+  tab.click("Done")
+  expect saved_study(tab) == pair() and tab.is_disabled("Undo")
+}
+
+test "while a date is half typed, the keys work on its text alone" {
+  tab = open_study(pair())
+  choose_fork(tab, "X")
+  enter(tab, "Splits (Ma)", "60")
+  tab.press("5")
+  expect tab.value("Splits (Ma)") == "605"
+  tab.press("ctrl+z")
+  expect dating(tab) == ["60", "60 Ma", "70 Ma", "100", "1 sea crossing"]
+  tab.press("ctrl+shift+z")
+  expect dating(tab) == ["605", "60 Ma", "70 Ma", "100", "1 sea crossing"]
 }
