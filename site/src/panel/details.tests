@@ -226,3 +226,73 @@ test "while a date is half typed, the keys work on its text alone" {
   tab.press("ctrl+shift+z")
   expect dating(tab) == ["605", "60 Ma", "70 Ma", "100", "1 sea crossing"]
 }
+
+// The ways to be in a field with nothing half typed.
+type Rest = entered | came_back | retyped | taken_back
+
+fn come_to_rest(tab: BrowserTab, label: Str, rest: Rest) {
+  match rest {
+    :entered => {}
+    :came_back => {
+      tab.press("tab")
+      tab.focus(label)
+    }
+    :retyped => for key in ["5", "backspace", "enter"] { tab.press(key) }
+    :taken_back => for key in ["5", "ctrl+z"] { tab.press(key) }
+  }
+}
+
+test "in any field that has nothing half typed, the keys go through just what the buttons do" {
+  set_time_limit(120s)
+  (owner, label, texts) = each(
+    ("East", "Land", ["Orient", "Levant"]),
+    ("East", "Emerges (Ma)", ["80", "120"]),
+    ("East", "Sinks (Ma)", ["10", "120"]),
+    ("a", "Species", ["alba", "rubra"]),
+    ("Date of X", "Ancestor", ["Y", "Z"]),
+    ("Date of X", "Splits (Ma)", ["80", "120"]),
+    ("Date of X", "Range (Ma)", ["60 to 40", "120 to 40"]),
+  )
+  tab = open_study(pair())
+  tab.press_in(owner, "enter")
+  var steps: List<(Study, Text)> = [(pair(), tab.value(label))]
+  for text in texts {
+    enter(tab, label, text)
+    steps.push((saved_study(tab), text))
+  }
+
+  come_to_rest(tab, label, each(Rest.all))
+
+  // The third press of each has nothing left to do.
+  for (key, step) in [
+    ("z", 1), ("z", 0), ("z", 0), ("shift+z", 1), ("shift+z", 2), ("shift+z", 2),
+  ] {
+    tab.press("ctrl+{key}")
+    expect (saved_study(tab), tab.value(label)) == steps[step] and tab.is_focused(label)
+    expect tab.is_disabled("Undo") == (step == 0) and tab.is_disabled("Redo") == (step == 2)
+  }
+
+  // What was undone can be typed again.
+  tab.press("ctrl+z")
+  enter(tab, label, texts[1])
+  expect saved_study(tab) == steps[2].0
+}
+
+test "the keys take back a new species from its own field, and bring it back" {
+  tab = open_study(pair())
+  tab.click("a")
+  tab.click("Add a sister species")
+  tab.press("ctrl+z")
+  expect saved_study(tab) == pair()
+  tab.press("ctrl+shift+z")
+  expect saved_study(tab).family.species_count() == 5
+}
+
+test "a date that was refused isn't half typed" {
+  tab = open_study(pair())
+  choose_fork(tab, "X")
+  enter(tab, "Splits (Ma)", "120")
+  enter(tab, "Splits (Ma)", each("soon", "900"))
+  tab.press("ctrl+z")
+  expect dating(tab) == ["50", "50 Ma", "70 Ma", "100", "2 sea crossings"]
+}
