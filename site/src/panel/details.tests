@@ -296,3 +296,12 @@ test "a date that was refused isn't half typed" {
   tab.press("ctrl+z")
   expect dating(tab) == ["50", "50 Ma", "70 Ma", "100", "2 sea crossings"]
 }
+
+// The browser would take this typing for one run with the 52, since so little on the page changed.
+test "taking back half-typed text stops at the date that was entered" {
+  tab = open_study(pair())
+  choose_fork(tab, "X")
+  enter(tab, "Splits (Ma)", "52")
+  for key in ["5", "ctrl+z"] { tab.press(key) }
+  expect dating(tab) == ["52", "52 Ma", "70 Ma", "100", "2 sea crossings"]
+}
