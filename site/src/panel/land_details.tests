@@ -134,3 +134,28 @@ test "the button acts at the time that it was pressed, though play would go on t
   tab.pointer_up()
   expect keyframes_of(tab, 1).map(keyframe => keyframe.0) == [0, 55, 58]
 }
+
+test "a press on the button while it's disabled adds nothing, though a half-typed date enables it" {
+  tab = open_study(pair())
+  type_at(tab, "West", 0, "Emerges (Ma)", "80")
+  expect tab.is_disabled("Remove this keyframe")
+  tab.point_at(css(".details .row"), 60.0, 15.0)
+  tab.pointer_down()
+  tab.pointer_up()
+  expect saved_study(tab).lands[0].emerged == 80 and keyframes_of(tab, 0) == [(0, 200, 400, 0)]
+}
+
+test "each press, by a mouse, a finger or a key, acts at its own time" {
+  tab = open_study(pair())
+  tab.click("West")
+  for age in [10, 20, 30, 40] {
+    tab.type("Time", "{age}")
+    match age {
+      10 => tab.click("Add a keyframe here")
+      20 | 30 => tab.tap("Add a keyframe here")
+      else => tab.press_in("Add a keyframe here", "enter")
+    }
+  }
+
+  expect keyframes_of(tab, 0).map(keyframe => keyframe.0) == [0, 10, 20, 30, 40]
+}
