@@ -2,7 +2,6 @@
 import icons { Icon }
 import widgets/toasts
 import ../map/sketching
-import ../rules/ages { Age }
 import ../rules/lands { LandId, Name }
 import ../state/desk
 import ../state/playhead
@@ -62,18 +61,29 @@ pub view LandDetails(id: LandId) {
 }
 
 view KeyframeButton(id: LandId) {
-  var last_age: Age? = none
+  var was_pressed = false
 
   live drift = desk.lands[id].drift
   live is_on_keyframe = @drift.has(playhead.age)
 
+  // A press counts only at its own time. A typed date can move the playhead between the halves of a
+  // double click, or during a press that found the button disabled.
+  task forget_press {
+    restart on playhead.age
+
+    @was_pressed = false
+  }
+
+  fn press(event: PointerEvent) {
+    typing.keep_focus(event)
+    if event.click_count <= 1 { @was_pressed = true }
+  }
+
   fn toggle(event: PointerEvent) {
+    is_by_key = event.click_count == 0
+    if not is_by_key and not @was_pressed { return }
     playhead.pause()
     (age, is_removing) = (playhead.age, @is_on_keyframe)
-
-    // A typed date moves the playhead, and a double click mustn't follow it to another keyframe.
-    if event.click_count > 1 and @last_age != age { return }
-    @last_age = age
     await typing.finish()
     Window.focus("keyframe-button")
     if is_removing { return desk.change(study => study.remove_keyframe(id, age)) }
@@ -84,7 +94,7 @@ view KeyframeButton(id: LandId) {
     id="keyframe-button"
     disabled={@is_on_keyframe and @drift.keyframes.size == 1}
     on.pointerdown={playhead.pause()}
-    on.mousedown={typing.keep_focus(event)}
+    on.mousedown={press(event)}
     on.click={await toggle(event)}
   >
     <Icon name={icons.diamond}/>
