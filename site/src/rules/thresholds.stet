@@ -122,8 +122,6 @@ pub proof fn no_typed_date_is_missed(
 
   (present, typed) = (stretches[place_of(stretches, age)], stretches[place_of(stretches, date)])
   prove is_redated(before.family, before.family, fork, age, max_age)
-  prove is_found(present.finding, before.family.nodes, eras, fork)
-  prove is_found(typed.finding, after.family.nodes, eras, fork)
   stretches_are_in_order(stretches)
   prove has_count(stretches, age, present.finding.crossings)
   prove typed.finding.crossings == present.finding.crossings
