@@ -17,8 +17,12 @@ pub view Pinchable(edit zoom: Zoom, children: view(), ...div) {
 
   fn press(event: browser.PointerEvent, frame: HTMLElement) {
     if event.pointer_type != "touch" { return }
+
+    // It's the only finger on the screen, so any that's still counted lifted without being heard.
+    if event.is_primary { @fingers = Pointers.new() }
     @fingers.press(in_frame(event, frame))
     if @fingers.count() == 1 {
+      @is_pinching = false
       @earlier_choice = selection.choice
       return
     }
