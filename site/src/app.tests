@@ -1,6 +1,6 @@
-import test_tabs { BrowserTab, css, open_blank_tab, open_tab, role, wait }
+import test_tabs { BrowserTab, css, open_tab, role, wait }
 import ./helpers {
-  best_case_of, date_of, enter, open_study, recalibrate, saved_study, messages, verdict,
+  best_case_of, date_of, enter, messages, open_phone, open_study, recalibrate, saved_study, verdict,
 }
 import ./rules/ages { Range }
 import ./rules/fixtures { grown, pair, ranged, square, study_of }
@@ -45,22 +45,14 @@ test "the keys step through time, and the help lists them" {
   expect tab.has_text(role(:dialog), "A step further back")
 }
 
-fn open_phone(width: Int, height: Int) -> BrowserTab {
-  tab = open_blank_tab()
-  tab.add_touch_screen()
-  tab.resize(width, height)
-  tab.visit("/")
-  tab
-}
-
 test "a tap on a fork doesn't press the buttons that it brings up" {
-  tab = open_phone(390, 800)
+  tab = open_phone()
   tab.tap("Date of Fuscospora")
   expect tab.value("Ancestor") == "Fuscospora" and tab.is_disabled("Undo")
 }
 
 test "it fits a phone" {
-  tab = open_phone(360, 740)
+  tab = open_phone(width: 360, height: 740)
   expect tab.count(css(".stacked")) == 1 and not tab.overflows_horizontally(css("html"))
   tab.tap("New Zealand")
   expect tab.value("Land") == "New Zealand" and not tab.overflows_horizontally(css("html"))

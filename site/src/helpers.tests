@@ -13,6 +13,21 @@ pub fn open_stored(text: Str) -> BrowserTab {
   tab
 }
 
+// Opens the page on a touch screen. With no study, it's a first visit.
+pub fn open_phone(width: Int = 390, height: Int = 800, study: Study? = none) -> BrowserTab {
+  tab = open_blank_tab()
+  tab.add_touch_screen()
+  tab.resize(width, height)
+  if study is some(saved) { tab.store(:local, "study", json.encode(saved)) }
+  tab.visit("/")
+  tab
+}
+
+pub fn open_file(tab: BrowserTab, name: Str, body: [u8]) {
+  tab.add_file(name, "application/json", body)
+  tab.type(css("input[type=file]"), name)
+}
+
 pub fn saved_study(tab: BrowserTab) -> Study {
   Study.parse(tab.stored(:local, "study") else "") else panic("no readable study is saved")
 }
@@ -39,6 +54,33 @@ pub fn recalibrate(tab: BrowserTab, title: Str, text: Str) {
 pub fn range_of(tab: BrowserTab, title: Str) -> Text {
   choose_fork(tab, title)
   tab.value("Range (Ma)")
+}
+
+// Opens the dialog for pasting a tree, and returns the text that it starts with.
+pub fn open_tree_text(tab: BrowserTab) -> ignorable Text {
+  tab.click("Paste a tree")
+  tab.value("Newick")
+}
+
+// Types a tree in that dialog, which stays open, and returns what the dialog says of it.
+pub fn try_tree(tab: BrowserTab, text: Str) -> ignorable Text {
+  open_tree_text(tab)
+  tab.type("Newick", text)
+  tab.texts(css(".remarks")).join("\n")
+}
+
+// Uses a tree, and returns what the dialog said of it.
+pub fn paste_tree(tab: BrowserTab, text: Str) -> ignorable Text {
+  remarks = try_tree(tab, text)
+  tab.click("Use this tree")
+  remarks
+}
+
+// Uses the dialog's own text untouched, and returns it.
+pub fn paste_own_tree(tab: BrowserTab) -> ignorable Text {
+  text = open_tree_text(tab)
+  tab.click("Use this tree")
+  text
 }
 
 // Asks for another start in the study's settings. Returns false if they refuse it.

@@ -1,23 +1,12 @@
-import json
-import test_tabs { BrowserTab, css, open_blank_tab, wait }
-import ../helpers { keyframes_of, saved_study, verdict }
+import test_tabs { BrowserTab, css, wait }
+import ../helpers { keyframes_of, open_phone, saved_study, verdict }
 import ../rules/fixtures { pair }
 import ../rules/geometry { Point }
-import ../rules/study { Study }
 
 with test_tabs
 
 // Fingers are placed on the map's frame, which stays where it is as the map zooms.
 const frame = ".map"
-
-fn open_phone(study: Study? = none) -> BrowserTab {
-  tab = open_blank_tab()
-  tab.add_touch_screen()
-  tab.resize(390, 800)
-  if study is some(saved) { tab.store(:local, "study", json.encode(saved)) }
-  tab.visit("/")
-  tab
-}
 
 fn zoom_of(tab: BrowserTab) -> F64 {
   tab.bounding_box(css("#map")).width / tab.bounding_box(css(frame)).width

@@ -1,7 +1,7 @@
 import test_tabs { BrowserTab, css, open_tab }
 import ../helpers {
-  date_of, drag_on_map, enter, hold, messages, open_study, point_at_age, saved_study, set_start,
-  verdict,
+  date_of, drag_on_map, enter, hold, messages, open_study, paste_tree, point_at_age, saved_study,
+  set_start, verdict,
 }
 import ../rules/ages { Scale }
 import ../rules/fixtures { canaries, study_of }
@@ -41,12 +41,6 @@ fn with_emergence(typed: Str) -> BrowserTab {
   tab
 }
 
-fn paste_tree(tab: BrowserTab, newick: Str = tree) {
-  tab.click("Paste a tree")
-  tab.type("Newick", newick)
-  tab.click("Use this tree")
-}
-
 fn answer(tab: BrowserTab) -> List<Text> {
   tips = ["Date of a + b", "Date of a + c"].map(fork => tab.attribute(fork, "data-tip") else "")
   [verdict(tab), tips[0], tips[1]]
@@ -60,7 +54,7 @@ test "an emergence that's older than the start is kept, and the timeline lengthe
   expect tab.value(emerges) == "11.6" and date_of(tab, handle) == "11.6 Ma" and start(tab) == 116
   expect messages(tab) == ["The timeline was lengthened to start at 11.6 Ma."]
   expect tab.value("Time") == "116"
-  paste_tree(tab)
+  paste_tree(tab, tree)
   expect answer(tab) == for_neither
 }
 
@@ -71,13 +65,13 @@ test "an emergence at the very start is kept" {
   tab.reload()
   tab.click("Tenerife")
   expect tab.value(emerges) == "10.0"
-  paste_tree(tab)
+  paste_tree(tab, tree)
   expect answer(tab) == for_neither
 }
 
 test "an island can hold an ancestor that's just as old" {
   tab = with_emergence("14")
-  paste_tree(tab)
+  paste_tree(tab, tree)
   expect answer(tab) == for_one
 }
 
@@ -101,7 +95,7 @@ test "one that's older still is before the start, and the page says why" {
   expect tab.value(emerges) == "" and start(tab) == 100
   expect messages(tab)
     == ["That's older than the longest timeline (50.0 Ma), so the land emerges before the start."]
-  paste_tree(tab)
+  paste_tree(tab, tree)
   expect answer(tab) == for_both
 }
 
@@ -121,7 +115,7 @@ test "a handle that's dragged to the start keeps that date, and off the end it h
   point_at_age(tab, 110, span: 100)
   tab.pointer_up()
   expect tab.value(emerges) == "" and start(tab) == 100
-  paste_tree(tab)
+  paste_tree(tab, tree)
   expect answer(tab) == for_both
 }
 
@@ -310,10 +304,7 @@ test "in whatever order things are entered, a land keeps its dates, and nothing 
       :paste(mark) => {
         root_age = mark.age.clamp(1, 500)
         length = scale.number(root_age)
-        paste_tree(
-          tab,
-          newick: `(a[&home="Tenerife"]:` + length + `,c[&home="Africa"]:` + length + ");",
-        )
+        paste_tree(tab, `(a[&home="Tenerife"]:` + length + `,c[&home="Africa"]:` + length + ");")
         span = max(span, root_age)
       }
       :choose => tab.press_in(handle, "enter")

@@ -1,5 +1,5 @@
 import test_tabs { BrowserTab, css, open_tab, wait }
-import ../helpers { keyframes_of, open_study, saved_study, verdict }
+import ../helpers { keyframes_of, open_file, open_study, saved_study, verdict }
 import ../rules/fixtures { pair, square, study_of }
 import ../rules/family { Family, Node }
 import ../rules/study { Date, Entries, Study }
@@ -36,8 +36,7 @@ test "a keyframe that's added to South America changes no contact, count or tie"
   tab.click("Download")
   file = tab.downloads()[0]
   other = open_tab("/", browser: "colleague")
-  other.add_file(file.name, "application/json", file.body)
-  other.type(css("input[type=file]"), file.name)
+  open_file(other, file.name, file.body)
   expect other.count(css(`[data-lane="South America"] .keyframe`)) == 6
   expect findings(other) == before
 

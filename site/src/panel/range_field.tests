@@ -1,6 +1,7 @@
 import test_tabs { css, open_tab }
 import ../helpers {
-  date_of, enter, give_range, messages, open_study, range_of, saved_study, set_start, verdict,
+  date_of, enter, give_range, messages, open_file, open_study, range_of, saved_study, set_start,
+  verdict,
 }
 import ../rules/fixtures { canaries, pair, ranged }
 
@@ -78,8 +79,7 @@ test "ranges are still there after a reload, and after Download and Open" {
   tab.reload()
   tab.click("Download")
   other = open_tab("/", browser: "colleague")
-  other.add_file("beeches.json", "application/json", tab.downloads()[0].body)
-  other.type(css("input[type=file]"), "beeches.json")
+  open_file(other, "beeches.json", tab.downloads()[0].body)
   for (title, text) in ranges {
     expect range_of(tab, title) == text and range_of(other, title) == text
   }

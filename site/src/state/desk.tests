@@ -1,6 +1,6 @@
 import json
 import test_tabs { BrowserTab, css, open_tab, wait }
-import ../helpers { messages, open_stored, open_study }
+import ../helpers { messages, open_file, open_stored, open_study }
 import ../rules/fixtures { parted, square }
 import ../rules/lands { Land }
 import ../rules/study { Entries }
@@ -57,10 +57,7 @@ fn Land.with_flaw(self, flaw: Flaw) -> Land {
 fn arrive(text: Str, arrival: Arrival) -> BrowserTab {
   tab = if arrival == :at_opening { open_stored(text) } else { open_tab("/") }
   if arrival == :from_another_tab { tab.store(:local, "study", text) }
-  if arrival == :in_a_file {
-    tab.add_file("old.json", "application/json", text.bytes)
-    tab.type(css("input[type=file]"), "old.json")
-  }
+  if arrival == :in_a_file { open_file(tab, "old.json", text.bytes) }
 
   wait(1s)
   tab

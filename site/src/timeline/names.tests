@@ -1,11 +1,10 @@
 import test_tabs { BrowserTab, css, open_tab }
+import ../helpers { open_tree_text, paste_tree }
 
-fn open_with_tree(newick: Str) -> BrowserTab {
+// How much of a name fits depends on the window's width.
+fn open_laptop() -> BrowserTab {
   tab = open_tab("/")
   tab.resize(1280, 800)
-  tab.click("Paste a tree")
-  tab.type("Newick", newick)
-  tab.click("Use this tree")
   tab
 }
 
@@ -18,9 +17,9 @@ fn shown_name(tab: BrowserTab, name: Str) -> Text {
 }
 
 test "a name that doesn't fit has its genus as an initial, in the tree alone" with test_tabs {
-  tab = open_with_tree(
-    "((Argyroxiphium_sandwicense:5,Argyroxiphium_kauense:5):15,Nothofagus_cunninghamii:20);"
-  )
+  tree = "((Argyroxiphium_sandwicense:5,Argyroxiphium_kauense:5):15,Nothofagus_cunninghamii:20);"
+  tab = open_laptop()
+  paste_tree(tab, tree)
   for (name, shown) in [
     ("Argyroxiphium sandwicense", "A. sandwicense"),
     ("Argyroxiphium kauense", "A. kauense"),
@@ -31,9 +30,7 @@ test "a name that doesn't fit has its genus as an initial, in the tree alone" wi
     expect tab.value("Species") == name and shown_name(tab, name) == shown
   }
 
-  tab.click("Paste a tree")
-  expect tab.value("Newick")
-    == "((Argyroxiphium_sandwicense:5,Argyroxiphium_kauense:5):15,Nothofagus_cunninghamii:20);"
+  expect open_tree_text(tab) == tree
 }
 
 test "a long second word gets the room that it needs, and a name that fits is in full"
@@ -45,7 +42,8 @@ test "a long second word gets the room that it needs, and a name that fits is in
     ("Ornithogalum adseptentrionesvergentulum", "O. adseptentrionesvergentulum"),
     ("W. pseudogymnoxiphium", "W. pseudogymnoxiphium"),
   )
-  tab = open_with_tree("('{name}':5,Poa_annua:5);")
+  tab = open_laptop()
+  paste_tree(tab, "('{name}':5,Poa_annua:5);")
   expect shown_name(tab, name) == shown and shown_name(tab, "Poa annua") == "Poa annua"
   tab.click(name)
   expect shown_name(tab, name) == shown

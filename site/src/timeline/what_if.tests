@@ -1,6 +1,7 @@
 import test_tabs { css, open_tab }
 import ../helpers {
-  choose_fork, date_of, enter, hold, messages, open_study, point_at_age, saved_study, verdict,
+  choose_fork, date_of, enter, hold, messages, open_study, paste_tree, point_at_age, saved_study,
+  verdict,
 }
 import ../rules/eras { survey }
 import ../rules/explanation { explain }
@@ -53,9 +54,7 @@ test "it says so when no date makes a difference" {
 
 test "a reason is given once, though two forks are pushed past the same change" {
   tab = open_study(parted(30, 10, [0, 1, 0]))
-  tab.click("Paste a tree")
-  tab.type("Newick", `((a:25,b:25):5,(c:25,d[&home="East"]:25):5);`)
-  tab.click("Use this tree")
+  paste_tree(tab, `((a:25,b:25):5,(c:25,d[&home="East"]:25):5);`)
   tab.press_in("Date of a + d", "enter")
   expect tab.texts(css(".thresholds li")) == [
     "Move it forward to 20 Ma for 2 sea crossings. That puts another fork at 19 Ma, when West and East have parted.",
@@ -91,9 +90,7 @@ test "the line and the bars give the date that they offered, whatever date is ha
 
 test "the line offers a date that's older than the timeline, and following it is one Undo step" {
   tab = open_study(canaries())
-  tab.click("Paste a tree")
-  tab.type("Newick", "(a[&home=Tenerife]:5,b[&home=Tenerife]:5)Root;")
-  tab.click("Use this tree")
+  paste_tree(tab, "(a[&home=Tenerife]:5,b[&home=Tenerife]:5)Root;")
   choose_fork(tab, "Root")
   expect tab.texts(css(".thresholds li")) == ["No date for this fork changes the count."]
   tab.click("Tenerife")

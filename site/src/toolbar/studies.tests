@@ -1,6 +1,6 @@
 import json
-import test_tabs { BrowserTab, css, open_blank_tab, open_tab, wait }
-import ../helpers { date_of, drag_on_map, open_study, saved_study, verdict }
+import test_tabs { BrowserTab, css, open_tab, wait }
+import ../helpers { date_of, drag_on_map, open_file, open_stored, open_study, saved_study, verdict }
 import ../rules/fixtures { parted }
 
 with test_tabs
@@ -66,18 +66,14 @@ test "a download opens in another browser, and a file that isn't a study changes
   expect saved_study(tab).title == "Baobabs"
 
   other = open_tab("/", browser: "colleague")
-  other.add_file("bad.json", "application/json", file.text().replace(`"age":30`, `"age":9`).bytes)
-  other.type(css("input[type=file]"), "bad.json")
+  open_file(other, "bad.json", file.text().replace(`"age":30`, `"age":9`).bytes)
   expect other.has_text(css(".toasts"), "bad.json isn't a study") and other.is_disabled("Undo")
-  other.add_file(file.name, "application/json", file.body)
-  other.type(css("input[type=file]"), file.name)
+  open_file(other, file.name, file.body)
   expect saved_study(other) == parted(30, 10, [0, 1, 0])
 }
 
 test "saved text that can't be read gives the first example" {
-  tab = open_blank_tab()
-  tab.store(:local, "study", "\{")
-  tab.visit("/")
+  tab = open_stored("\{")
   expect tab.is_visible("Study: Southern beeches")
 }
 
@@ -99,12 +95,9 @@ test "the timeline can be shortened to its oldest date, and Cancel keeps nothing
 
 test "a file with two lands of one name is refused, but such a study that's already here is kept" {
   text = json.encode(parted(30, 10, [0, 1, 0])).replace("East", "West")
-  tab = open_blank_tab()
-  tab.store(:local, "study", text)
-  tab.visit("/")
+  tab = open_stored(text)
   expect tab.texts(css(".lane")) == ["West", "Land 1", "Isle"] and verdict(tab) == "1 sea crossing"
-  tab.add_file("twins.json", "application/json", text.bytes)
-  tab.type(css("input[type=file]"), "twins.json")
+  open_file(tab, "twins.json", text.bytes)
   expect tab.has_text(css(".toasts"), "twins.json isn't a study")
 }
 
