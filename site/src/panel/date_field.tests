@@ -226,7 +226,7 @@ test "any typed date is kept, or else there's a message and no other date takes 
   tab = open_study(study)
   field = each(emerges, sinks, splits)
   tab.click(if field == splits { "Date of Species 1 + Species 2" } else { "Tenerife" })
-  (before, typed) = (tab.value(field), Scale.islands.number(each(Mark.all).age))
+  (before, typed) = (tab.value(field), Scale.islands.number(each(TypedAge.all).age))
   enter(tab, field, typed)
   lengthenings = messages(tab).count(text => text.starts_with("The timeline was lengthened"))
   objections = messages(tab).size - lengthenings
@@ -259,7 +259,7 @@ test "a land that emerges today can't be sunk, and the page says so" {
 }
 
 // There are few ages, so that dates often meet each other and the timeline's start.
-table Mark    | age: Int {
+table TypedAge    | age: Int {
   today       | 0
   young       | 80
   first_start | 100
@@ -268,7 +268,7 @@ table Mark    | age: Int {
   too_old     | 501
 }
 
-type Step = emerge(Mark) | empty | sink(Mark) | start_at(Mark) | paste(Mark) | choose | reload
+type Step = emerge(TypedAge) | empty | sink(TypedAge) | start_at(TypedAge) | paste(TypedAge) | choose | reload
 type Steps = List<Step> where it.size <= 8
 
 test "in whatever order things are entered, a land keeps its dates, and nothing lives there earlier" (
@@ -281,10 +281,10 @@ test "in whatever order things are entered, a land keeps its dates, and nothing 
   for step in steps {
     tab.click("Tenerife")
     match step {
-      :emerge(mark) => {
-        enter(tab, emerges, scale.number(mark.age))
-        if mark.age > (sank else -1) {
-          emerged = if mark == :too_old { none } else { mark.age }
+      :emerge(given) => {
+        enter(tab, emerges, scale.number(given.age))
+        if given.age > (sank else -1) {
+          emerged = if given == :too_old { none } else { given.age }
         }
 
         span = max(span, emerged else 0)
@@ -293,16 +293,16 @@ test "in whatever order things are entered, a land keeps its dates, and nothing 
         enter(tab, emerges, "")
         emerged = none
       }
-      :sink(mark) => {
+      :sink(given) => {
         // A field that's given what it already has doesn't change.
         enter(tab, sinks, "")
-        enter(tab, sinks, scale.number(mark.age))
-        sank = if mark.age < (emerged else 500) { mark.age } else { none }
+        enter(tab, sinks, scale.number(given.age))
+        sank = if given.age < (emerged else 500) { given.age } else { none }
         span = max(span, (sank else 0) + 1)
       }
-      :start_at(mark) => if set_start(tab, scale.number(mark.age)) { span = mark.age }
-      :paste(mark) => {
-        root_age = mark.age.clamp(1, 500)
+      :start_at(given) => if set_start(tab, scale.number(given.age)) { span = given.age }
+      :paste(given) => {
+        root_age = given.age.clamp(1, 500)
         length = scale.number(root_age)
         paste_tree(tab, `(a[&home="Tenerife"]:` + length + `,c[&home="Africa"]:` + length + ");")
         span = max(span, root_age)

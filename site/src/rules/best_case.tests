@@ -1,8 +1,7 @@
 import ./ages { Range }
-import ./eras { Contact, survey }
+import ./eras { survey }
 import ./explanation { explain }
-import ./fixtures { every_dating, grown, pair, parted, ranged }
-import ./lands { max_lands }
+import ./fixtures { Few, Scene, every_dating, grown, pair, parted, ranged }
 import ./study { Study }
 
 fn best_of(study: Study) -> Prospect { best_case(study.family, survey(study.lands, study.span)) }
@@ -32,31 +31,28 @@ test "a fork's homes include those of the datings that move it further" {
     and best.homes[1].has(1) == (study.family.nodes[1].range?.oldest == 20)
 }
 
-type Few = Int where 0 <= it < 4
-type Mark = Int where 0 <= it <= 8
-
-// A step in a world of four lands. Now and then they're all under the sea.
-data Scene { sunk: [Few?; 2], touching: [(Few, Few)?; 2], flood: u8 }
-
-fn Scene.era(self) -> Era {
-  var dry = [false; max_lands]
-  for land in 0..4 { dry[land] = not @sunk.has(land) and @flood % 32 != 7 }
-  Era(dry, @touching.filter_map(it => it).map(((first, second)) => Contact { first, second }))
-}
+// The generated worlds have nine steps.
+type WorldAge = Int where 0 <= it <= 8
+type NodeId = Int where 0 <= it <= 8
 
 fn steps_between(one: Family, other: Family) -> Int {
   one.ids().sum(id => (Int(one.nodes[id].age) - other.nodes[id].age).abs())
 }
 
 test "the best case is what solving each plausible dating in turn gives" (
-  scenes: [Scene; 8],
+  scenes: [(Scene, u8); 8],
   seeds: [u8; 2],
-  ranges: [(Few, Few, Mark)?; 4],
-  homeless: Mark,
+  ranges: [(Few, Few, WorldAge)?; 4],
+  homeless: NodeId,
 ) {
   set_time_limit(120s)
-  today = Scene { sunk: [none, none], touching: [none, none], flood: 0 }
-  eras = ([today][..] + scenes[..]).map(scene => scene.era())
+
+  // Every land is dry today. Now and then in the past they're all under the sea.
+  var eras: List<Era> = [Scene {}.era(4)]
+  for (scene, flood) in scenes {
+    eras.push(scene.at_most(sunk: 2, touching: 2).era(if flood % 32 == 7 { 0 } else { 4 }))
+  }
+
   var family = grown(seeds, 8, 4).rehomed((id, home) => if id == homeless { none } else { home })
 
   // Most ranges hold their fork's date, or else few of these trees would have a plausible dating.

@@ -1,7 +1,8 @@
 // Small made-up worlds, for the tests of the rules and of the page.
 import ./ages { Age, Range }
+import ./eras { Contact, Era }
 import ./family { Family, Node }
-import ./lands { Drift, Keyframe, Land, LandId }
+import ./lands { Drift, Keyframe, Land, LandId, max_lands }
 import ./study { Entries, Study }
 
 // A square that's 100 wide, and moves east or west. `track` gives its middle's x at some ages.
@@ -31,6 +32,25 @@ pub fn grown(seeds: [u8], span: Age, land_count: Int) -> Family {
   }
 
   family.rehomed((id, _) => (Int(seeds.get(id % max(seeds.size, 1)) else 0) / 7 + id) % land_count)
+}
+
+pub type Few = Int where 0 <= it < 4
+
+// One step of a generated world, which has up to four lands.
+pub data Scene { sunk: List<Few> = [], touching: List<(Few, Few)> = [] }
+
+// Generated lists are long, so most scenes would otherwise have no land, or no sea between them.
+pub fn Scene.at_most(self, sunk: Size? = none, touching: Size? = none) -> Scene {
+  var trimmed = copy self
+  if sunk is some(most) { trimmed.sunk.truncate(most) }
+  if touching is some(most) { trimmed.touching.truncate(most) }
+  trimmed
+}
+
+pub fn Scene.era(self, land_count: Int) -> Era {
+  var dry = [false; max_lands]
+  for land in 0..land_count { dry[land] = not @sunk.has(land) }
+  Era(dry, @touching.map(((first, second)) => Contact { first, second }))
 }
 
 // Every plausible dating, found by trying each date of each range.

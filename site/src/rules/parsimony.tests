@@ -1,6 +1,6 @@
 import ./course { Stranded }
-import ./eras { Contact, Era, survey }
-import ./fixtures { parted, trio }
+import ./eras { survey }
+import ./fixtures { Scene, parted, trio }
 
 fn solved(root_age: Int, fork_age: Int, homes: [LandId]) -> Parsimony {
   study = parted(root_age, fork_age, homes)
@@ -27,36 +27,30 @@ test "when histories tie, every ancestral home is kept" {
   expect homes_of(solved(8, 4, [0, 1, 1]), 0) == [1]
 }
 
-type Few = Int where 0 <= it < 3
-
-// A step in a world of three lands. `gap` is the one that's under the sea, if any is.
-data Scene { gap: Few?, touching: List<(Few, Few)> }
-
-fn Scene.era(self) -> Era {
-  var dry = [false; max_lands]
-  for land in 0..3 { dry[land] = @gap != land }
-  Era(dry, @touching.map(((first, second)) => Contact { first, second }))
-}
+// The rest is a slow model of a world that has three lands.
+type Home = Int where 0 <= it < 3
 
 fn Scene.is_joined(self, a: Int, b: Int) -> Bool {
   a == b or @touch(a, b) or (@touch(a, 3 - a - b) and @touch(3 - a - b, b))
 }
 
 fn Scene.touch(self, a: Int, b: Int) -> Bool {
-  @gap != a and @gap != b and @touching.any(((x, y)) => (x == a and y == b) or (x == b and y == a))
+  not @sunk.has(a)
+    and not @sunk.has(b)
+    and @touching.any(((x, y)) => (x == a and y == b) or (x == b and y == a))
 }
 
 // The stages of trio(2, 1), written out by hand, as each one's age and the stage before it.
 const trio_stages = [(2, 0), (2, 0), (1, 1), (1, 2), (0, 3), (1, 2), (0, 5), (2, 0), (1, 7), (0, 8)]
 
 // Every history of trio(2, 1), with its number of crossings.
-fn all_histories(scenes: [Scene], homes: [Few]) -> List<(List<Int>, Int)> {
+fn all_histories(scenes: [Scene], homes: [Home]) -> List<(List<Int>, Int)> {
   var histories: List<(List<Int>, Int)> = [([], 0)]
   for stage, (age, previous) in trio_stages {
     var longer = List<(List<Int>, Int)>()
     for (history, count) in histories {
       for land in 0..3 {
-        if scenes[age].gap == land { continue }
+        if scenes[age].sunk.has(land) { continue }
         if [4, 6, 9].find(stage) is some(species) and homes[species] != land { continue }
         is_free = stage == 0 or scenes[age].is_joined(history[previous], land)
         longer.push((history + [land], count + if is_free { 0 } else { 1 }))
@@ -69,11 +63,12 @@ fn all_histories(scenes: [Scene], homes: [Few]) -> List<(List<Int>, Int)> {
   histories
 }
 
-test "it agrees with trying every history" (scenes: [Scene; 3], homes: [Few; 3]) {
+test "it agrees with trying every history" (generated: [Scene; 3], homes: [Home; 3]) {
   set_time_limit(120s)
+  scenes = generated.map(scene => scene.at_most(sunk: 1))
   histories = all_histories(scenes, homes)
   nodes = trio(2, 1, homes.map(home => LandId(home))).nodes
-  eras = scenes.map(scene => scene.era())
+  eras = scenes.map(scene => scene.era(3))
   fewest = histories.map(((_, count)) => count).min() else {
     expect Course(nodes, eras) fails Stranded { .. }
     return

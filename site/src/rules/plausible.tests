@@ -20,11 +20,11 @@ test "the ancestor that's named is the one whose own dates are in the way" {
   expect find_squeeze(family) == Squeeze { fork: 2, ancestor: Ancestor { fork: 0, generations: 2 } }
 }
 
-type Mark = Int where 0 <= it <= 7
+type RangeEnd = Int where 0 <= it <= 7
 
 test "a fork is named just when no dating is plausible" (
   seeds: [u8; 2],
-  ranges: [(Mark, Mark)?; 4],
+  ranges: [(RangeEnd, RangeEnd)?; 4],
 ) {
   var family = grown(seeds, 7, 3)
   for i, fork in family.forks() {

@@ -174,18 +174,18 @@ test "a file is refused if a range is backward, off the timeline or a species'" 
 }
 
 // There are few ages, so that dates often meet each other and the timeline's ends.
-type Mark = Int where 0 <= it <= 12
+type CrowdedAge = Int where 0 <= it <= 12
 
 // Each u8 picks a land, a node or a date, from those that there are by then.
 type Edit =
-  | enter_date(u8, Mark)
-  | set_date(u8, Mark)
+  | enter_date(u8, CrowdedAge)
+  | set_date(u8, CrowdedAge)
   | slide_date(u8, i8)
-  | set_keyframe(u8, Mark)
-  | toggle_keyframe(u8, Mark)
-  | set_range(u8, Mark, Mark)
+  | set_keyframe(u8, CrowdedAge)
+  | toggle_keyframe(u8, CrowdedAge)
+  | set_range(u8, CrowdedAge, CrowdedAge)
   | clear_range(u8)
-  | recalibrate(u8, Mark)
+  | recalibrate(u8, CrowdedAge)
   | shorten
   | add_land
   | remove_land(u8)

@@ -1,7 +1,6 @@
-import ./eras { Contact, survey }
+import ./eras { survey }
 import ./explanation { explain }
-import ./fixtures { grown, parted }
-import ./lands { max_lands }
+import ./fixtures { Few, Scene, grown, parted }
 
 fn described(stretches: [Stretch]) -> List<Text> {
   stretches.map(
@@ -25,26 +24,19 @@ test "a change can come from a fork that's pushed along" {
   expect stretches[2].turning_points == [20]
 }
 
-type Few = Int where 0 <= it < 4
-
-// A geography that lasts for one step, or for several.
-data Spell { sunk: List<Few>, touching: List<(Few, Few)>, extra_steps: Few }
-
-fn Spell.era(self) -> Era {
-  var dry = [false; max_lands]
-  for land in 0..4 { dry[land] = not @sunk.has(land) }
-  Era(dry, @touching[..min(@touching.size, 2)].map(((first, second)) => Contact { first, second }))
-}
-
 test "every date gives what solving it step by step does" (
-  spells: [Spell; 6],
+  scenes: [(Scene, Few); 6],
   seeds: [u8; 3],
   pick: u8,
 ) {
   set_time_limit(120s)
-  today = Spell { sunk: [], touching: [], extra_steps: 3 }
-  eras =
-    ([today][..] + spells[..]).flat_map(spell => List.filled(spell.extra_steps + 1, spell.era()))
+
+  // Each scene lasts for one step, or for several.
+  var eras = List.filled(4, Scene {}.era(4))
+  for (scene, extra_steps) in scenes {
+    eras.grow_by(extra_steps + 1, scene.at_most(touching: 2).era(4))
+  }
+
   span = eras.size - 1
   family = grown(seeds, span, 4)
   fork = family.forks()[Int(pick) % family.forks().size]

@@ -122,14 +122,14 @@ test "the line offers a date that pushes the root off the timeline, and the char
 }
 
 // Ages on a timeline that starts at 10, where most that happens is near the start.
-table Mark | age: Age {
+table EventAge | age: Age {
   midway   | 4
   near     | 9
   start    | 10
 }
 
 // A land that touches West from the start to `parts`, if it ever does.
-data Plan { emerges: Mark?, sinks: Mark?, parts: Mark? }
+data Plan { emerges: EventAge?, sinks: EventAge?, parts: EventAge? }
 
 fn Plan.land(self, name: Str, id: LandId, side: Int) -> Land {
   (far, near) = (500 + 400 * side, 500 + 100 * side)
@@ -154,7 +154,7 @@ fn on_typing(study: Study, fork: Size, date: Size) -> Text? {
 }
 
 test "the line gives the nearest typed date each way that changes the count, or there's none" (
-  west_emerges: Mark?,
+  west_emerges: EventAge?,
   plans: [Plan; 2],
   seeds: [u8; 2],
   pick: u8,
