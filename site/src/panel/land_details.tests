@@ -1,10 +1,57 @@
 import test_tabs { BrowserTab, css, open_tab, wait }
-import ../helpers { keyframes_of, open_file, open_study, saved_study, verdict }
-import ../rules/fixtures { pair, square, study_of }
+import ../helpers { date_of, drag_on_map, enter, keyframes_of, open_file, open_study, saved_study, verdict }
+import ../rules/fixtures { pair, parted, square, study_of }
 import ../rules/family { Family, Node }
 import ../rules/study { Date, Entries, Study }
 
 with test_tabs
+
+test "sinking a species' home leaves no history, until it's cleared" {
+  tab = open_study(parted(30, 10, [0, 1, 0]))
+  tab.click("East")
+  enter(tab, "Sinks (Ma)", "4")
+  expect tab.is_visible("b lives on East, which is under the sea today.")
+  expect date_of(tab, "East sinks") == "4 Ma" and tab.count(css(".is-under")) == 1
+  enter(tab, "Sinks (Ma)", "")
+  expect verdict(tab) == "1 sea crossing"
+  enter(tab, "Emerges (Ma)", "15")
+  expect saved_study(tab).lands[1].emerged == 15
+}
+
+test "a land can be renamed, but not to another's name, and deleting it can be undone" {
+  tab = open_study(parted(30, 10, [0, 1, 2]))
+  tab.click("East")
+  enter(tab, "Land", "West")
+  expect tab.value("Land") == "East"
+  enter(tab, "Land", "Mu")
+  tab.click("Delete land")
+  expect tab.texts(css(".lane")) == ["West", "Isle"] and verdict(tab) == "1 sea crossing"
+  tab.click("Undo")
+  expect tab.texts(css(".lane")) == ["West", "Mu", "Isle"] and verdict(tab) == "2 sea crossings"
+}
+
+test "a keyframe can be added where the land is, and removed unless it's the last" {
+  tab = open_study(parted(30, 10, [0, 1, 0]))
+  tab.click("East")
+  tab.type("Time", "5")
+  tab.click("Add a keyframe here")
+  expect keyframes_of(tab, 1)[1] == (5, 450, 400, 0)
+  tab.click("Remove this keyframe")
+  tab.type("Time", "0")
+  tab.click("Remove this keyframe")
+  tab.type("Time", "20")
+  expect keyframes_of(tab, 1) == [(20, 300, 400, 0)] and tab.is_disabled("Remove this keyframe")
+}
+
+test "a coast that's redrawn keeps its land's keyframes" {
+  tab = open_study(parted(30, 10, [0, 1, 0]))
+  tab.click("East")
+  tab.click("Redraw coast")
+  drag_on_map(tab, [(240, 350), (550, 350), (550, 450), (240, 450)])
+  tab.pointer_up()
+  expect verdict(tab) == "No sea crossings" and saved_study(tab).lands.size == 3
+  expect keyframes_of(tab, 1) == [(0, 500, 400, 0), (20, 300, 400, 0)]
+}
 
 fn press_at(tab: BrowserTab, land: Str, age: Int, button: Str) {
   tab.click(css(".lane button", text: land))

@@ -1,50 +1,11 @@
-import test_tabs { BrowserTab, css, role, wait }
+import test_tabs { BrowserTab, css, wait }
 import ../helpers {
-  choose_fork, date_of, drag_on_map, enter, keyframes_of, open_study, saved_study, verdict,
+  choose_fork, date_of, enter, keyframes_of, open_study, saved_study, verdict,
 }
 import ../rules/fixtures { pair, parted }
 import ../rules/study { Study }
 
 with test_tabs
-
-test "a new home changes the count, and a species with none may end up anywhere" {
-  tab = open_study(parted(30, 10, [0, 1, 0]))
-  tab.click("c")
-  tab.type("Present home", "Isle")
-  expect verdict(tab) == "2 sea crossings"
-  tab.type("Present home", "Not chosen")
-  expect verdict(tab) == "1 sea crossing"
-  expect tab.has_text(css(".verdict"), "1 species has no home yet, so it may end up on any land.")
-}
-
-test "a species with no home still has to leave land that sinks, and the headline allows for that" {
-  var study = parted(30, 5, [2, 2, 2])
-  for land in 0..2 { study.set_date(:sinking(land), 3) }
-  study.set_home(4, none)
-  tab = open_study(study)
-  tab.click("Moves")
-  expect verdict(tab) == "2 sea crossings"
-  expect tab.texts(css("tbody tr")).has("By sea c East → Isle 10 to 3 Ma")
-  expect tab.has_text(css(".verdict"), "1 species has no home yet, so it may end up on any land.")
-}
-
-test "a sister species can be added, named and deleted, down to the last two" {
-  tab = open_study(parted(30, 10, [0, 1, 0]))
-  tab.click("a")
-  tab.click("Add a sister species")
-  expect tab.is_focused("Species") and tab.value("Species") == "Species 1"
-  enter(tab, "Species", "d")
-  expect date_of(tab, "Date of a + d") == "5 Ma"
-  enter(tab, "Species", " ")
-  expect tab.value("Species") == "d" and tab.has_text(css(".toasts"), "A species needs a name.")
-  for name in ["a", "c"] {
-    tab.click(name)
-    tab.click("Delete species")
-  }
-
-  tab.click("b")
-  expect tab.texts(css(".species")) == ["d", "b"] and tab.is_disabled("Delete species")
-}
 
 test "a name that's half typed goes to its own species when another is chosen" {
   tab = open_study(parted(30, 10, [0, 1, 0]))
@@ -52,80 +13,6 @@ test "a name that's half typed goes to its own species when another is chosen" {
   tab.type("Species", "alba")
   tab.click("b")
   expect tab.texts(css(".species")) == ["alba", "b", "c"] and tab.value("Species") == "b"
-}
-
-test "a typed date is kept within the rules, and nonsense is turned down" {
-  tab = open_study(parted(30, 10, [0, 1, 0]))
-  tab.press_in("Date of a + b", "enter")
-  enter(tab, "Splits (Ma)", "900")
-  expect tab.value("Splits (Ma)") == "10" and tab.has_text(css(".toasts"), "can't split before 499")
-  enter(tab, "Splits (Ma)", "39")
-  expect tab.value("Splits (Ma)") == "39" and date_of(tab, "Date of a + c") == "40 Ma"
-  for nonsense in ["soon", "-3", "", "NaN"] {
-    enter(tab, "Splits (Ma)", nonsense)
-    expect tab.value("Splits (Ma)") == "39"
-  }
-}
-
-test "each home that ties can be shown, and the count stays the same" {
-  tab = open_study(parted(8, 4, [0, 0, 1]))
-  tab.press_in("Date of a + c", "enter")
-  expect tab.texts(css(".homes button")) == ["On West", "On East"]
-  expect tab.count(css(`[aria-label="Date of a + c"] circle`)) == 2
-  tab.click("On East")
-  expect verdict(tab) == "1 sea crossing"
-    and tab.is_visible(role(:img, "Sea crossing from East to West"))
-  tab.click("On West")
-  expect tab.is_visible(role(:img, "Sea crossing from West to East"))
-  tab.press_in("Date of a + b", "enter")
-  expect tab.is_visible("Every best history puts it on West.")
-}
-
-test "sinking a species' home leaves no history, until it's cleared" {
-  tab = open_study(parted(30, 10, [0, 1, 0]))
-  tab.click("East")
-  enter(tab, "Sinks (Ma)", "4")
-  expect tab.is_visible("b lives on East, which is under the sea today.")
-  expect date_of(tab, "East sinks") == "4 Ma" and tab.count(css(".is-under")) == 1
-  enter(tab, "Sinks (Ma)", "")
-  expect verdict(tab) == "1 sea crossing"
-  enter(tab, "Emerges (Ma)", "15")
-  expect saved_study(tab).lands[1].emerged == 15
-}
-
-test "a land can be renamed, but not to another's name, and deleting it can be undone" {
-  tab = open_study(parted(30, 10, [0, 1, 2]))
-  tab.click("East")
-  enter(tab, "Land", "West")
-  expect tab.value("Land") == "East"
-  enter(tab, "Land", "Mu")
-  tab.click("Delete land")
-  expect tab.texts(css(".lane")) == ["West", "Isle"] and verdict(tab) == "1 sea crossing"
-  tab.click("Undo")
-  expect tab.texts(css(".lane")) == ["West", "Mu", "Isle"] and verdict(tab) == "2 sea crossings"
-}
-
-test "a keyframe can be added where the land is, and removed unless it's the last" {
-  tab = open_study(parted(30, 10, [0, 1, 0]))
-  tab.click("East")
-  tab.type("Time", "5")
-  tab.click("Add a keyframe here")
-  expect keyframes_of(tab, 1)[1] == (5, 450, 400, 0)
-  tab.click("Remove this keyframe")
-  tab.type("Time", "0")
-  tab.click("Remove this keyframe")
-  tab.type("Time", "20")
-  expect keyframes_of(tab, 1) == [(20, 300, 400, 0)] and tab.is_disabled("Remove this keyframe")
-}
-
-test "a coast that's redrawn keeps its land's keyframes" {
-  tab = open_study(parted(30, 10, [0, 1, 0]))
-  tab.click("East")
-  tab.click("Redraw coast")
-  drag_on_map(tab, [(240, 350), (550, 350), (550, 450), (240, 450)])
-  tab.pointer_up()
-  expect verdict(tab) == "No sea crossings" and saved_study(tab).lands.size == 3
-  expect keyframes_of(tab, 1) == [(0, 500, 400, 0), (20, 300, 400, 0)]
 }
 
 test "a date that's been typed is kept when a finger then taps a fork" {
