@@ -259,16 +259,24 @@ test "a land that emerges today can't be sunk, and the page says so" {
 }
 
 // There are few ages, so that dates often meet each other and the timeline's start.
-table TypedAge    | age: Int {
-  today       | 0
-  young       | 80
-  first_start | 100
-  older       | 116
-  longest     | 500
-  too_old     | 501
+table TypedAge | age: Int {
+  today        | 0
+  young        | 80
+  first_start  | 100
+  older        | 116
+  longest      | 500
+  too_old      | 501
 }
 
-type Step = emerge(TypedAge) | empty | sink(TypedAge) | start_at(TypedAge) | paste(TypedAge) | choose | reload
+type Step =
+  | emerge(TypedAge)
+  | empty
+  | sink(TypedAge)
+  | start_at(TypedAge)
+  | paste(TypedAge)
+  | choose
+  | reload
+
 type Steps = List<Step> where it.size <= 8
 
 test "in whatever order things are entered, a land keeps its dates, and nothing lives there earlier" (

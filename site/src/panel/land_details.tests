@@ -1,5 +1,7 @@
 import test_tabs { BrowserTab, css, open_tab, wait }
-import ../helpers { date_of, drag_on_map, enter, keyframes_of, open_file, open_study, saved_study, verdict }
+import ../helpers {
+  date_of, drag_on_map, enter, keyframes_of, open_file, open_study, saved_study, verdict,
+}
 import ../rules/fixtures { pair, parted, square, study_of }
 import ../rules/family { Family, Node }
 import ../rules/study { Date, Entries, Study }
@@ -131,6 +133,21 @@ test "a keyframe is removed at the time that was showing, though an emergence is
   type_at(tab, "East", 55, "Emerges (Ma)", "80")
   tab.click("Remove this keyframe")
   expect saved_study(tab).lands[1].emerged == 80 and keyframes_of(tab, 1) == [(0, 850, 400, 0)]
+}
+
+test "a half-typed emergence and the keyframe that's then added are two steps to undo" {
+  tab = open_study(pair())
+  type_at(tab, "East", 30, "Emerges (Ma)", "120")
+  tab.click("Add a keyframe here")
+  expect date_of(tab, "East emerges") == "120 Ma" and tab.attribute("Time", "max") == "120"
+  expect keyframes_of(tab, 1).map(keyframe => keyframe.0) == [0, 30, 55]
+  expect tab.value("Time") == "120"
+  tab.click("Undo")
+  expect date_of(tab, "East emerges") == "120 Ma" and tab.attribute("Time", "max") == "120"
+  expect keyframes_of(tab, 1).map(keyframe => keyframe.0) == [0, 55]
+  tab.click("Undo")
+  expect saved_study(tab) == pair() and tab.attribute("Time", "max") == "100"
+  expect tab.is_disabled("Undo")
 }
 
 type Press = mouse | finger

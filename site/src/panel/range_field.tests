@@ -45,6 +45,13 @@ test "a range lengthens the timeline in one step to undo, and one that's refused
   expect tab.value(field) == "" and saved_study(tab) == pair() and tab.is_disabled("Undo")
 }
 
+test "a range that lengthens the timeline leaves the playhead where it was" {
+  tab = open_study(pair())
+  give_range(tab, "X", "120 to 40")
+  expect messages(tab) == ["The timeline was lengthened to start at 120 Ma."]
+  expect tab.value("Time") == "50"
+}
+
 test "a range doesn't restrict its fork's date" {
   tab = open_study(ranged(pair(), [("X", 50, 40)]))
   tab.press_in("Date of X", "left")

@@ -65,6 +65,18 @@ test "ranges grow too and lengthen the timeline, and one Undo takes it all back"
   expect tab.is_disabled("Undo")
 }
 
+test "a root that passes the start lengthens the timeline, which the page says after the factor" {
+  tab = open_study(pair())
+  give_range(tab, "X", "60 to 40")
+  recalibrate(tab, "X", "100")
+  expect pair_dates(tab) == ["140 Ma", "100 Ma", "90 Ma"] and tab.value("Time") == "100"
+  expect verdict(tab) == "No sea crossings"
+  expect messages(tab).reversed() == [
+    "The tree was recalibrated by a factor of 2.00.",
+    "The timeline was lengthened to start at 140 Ma.",
+  ]
+}
+
 test "a tree that shrinks keeps its timeline, and a fork that was outside its range still is" {
   tab = open_study(ranged(pair(), [("X", 60, 55)]))
   expect best_case_of(tab).starts_with("Best case: 1 sea crossing.")

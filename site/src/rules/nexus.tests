@@ -55,6 +55,12 @@ test "each mistake has its own reason" {
   }
 }
 
+test "of two mistakes, the one that's written first is given" {
+  later = each("tree U = (1:5,2:5);", "[ unclosed", "Translate 1 a, 1 b;")
+  expect outcome(file("Taxlabels a;", "tree T = (1:5,2:5); {later}"))
+    == "Taxlabels has no species 2."
+}
+
 const pieces = [
   " tree ", " translate ", " taxlabels ", "=", ";", ",", "[", "]", "'", "\"", "(1:5,2:5)", " 1 ",
   "é", "[&home=", "[&&NHX:", ":",

@@ -1,7 +1,7 @@
 import json
 import test_tabs { BrowserTab, css, open_tab, wait }
-import ../helpers { messages, open_file, open_stored, open_study }
-import ../rules/fixtures { parted, square }
+import ../helpers { messages, open_file, open_stored, open_study, saved_study }
+import ../rules/fixtures { pair, parted, square }
 import ../rules/lands { Land }
 import ../rules/study { Entries }
 
@@ -21,6 +21,33 @@ test "the page says when it mends the browser's study, and names the land" {
     "The study that's saved in this browser was mended. "
       + "Bank no longer sinks at 9 Ma, since it emerges at 5 Ma.",
   ]
+}
+
+test "a land that's mended twice gets a name that no later land has, and as a file it's refused" {
+  var entries = pair().entries()
+  entries.lands.push(Land { ..square("East", 2, [(0, 500)]), emerged: 20, sank: 30 })
+  entries.lands.push(square("Land 1", 3, [(0, 650)]))
+  text = json.encode(entries)
+  tab = open_stored(text)
+  expect messages(tab) == [
+    "The study that's saved in this browser was mended. Another land called East is now Land 2. "
+      + "Land 2 no longer sinks at 30 Ma, since it emerges at 20 Ma.",
+  ]
+  expect tab.texts(css(".lane")) == ["West", "East", "Land 2", "Land 1"] and tab.is_disabled("Undo")
+  open_file(tab, "s.json", text)
+  expect messages(tab)[0] == "s.json isn't a study from this page."
+  expect tab.texts(css(".lane")) == ["West", "East", "Land 2", "Land 1"] and tab.is_disabled("Undo")
+  expect tab.stored(:local, "study") == text
+}
+
+test "a file whose land emerges and sinks today opens without that sinking, and the page says so" {
+  var entries = pair().entries()
+  entries.lands.push(Land { ..square("Isle", 2, [(0, 500)]), emerged: 0, sank: 0 })
+  tab = open_tab("/")
+  open_file(tab, "s.json", json.encode(entries))
+  expect messages(tab) == ["s.json was mended. Isle no longer sinks today, since it emerges today."]
+  entries.lands[2].sank = none
+  expect saved_study(tab).entries() == entries
 }
 
 test "the page says when it can't read the browser's study, and leaves that stored" {

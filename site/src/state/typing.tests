@@ -1,7 +1,5 @@
 import test_tabs { BrowserTab, css, wait }
-import ../helpers {
-  choose_fork, date_of, enter, keyframes_of, open_study, saved_study, verdict,
-}
+import ../helpers { choose_fork, date_of, enter, keyframes_of, open_study, saved_study, verdict }
 import ../rules/fixtures { pair, parted }
 import ../rules/study { Study }
 

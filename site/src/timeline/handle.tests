@@ -3,7 +3,7 @@ import ../helpers {
   date_of, enter, hold, open_study, point_at_age, saved_study, set_start, verdict,
 }
 import ../rules/ages { Age }
-import ../rules/fixtures { canaries, parted, square, study_of, trio }
+import ../rules/fixtures { canaries, pair, parted, square, study_of, trio }
 import ../rules/lands { Land }
 import ../rules/study { Entries }
 
@@ -68,6 +68,34 @@ test "a click only selects a fork, and the arrow keys move it" {
   expect date_of(tab, fork) == "19 Ma"
   for _ in 0..4 { tab.press_in(root, "shift+right") }
   expect date_of(tab, root) == "2 Ma" and date_of(tab, fork) == "1 Ma"
+}
+
+test "an emergence and a sinking stop a step apart, and neither lengthens the timeline" {
+  tab = open_study(pair())
+  tab.click("East")
+  enter(tab, "Emerges (Ma)", "95")
+  enter(tab, "Sinks (Ma)", "80")
+  for (handle, key, date) in [
+    ("East emerges", "shift+right", "85 Ma"),
+    ("East emerges", "shift+right", "81 Ma"),
+    ("East sinks", "shift+left", "80 Ma"),
+    ("East emerges", "shift+left", "91 Ma"),
+    ("East emerges", "shift+left", "Before the start"),
+    ("East sinks", "shift+left", "90 Ma"),
+    ("East sinks", "shift+left", "99 Ma"),
+  ] {
+    tab.press_in(handle, key)
+    expect date_of(tab, handle) == date and tab.attribute("Time", "max") == "100"
+  }
+}
+
+test "a keyframe stops at the timeline's start" {
+  tab = open_study(pair())
+  for age in [65, 75, 85, 95, 100] {
+    tab.press_in("Keyframe 2 of East", "shift+left")
+    expect date_of(tab, "Keyframe 2 of East") == "{age} Ma"
+      and tab.attribute("Time", "max") == "100"
+  }
 }
 
 test "Enter keeps an emergence that's at the very start of the timeline" {

@@ -1,6 +1,6 @@
 import page { Rect }
 import test_tabs { BrowserTab, css, open_tab, role, wait }
-import ../helpers { attribute_of, choose_fork, open_study, verdict }
+import ../helpers { attribute_of, choose_fork, give_range, open_study, verdict }
 import ../rules/fixtures { pair, parted, ranged, study_of }
 import ../rules/lands { LandId }
 import ../rules/newick
@@ -65,6 +65,24 @@ test "a range is a bar behind its fork, and is shaded on that fork's chart alone
 
   choose_fork(tab, "Y")
   expect tab.count(css(".shade")) == 0
+}
+
+test "a range and a stripe stop at the timeline's ends, but the chart's bar goes half a step past" {
+  tab = open_study(pair())
+  give_range(tab, "Root", "100 to 0")
+  expect attribute_of(tab, ".bar", "aria-label")
+    == "100 to 2 Ma: 2 sea crossings, from West or East"
+  for (selector, left, width) in [
+    (".range", "0", "100"),
+    (".shade", "0", "100"),
+    (`[data-lane="East"] .is-joined`, "0", "45.5"),
+    (".bar", "-0.5", "99"),
+  ] {
+    style = attribute_of(tab, selector, "style").replace(" ", "")
+    expect style.contains("left:{left}%") and style.contains("width:{width}%")
+  }
+
+  expect tab.count(css(".bar")) == 1
 }
 
 test "a fork is marked just while it's outside its range" {

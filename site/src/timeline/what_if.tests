@@ -123,9 +123,9 @@ test "the line offers a date that pushes the root off the timeline, and the char
 
 // Ages on a timeline that starts at 10, where most that happens is near the start.
 table EventAge | age: Age {
-  midway   | 4
-  near     | 9
-  start    | 10
+  midway       | 4
+  near         | 9
+  start        | 10
 }
 
 // A land that touches West from the start to `parts`, if it ever does.

@@ -177,3 +177,31 @@ test "a home in an NHX comment that names no land is reported, and its species s
     == "2 species, from 5 Ma. No land is called Tasmania."
   expect saved_study(tab).family.nodes[2].home == 1 and verdict(tab) == "1 sea crossing"
 }
+
+test "a home in a list that follows the tree wins, and a list's comments can be inside each other" {
+  (text, homes, count) = each(
+    (
+      "#NEXUS begin trees; translate 1 a, 2 b[&home=East]; tree t = (1:5,2[&home=East]:5); end; "
+        + "begin taxa; taxlabels a[&home=East] b[&home=West]; end;",
+      [1, 0],
+      "1 sea crossing",
+    ),
+    (
+      "#NEXUS begin taxa; taxlabels a b[see [1]][&home=West]; end; "
+        + "begin trees; tree t = (a:5,b:5); end;",
+      [0, 0],
+      "No sea crossings",
+    ),
+  )
+  tab = open_study(pair())
+  paste_tree(tab, text)
+  expect saved_study(tab).family.nodes[1..].map(node => node.home else -1) == homes
+  expect verdict(tab) == count
+}
+
+test "a comment in a Newick tree can't have another inside it" {
+  tab = open_study(pair())
+  expect try_tree(tab, "(a:5,b[see [1]][&home=West]:5);")
+    == "That isn't a Newick tree: expected `)`, on line 1, column 15."
+  expect tab.is_disabled("Use this tree")
+}
