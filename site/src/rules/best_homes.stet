@@ -1,7 +1,7 @@
 // Everywhere that each node is in any history that has the best case's count, however it's dated.
 // It follows every move that adds no crossing, forward from the root.
 import ./eras { Era }
-import ./lands { LandId, max_lands }
+import ./lands { LandId, all_land_ids, max_lands }
 import ./outlook { Outlook, Scores, crossings_in, least_from, lesser_of, score_of_move }
 import ./parsimony { LandSet }
 
@@ -17,8 +17,7 @@ pub fn best_homes(outlook: Outlook, fewest: Int) -> List<List<LandId>> {
     places.push(places_of(outlook, id, places[outlook.family.nodes[id].parent]))
   }
 
-  everywhere = List.filled_by(max_lands, id => LandId(id))
-  places.map(by_age => everywhere.filter(land => by_age.any(lands => lands[land])))
+  places.map(by_age => all_land_ids.filter(land => by_age.any(lands => lands[land])))
 }
 
 // Where a branch may end at each age, given where its fork may be.

@@ -193,11 +193,13 @@ pub spec fn Family.is_same_tree(self, other: Family) -> Bool {
     and every id, node in @nodes { other.nodes[id] == Node { ..node, age: other.nodes[id].age } }
 }
 
-pub proof fn a_fork_stays_a_fork(one: Family, other: Family, id: Size) {
-  require id < other.nodes.size
-  claim if one.is_same_tree(other) and other.nodes[id].is_species() { one.nodes[id].is_species() }
+// A fork has a child, and so is older than today in any tree of its shape.
+pub proof fn has_the_same_forks(one: Family, other: Family, id: Size) {
+  require id < one.nodes.size and one.nodes.size == other.nodes.size
+  require every i, node in one.nodes { other.nodes[i].parent == node.parent }
+  claim one.nodes[id].is_species() or not other.nodes[id].is_species()
 
-  if id < one.nodes.size and not one.nodes[id].is_species() {
+  if not one.nodes[id].is_species() {
     prove one.nodes[id + 1..].count(node => node.parent == id) > 0
   }
 }

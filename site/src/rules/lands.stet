@@ -14,6 +14,8 @@ pub const coast_width = 3.0
 
 // A land's position in its study's list.
 pub type LandId = Int where 0 <= it < max_lands
+pub const all_land_ids = List.filled_by(max_lands, id => LandId(id))
+
 pub type Name = Text where 1 <= it.size <= 200, "must be 1 to 200 bytes"
 pub type Offset = Int where -2000 <= it <= 2000
 

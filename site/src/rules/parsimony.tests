@@ -1,15 +1,16 @@
 import ./course { Stranded }
 import ./eras { survey }
 import ./fixtures { Scene, parted, trio }
+import ./lands { all_land_ids }
 
 fn solved(root_age: Int, fork_age: Int, homes: [LandId]) -> Parsimony {
   study = parted(root_age, fork_age, homes)
   Parsimony(Course(study.family.nodes, survey(study.lands, study.span)))
 }
 
-fn homes_of(best: Parsimony, node: Size) -> List<Int> {
+fn homes_of(best: Parsimony, node: Size) -> List<LandId> {
   tied = best.tied_homes()[best.course.ends[node]]
-  List.filled_by(max_lands, land => land).filter(land => tied[land])
+  all_land_ids.filter(land => tied[land])
 }
 
 test "relatives ride apart if they split while their lands still touch" {

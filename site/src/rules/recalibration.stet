@@ -1,6 +1,6 @@
 // Scaling every date and range of a tree, so that one fork gets a new date.
 import ./ages { Age, Range, max_age }
-import ./family { Family, Node }
+import ./family { Family, Node, has_the_same_forks }
 
 // A fork's new date over its present one. It's kept as a fraction, so that half a step is exact.
 pub data Factor { wanted: Size, present: Age } where present > 0
@@ -131,17 +131,6 @@ pub fn recalibrated(family: Family, fork: Size, factor: Factor) -> Family {
   }
 
   found
-}
-
-// A fork has a child, and so is older than today in any tree of its shape.
-proof fn has_the_same_forks(one: Family, other: Family, id: Size) {
-  require id < one.nodes.size and one.nodes.size == other.nodes.size
-  require every i, node in one.nodes { other.nodes[i].parent == node.parent }
-  claim one.nodes[id].is_species() or not other.nodes[id].is_species()
-
-  if not one.nodes[id].is_species() {
-    prove one.nodes[id + 1..].count(node => node.parent == id) > 0
-  }
 }
 
 // `cut` counts the ranges that passed the longest timeline, and `moved` the forks that couldn't

@@ -6,8 +6,8 @@ import ./dating {
   keeps_other_keyframes,
 }
 import ./eras { Contact, is_contact }
-import ./family { Family, Node, a_fork_stays_a_fork }
-import ./lands { Coast, Drift, Keyframe, Land, LandId, Name, max_lands, moves_alike }
+import ./family { Family, Node, has_the_same_forks }
+import ./lands { Coast, Drift, Keyframe, Land, LandId, Name, all_land_ids, max_lands, moves_alike }
 import ./recalibration {
   Factor, Report, has_scaled_dates, has_scaled_ranges, keeps_order, oldest_calibration,
   recalibrated, report_on,
@@ -421,7 +421,7 @@ pub fn Study.replace_family(edit self, next: Family) {
   prove every id in 0..next.nodes.size {
     if @family.is_same_tree(next) { housed.nodes[id] == next.nodes[id] }
   } by {
-    a_fork_stays_a_fork(@family, next, id)
+    if @family.is_same_tree(next) { has_the_same_forks(@family, next, id) }
     if next.nodes[id].home is none and housed.nodes[id].home is some(land) {
       prove not @family.lives_only_on(next.nodes[id].name, land)
     }
@@ -487,8 +487,7 @@ pub fn Study.add_land(edit self, coast: Coast, place: Keyframe) {
   claim every id, land in old @lands { @lands.get(id) == land }
 
   if @lands.size == max_lands { return }
-  colors = List.filled_by(max_lands, color => LandId(color))
-  color = colors.first_where(color => @lands.all(land => land.color != color))
+  color = all_land_ids.first_where(color => @lands.all(land => land.color != color))
     else panic("there's a color for each land")
   name = unused_name("Land", @lands.map(land => land.name))
   @lands.push(Land { name, color, coast, drift: Drift(place) })

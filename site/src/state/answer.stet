@@ -35,6 +35,4 @@ pub fn homes_of(node: Size) -> List<LandId> {
   shown.tied_at(node, desk.family.nodes[node].age)
 }
 
-pub fn home_names(node: Size) -> Text {
-  words.either(homes_of(node).map(land => desk.lands[land].name))
-}
+pub fn home_names(node: Size) -> Text { words.homes(homes_of(node), desk.lands) }

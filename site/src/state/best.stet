@@ -15,7 +15,7 @@ pub live prospect: Prospect? = if @is_wanted and not desk.is_previewing {
 // A fork's best-case homes. It's empty if there's no best case.
 pub fn home_names(fork: Size) -> Text {
   some(:found(found)) = @prospect else return ""
-  words.either(found.homes[fork].map(land => desk.lands[land].name))
+  words.homes(found.homes[fork], desk.lands)
 }
 
 pub fn use_dates() {

@@ -1,6 +1,5 @@
 // The timeline runs from the oldest age on the left to today on the right.
 import page
-import ../rules/ages { Range }
 import ../state/desk
 
 // How far across the timeline a time is, in percent.
@@ -8,10 +7,18 @@ pub fn across(time: F64) -> F64 { (100.0 - 100.0 * time / F64(desk.span)).round_
 
 pub fn left_of(age: Int) -> F64 { across(F64(age)) }
 
-// The left and the width of a band that covers each step of a range, but stays on the timeline.
-pub fn band_of(range: Range) -> (F64, F64) {
-  left = max(across(F64(range.oldest) + 0.5), 0.0)
-  (left, (min(across(F64(range.youngest) - 0.5), 100.0) - left).round_to(3))
+// The left and the width of a band that covers each of these steps, which reach half a step to
+// either side of their dates. So it can overhang the timeline's ends.
+pub fn whole_band_of(oldest: Int, youngest: Int) -> (F64, F64) {
+  left = across(F64(oldest) + 0.5)
+  (left, (across(F64(youngest) - 0.5) - left).round_to(3))
+}
+
+// The part of that band that's on the timeline.
+pub fn band_of(oldest: Int, youngest: Int) -> (F64, F64) {
+  (whole_left, whole_width) = whole_band_of(oldest, youngest)
+  (left, right) = (max(whole_left, 0.0), min(whole_left + whole_width, 100.0))
+  (left, (right - left).round_to(3))
 }
 
 // How many steps of time a distance on the screen stands for.

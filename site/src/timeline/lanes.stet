@@ -4,7 +4,7 @@ import ../rules/spells { Spell, spells_of }
 import ../state/desk
 import ../state/selection
 import ../words
-import ./axis { across }
+import ./axis { band_of }
 import ./handle { Handle }
 
 pub view Lanes() {
@@ -45,8 +45,7 @@ view Lane(id: LandId, land: Land) {
 }
 
 view Stripe(spell: Spell) {
-  live left = max(across(F64(spell.oldest) + 0.5), 0.0)
-  live right = min(across(F64(spell.youngest) - 0.5), 100.0)
+  live band = band_of(spell.oldest, spell.youngest)
   live names = words.both(spell.neighbors.map(id => desk.lands[id].name))
   live dates = desk.scale.range_label(spell.oldest, spell.youngest)
 
@@ -56,7 +55,7 @@ view Stripe(spell: Spell) {
     data-tip={
       if spell.neighbors.is_empty() { "Alone, {@dates}" } else { "Touches {@names}, {@dates}" }
     }
-    style.left="{@left}%"
-    style.width="{@right - @left}%"
+    style.left="{@band.0}%"
+    style.width="{@band.1}%"
   ></div>
 }

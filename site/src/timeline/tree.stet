@@ -98,7 +98,7 @@ view Branch(id: Size) {
 }
 
 view RangeBar(id: Size, range: Range) {
-  live band = band_of(range)
+  live band = band_of(range.oldest, range.youngest)
   live dates = desk.scale.range_label(range.oldest, range.youngest)
 
   <span

@@ -11,7 +11,7 @@ import ../state/desk
 import ../state/selection
 import ../state/typing
 import ../words
-import ./axis { across, band_of, left_of }
+import ./axis { across, band_of, left_of, whole_band_of }
 import ./grid { Grid }
 
 // A drag pushes dates from where they were when it began, so the chart holds still during one.
@@ -55,7 +55,7 @@ pub view WhatIf() {
         }
       }
       if @family.nodes[@fork].range is some(range) {
-        (left, width) = band_of(range)
+        (left, width) = band_of(range.oldest, range.youngest)
         <div class="shade" style.left="{left}%" style.width="{width}%"></div>
       }
       <div class="marker" style.left="{left_of(@age)}%"></div>
@@ -72,19 +72,20 @@ fn height_of(stretch: Stretch) -> F64 {
 fn describe(stretch: Stretch) -> Text {
   dates = desk.scale.range_label(stretch.oldest, stretch.youngest)
   count = stretch.finding.crossings else return "{dates}: no possible history"
-  homes = words.either(stretch.finding.homes.map(land => desk.lands[land].name))
+  homes = words.homes(stretch.finding.homes, desk.lands)
   "{dates}: {words.crossings(count).lower_ascii()}, from {homes}"
 }
 
+// A bar is there to be pressed, so one at the timeline's start keeps its whole width.
 view Bar(stretch: Stretch) {
-  live left = across(F64(stretch.oldest) + 0.5)
+  live band = whole_band_of(stretch.oldest, stretch.youngest)
 
   <button
     class="bar plain"
     aria-label={describe(stretch)}
     data-tip={describe(stretch)}
-    style.left="{@left}%"
-    style.width="{across(F64(stretch.youngest) - 0.5) - @left}%"
+    style.left="{@band.0}%"
+    style.width="{@band.1}%"
     style.height="{height_of(stretch)}px"
     on.mousedown={typing.keep_focus(event)}
     on.click={await redate(@age.clamp(stretch.youngest, stretch.oldest))}
