@@ -1,6 +1,7 @@
 // Steps and questions that the page's tests share.
 import json
 import test_tabs { BrowserTab, css, open_blank_tab }
+import ./rules/opening
 import ./rules/study { Study }
 
 pub fn open_study(study: Study) -> BrowserTab { open_stored(json.encode(study)) }
@@ -29,7 +30,8 @@ pub fn open_file(tab: BrowserTab, name: Str, body: [u8]) {
 }
 
 pub fn saved_study(tab: BrowserTab) -> Study {
-  Study.parse(tab.stored(:local, "study") else "") else panic("no readable study is saved")
+  opening.from_file(tab.stored(:local, "study") else "")?.study
+    else panic("no readable study is saved")
 }
 
 pub fn enter(tab: BrowserTab, field: Str, text: Str) {

@@ -1,6 +1,7 @@
 import json
 import ../rules/eras { survey }
 import ../rules/explanation { explain }
+import ../rules/opening
 
 fn crossings_of(study: Study) -> List<Text> {
   moves = explain(study.family, survey(study.lands, study.span)).moves()
@@ -9,7 +10,7 @@ fn crossings_of(study: Study) -> List<Text> {
 
 test "every example can be saved, and has a home for each species" {
   for study in all {
-    expect Study.parse(json.encode(study)) == study and study.homeless_count() == 0
+    expect opening.from_file(json.encode(study))?.study == study and study.homeless_count() == 0
   }
 }
 

@@ -90,31 +90,6 @@ pub fn Study.of(take entries: Entries) -> Study? {
   Study { title, note, scale, span, lands, family }
 }
 
-// Reads a file, unless it breaks a rule. The page used to let a land that emerged today sink today
-// too, so that sinking is dropped.
-pub fn Study.parse(text: Str) -> Study? {
-  var entries = try json.try_decode<Entries>(text)
-  for edit land in entries.lands {
-    if land.emerged == 0 and land.sank == 0 { land.sank = none }
-  }
-
-  Study.of(entries)
-}
-
-// Reads the browser's own study. That may have come from a file that was edited by hand, before
-// files were checked for early sinkings and repeated names, and it's better mended than lost.
-pub fn Study.restore(text: Str) -> Study? {
-  var entries = try json.try_decode<Entries>(text)
-  for id in 0..entries.lands.size {
-    names = entries.lands.map(land => land.name)
-    edit land = entries.lands[id]
-    if not emerges_first(land) { land.sank = none }
-    if names[..id].has(land.name) { land.name = unused_name("Land", names) }
-  }
-
-  Study.of(entries)
-}
-
 // An empty sea, and two species that have no homes yet.
 pub fn Study.blank(scale: Scale) -> Study {
   nodes: List<Node> = [Node { age: 50 }, Node { name: "Species 1" }, Node { name: "Species 2" }]
@@ -544,7 +519,7 @@ fn Study.set_sinking(edit self, id: LandId, wanted: Int) {
   if oldest >= 0 { @lands[id].sank = wanted.clamp(0, oldest) }
 }
 
-fn unused_name(stem: Str, taken: [Text]) -> Text {
+internal fn unused_name(stem: Str, taken: [Text]) -> Text {
   var number = 1
   while taken.has("{stem} {number}") { number += 1 }
   "{stem} {number}"

@@ -1,5 +1,6 @@
 import ./eras { survey }
 import ./fixtures { pair, parted, ranged, square, study_of }
+import ./opening { Opened, from_file, from_storage }
 
 const triangle: Coast = [(0, -20), (20, 20), (-20, 20)]
 
@@ -44,71 +45,6 @@ test "the timeline has to reach the oldest fork, keyframe and emergence" {
   expect study.shortest_span() == 33
 }
 
-test "a file is refused if a home or a date is out of range" {
-  text = json.encode(parted(30, 20, [0, 1, 2]))
-  expect Study.parse(text) == parted(30, 20, [0, 1, 2])
-  expect Study.parse(text.replace(`"home":2`, `"home":3`)) is none
-  expect Study.parse(text.replace(`"span":40`, `"span":29`)) is none
-}
-
-test "a study from when keyframes were whole numbers opens as it was" {
-  text = `{"title":"Parted","note":"","scale":"continents","span":40,"lands":[`
-    + `{"name":"West","color":0,"coast":[[-50,-50],[50,-50],[50,50],[-50,50]],`
-    + `"drift":{"keyframes":[{"age":0,"x":200,"y":400}]}},`
-    + `{"name":"East","color":1,"coast":[[-50,-50],[50,-50],[50,50],[-50,50]],`
-    + `"drift":{"keyframes":[{"age":0,"x":500,"y":400,"turn":0},`
-    + `{"age":20,"x":300,"y":410,"turn":-35}]}},`
-    + `{"name":"Isle","color":2,"coast":[[-50,-50],[50,-50],[50,50],[-50,50]],`
-    + `"drift":{"keyframes":[{"age":0,"x":900,"y":400,"turn":0}]},"emerged":10}],`
-    + `"family":{"nodes":[{"name":"","parent":0,"age":30},{"name":"","parent":0,"age":20},`
-    + `{"name":"a","parent":1,"age":0,"home":0},{"name":"b","parent":1,"age":0,"home":1},`
-    + `{"name":"c","parent":0,"age":0,"home":2}]}}`
-
-  var study = parted(30, 20, [0, 1, 2])
-  study.set_keyframe(1, Keyframe { age: 20, x: 300, y: 410, turn: -35 })
-  expect Study.parse(text) == study and Study.restore(text) == study
-}
-
-// The text of `parted`, after its lands have been edited by hand.
-fn edited(change: fn(edit List<Land>)) -> Text {
-  var entries = parted(12, 5, [0, 1, 2]).entries()
-  change(edit entries.lands)
-  json.encode(entries)
-}
-
-test "a file is refused if any date of a land is off the timeline" {
-  age = each(40, 41)
-  texts = [
-    edited(lands => lands[0].emerged = age),
-    edited(lands => lands[0].sank = age),
-    edited(lands => lands[0].drift.set(Keyframe { age, x: 0, y: 0 })),
-  ]
-  for text in texts { expect (Study.parse(text) is none) == (age == 41) }
-}
-
-test "a file is refused if a land doesn't emerge before it sinks, or has another's name" {
-  expect Study.parse(edited(lands => lands[2].sank = 9)) is not none
-  expect Study.parse(edited(lands => lands[2].sank = each(10, 11))) is none
-  expect Study.parse(edited(lands => lands[2].name = "West")) is none
-}
-
-test "a file from when a land could emerge and sink today still opens, without that sinking" {
-  text = edited(lands => lands[2] = Land { ..lands[2], emerged: 0, sank: 0 })
-  expect json.encode(Study.parse(text)) == edited(lands => lands[2].emerged = 0)
-}
-
-test "the browser's own study is mended, where a file would be refused" {
-  text = edited(lands => {
-    lands[0].name = "Land 1"
-    lands[1].name = "Land 1"
-    lands[2] = Land { ..lands[2], name: "Land 1", sank: 15 }
-  })
-
-  expect json.encode(Study.restore(text)) == edited(lands => {
-    for id, edit land in lands { land.name = "Land {id + 1}" }
-  })
-}
-
 test "a land that emerges today has had no time to sink" {
   var study = parted(30, 20, [0, 1, 2])
   study.set_date(:emergence(2), 0)
@@ -138,7 +74,7 @@ test "keyframes that are added leave a land just where it was, in its file too" 
     if not study.lands[1].drift.has(age) { study.add_keyframe(1, age) }
   }
 
-  opened = Study.parse(json.encode(study)) else panic("its file opens")
+  opened = from_file(json.encode(study))?.study else panic("its file opens")
   for quarters in 0..=160 {
     time = F64(quarters) / 4.0
     expect opened.lands[1].drift.pose_at(time) == before.pose_at(time)
@@ -163,14 +99,6 @@ test "a range lengthens the timeline, which then can't be shortened past it" {
   expect study.span == 120 and study.shortest_span() == 120 and study.age_of(:fork(4)) == 45
   study.set_range(4, none)
   expect study.span == 120 and study.shortest_span() == 70 and study.family == pair().family
-}
-
-test "a file is refused if a range is backward, off the timeline or a species'" {
-  text = json.encode(ranged(pair(), [("X", 100, 40)]))
-  expect Study.parse(text)?.family.nodes[1].range == Range { oldest: 100, youngest: 40 }
-  expect Study.parse(text.replace(`"oldest":100`, each(`"oldest":39`, `"oldest":101`))) is none
-  expect Study.parse(text.replace(`"name":"a"`, `"name":"a","range":{"oldest":0,"youngest":0}`))
-    is none
 }
 
 // There are few ages, so that dates often meet each other and the timeline's ends.
@@ -303,6 +231,6 @@ test "no run of edits panics, moves a species or a range by itself, or makes a f
 
     expect homes_of(study) == homes and ranges_of(study) == ranges
     text = json.encode(study)
-    expect Study.parse(text) == study and Study.restore(text) == study
+    expect from_file(text) == Opened { study } and from_storage(text) == Opened { study }
   }
 }

@@ -4,7 +4,7 @@ import extra/undo
 import widgets/toasts
 import ../examples/examples
 import ../rules/eras { survey }
-import ../rules/mends { mends }
+import ../rules/opening { Opened }
 import ../rules/study { Study }
 import ./typing
 
@@ -13,8 +13,9 @@ const saved_name = "The study that's saved in this browser"
 
 live saved = storage.slot(
   storage_key,
-  examples.beeches,
-  from_text: Study.restore,
+  Opened { study: examples.beeches },
+  from_text: opening.from_storage,
+  to_text: opening.to_text,
   on.outside_change: start_afresh(),
 )
 
@@ -24,7 +25,7 @@ var history = undo.History<Study>.new(max_steps: 200)
 var draft: Study? = none
 var held_pointer: Int? = none
 
-pub live settled = @saved.value
+pub live settled = @saved.value.study
 pub live study = @draft else @settled
 pub live lands = @study.lands
 pub live family = @study.family
@@ -48,26 +49,26 @@ fn settle(changed: Study) {
   abandon_drag()
   if changed == @settled { return }
   @history.record(@settled)
-  @saved.set(changed)
+  @saved.set(Opened { study: changed })
 }
 
 pub fn step_back() {
   if @is_dragging { return abandon_drag() }
   var earlier = copy @settled
-  if @history.undo(edit earlier) { @saved.set(earlier) }
+  if @history.undo(edit earlier) { @saved.set(Opened { study: earlier }) }
 }
 
 pub fn step_forward() {
   abandon_drag()
   var later = copy @settled
-  if @history.redo(edit later) { @saved.set(later) }
+  if @history.redo(edit later) { @saved.set(Opened { study: later }) }
 }
 
 // Another tab has changed the study, and going back from here would erase its work.
 fn start_afresh() {
   abandon_drag()
   @history.clear()
-  report_saved_mends()
+  report_mends(saved_name, @saved.value)
 }
 
 // Opening the page saves nothing, so what's stored stays as it is until the next change.
@@ -80,17 +81,11 @@ task report_unreadable {
   )
 }
 
-task report_at_opening { report_saved_mends() }
+task report_at_opening { report_mends(saved_name, @saved.value) }
 
-fn report_saved_mends() {
-  text = Storage.get(:local, storage_key) else return
-  if Study.restore(text) is some(restored) { report_mends(saved_name, text, restored) }
-}
-
-// Says what had to be changed to open `text` as this study, if anything did.
-pub fn report_mends(subject: Str, text: Str, opened: Study) {
-  changes = mends(text, opened)
-  if not changes.is_empty() { warn("{subject} was mended. {changes.join(" ")}") }
+// Says what had to be changed to open a study, if anything did.
+pub fn report_mends(subject: Str, opened: Opened) {
+  if not opened.mends.is_empty() { warn("{subject} was mended. {opened.mends.join(" ")}") }
 }
 
 // It stays until it's dismissed, since nobody is expecting it.

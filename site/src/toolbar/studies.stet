@@ -6,6 +6,7 @@ import widgets/toasts
 import ../examples/examples
 import ../map/sketching
 import ../rules/ages { Scale }
+import ../rules/opening
 import ../rules/study { Study }
 import ../state/answer
 import ../state/desk
@@ -49,11 +50,11 @@ pub action open_file(file: File) {
   queue if running
 
   text = if Files.size(file) > max_file_bytes { "" } else { await Files.read_text(file) else "" }
-  opened = Study.parse(text)
+  opened = opening.from_file(text)
     else return toasts.show("{Files.name(file)} isn't a study from this page.", kind: :error)
-  if not await replace_study(opened) { return }
-  @filed = opened
-  desk.report_mends(Files.name(file), text, opened)
+  if not await replace_study(opened.study) { return }
+  @filed = opened.study
+  desk.report_mends(Files.name(file), opened)
 }
 
 pub fn download() {
