@@ -1,11 +1,10 @@
 // What the chart and the line under it each take from a sweep of every date that could be typed.
 import ./ages { Age, is_between, max_age }
-import ./dating { is_entered }
 import ./eras { Era }
 import ./events { Direction }
 import ./family { is_redated }
 import ./lands { is_at_rest }
-import ./study { Study }
+import ./study { Study, is_entered }
 import ./sweep { Finding, Stretch, is_covered, is_found, is_unbroken, sweep }
 
 // A date at which the count is no longer what it was, and the changes in geography that are why.

@@ -1,8 +1,5 @@
-// What it means to change one part of a study. These are the words that its claims use.
-import ./ages { Age, is_between, max_age }
-import ./family { Family, is_redated }
-import ./lands { Drift, Keyframe, Land, LandId, is_retimed }
-import ./study { Date, Entries, Study }
+// What it means to change one part of a study. These are the words that the edits' claims use.
+part of study
 
 // The date is just the one that was typed. The timeline is no longer than that needs, and nothing
 // else has changed but the forks that a fork pushes.
@@ -30,7 +27,7 @@ pub spec fn is_entered(before: Study, after: Study, date: Date, wanted: Size) ->
 
 // Even on the longest timeline, the land would have no step to be dry, or no dating of the tree
 // would have the fork there.
-pub spec fn is_impossible(study: Study, date: Date, wanted: Size) -> Bool {
+spec fn is_impossible(study: Study, date: Date, wanted: Size) -> Bool {
   match date {
     :fork(node) => node < study.family.nodes.size and every other: Family {
       if study.family.is_same_tree(other) { other.nodes[node].age != wanted }
@@ -42,7 +39,7 @@ pub spec fn is_impossible(study: Study, date: Date, wanted: Size) -> Bool {
 }
 
 // The date is as near to `wanted` as the rules allow.
-pub spec fn is_set(before: Study, after: Study, date: Date, wanted: Int) -> Bool {
+spec fn is_set(before: Study, after: Study, date: Date, wanted: Int) -> Bool {
   require changes_only(before, after, date)
 
   match date {
@@ -87,7 +84,7 @@ spec fn may_sink(study: Study, id: LandId, age: Age) -> Bool {
 
 // The two studies differ in this date alone, apart from the forks that a fork pushes, and the
 // timeline that an emergence lengthens.
-pub spec fn changes_only(before: Study, after: Study, date: Date) -> Bool {
+spec fn changes_only(before: Study, after: Study, date: Date) -> Bool {
   (was, now) = (before.entries(), after.entries())
   match date {
     :fork(_) => now == Entries { ..was, family: now.family } and was.family.is_same_tree(now.family)
@@ -101,16 +98,16 @@ pub spec fn changes_only(before: Study, after: Study, date: Date) -> Bool {
   }
 }
 
-pub spec fn changes_only_tree(before: Study, after: Study) -> Bool {
+spec fn changes_only_tree(before: Study, after: Study) -> Bool {
   after.entries() == Entries { ..before.entries(), family: after.family }
 }
 
-pub spec fn changes_only_land(before: Study, after: Study, id: LandId) -> Bool {
+spec fn changes_only_land(before: Study, after: Study, id: LandId) -> Bool {
   after.entries() == Entries { ..before.entries(), lands: after.lands }
     and keeps_other_lands(before, after, id)
 }
 
-pub spec fn keeps_other_keyframes(before: Drift, after: Drift, age: Age) -> Bool {
+spec fn keeps_other_keyframes(before: Drift, after: Drift, age: Age) -> Bool {
   every other: Keyframe {
     other.age == age or after.keyframes.has(other) == before.keyframes.has(other)
   }
