@@ -55,12 +55,13 @@ pub fn report_lengthening(old_span: Age) {
 }
 
 pub fn reason(date: Date, refusal: Refusal) -> Text {
-  (name, verb) = match date {
-    :fork(node) => (desk.family.title(node), "split")
-    :emergence(land) | :sinking(land) | :keyframe(land, _) => (Text(desk.lands[land].name), "sink")
+  name: Text = match date {
+    :fork(node) => desk.family.title(node)
+    :emergence(land) | :sinking(land) => desk.lands[land].name
   }
 
   scale = desk.scale
+  longest = "The longest timeline starts at {scale.label(max_age)}"
   match refusal {
     :sinks_at(age) => "{name} sinks {scale.when(age)}, and has to emerge before that."
     :emerges_at(0) => "A land that emerges today can't have sunk."
@@ -68,8 +69,8 @@ pub fn reason(date: Date, refusal: Refusal) -> Text {
     :descendants(limit) => {
       "{name} needs room for its descendants, so it can't split after {scale.label(limit)}."
     }
-    :longest_timeline(limit) => "The longest timeline starts at {scale.label(max_age)}, "
-      + "so {name} can't {verb} before {scale.label(limit)}."
+    :split_too_old(limit) => "{longest}, so {name} can't split before {scale.label(limit)}."
+    :sinking_too_old(limit) => "{longest}, so {name} can't sink before {scale.label(limit)}."
     :root_too_old(limit) => "The root would pass the longest timeline ({scale.label(max_age)}), "
       + "so {name} can't be recalibrated to more than {scale.label(limit)}."
   }

@@ -16,7 +16,7 @@ test "a new home changes the count, and a species with none may end up anywhere"
 
 test "a species with no home still has to leave land that sinks, and the headline allows for that" {
   var study = parted(30, 5, [2, 2, 2])
-  for land in 0..2 { study.set_date(:sinking(land), 3) }
+  for land in 0..2 { study.enter_date(:sinking(land), 3) }
   study.set_home(4, none)
   tab = open_study(study)
   tab.click("Moves")

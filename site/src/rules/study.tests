@@ -4,6 +4,10 @@ import ./opening { Opened, from_file, from_storage }
 
 const triangle: Coast = [(0, -20), (20, 20), (-20, 20)]
 
+fn Study.slide_to(edit self, slider: Slider, age: Int) {
+  @slide(slider, age - (@age_at(slider) else @span))
+}
+
 test "removing a land leaves its species homeless, and the others where they were" {
   var study = parted(30, 20, [0, 1, 2])
   study.remove_land(1)
@@ -23,17 +27,17 @@ test "each new land has a name and a color of its own, until the map is full" {
 
 test "a land can't sink before it has emerged" {
   var study = parted(30, 20, [0, 1, 2])
-  study.set_sinking(2, 25)
+  study.slide_to(:date(:sinking(2)), 25)
   expect study.lands[2].sank == 9
-  study.set_emergence(2, 3)
+  study.slide_to(:date(:emergence(2)), 3)
   expect study.lands[2].emerged == 10
 }
 
-test "an emergence lengthens the timeline, unless it's older than the longest" {
+test "a typed emergence lengthens the timeline, unless it's older than the longest" {
   var study = parted(30, 20, [0, 1, 2])
-  study.set_emergence(2, 99)
+  study.enter_date(:emergence(2), 99)
   expect study.lands[2].emerged == 99 and study.span == 99
-  study.set_emergence(2, 501)
+  study.enter_date(:emergence(2), 501)
   expect study.age_of(:emergence(2)) is none and study.span == 99
 }
 
@@ -41,22 +45,22 @@ test "the timeline has to reach the oldest fork, keyframe and emergence" {
   expect parted(30, 20, [0, 1, 2]).shortest_span() == 30
   var study = parted(12, 5, [0, 1, 2])
   expect study.shortest_span() == 20
-  study.set_emergence(2, 33)
+  study.enter_date(:emergence(2), 33)
   expect study.shortest_span() == 33
 }
 
 test "a land that emerges today has had no time to sink" {
   var study = parted(30, 20, [0, 1, 2])
-  study.set_date(:emergence(2), 0)
-  study.set_date(:sinking(2), each(0, 5))
+  study.enter_date(:emergence(2), 0)
+  study.slide_to(:date(:sinking(2)), each(0, 5))
   expect study.lands[2].emerged == 0 and study.lands[2].sank is none
 }
 
 test "a sinking at the very start doesn't get younger when it's slid further back" {
   var study = parted(30, 20, [0, 1, 2])
-  study.set_date(:sinking(0), 30)
+  study.enter_date(:sinking(0), 30)
   study.set_span(30)
-  study.slide_date(:sinking(0), 1)
+  study.slide(:date(:sinking(0)), 1)
   expect study.lands[0].sank == 30
 }
 
@@ -107,8 +111,8 @@ type CrowdedAge = Int where 0 <= it <= 12
 // Each u8 picks a land, a node or a date, from those that there are by then.
 type Edit =
   | enter_date(u8, CrowdedAge)
-  | set_date(u8, CrowdedAge)
-  | slide_date(u8, i8)
+  | slide_to(u8, CrowdedAge)
+  | slide(u8, i8)
   | set_keyframe(u8, CrowdedAge)
   | toggle_keyframe(u8, CrowdedAge)
   | set_range(u8, CrowdedAge, CrowdedAge)
@@ -125,12 +129,17 @@ fn picked<T: Copy>(choices: [T], pick: u8) -> T { choices[Int(pick) % choices.si
 
 fn dates_of(study: Study) -> List<Date> {
   var dates = study.family.forks().map(id => Date.fork(id))
+  for id in 0..study.lands.size { dates.extend([:emergence(id), :sinking(id)]) }
+  dates
+}
+
+fn sliders_of(study: Study) -> List<Slider> {
+  var sliders = dates_of(study).map(date => Slider.date(date))
   for id, land in study.lands {
-    dates.extend([:emergence(id), :sinking(id)])
-    for index in 0..land.drift.keyframes.size { dates.push(:keyframe(id, index)) }
+    for index in 0..land.drift.keyframes.size { sliders.push(:keyframe(id, index)) }
   }
 
-  dates
+  sliders
 }
 
 // Each species' home, by their names, which don't shift as positions do.
@@ -156,11 +165,10 @@ test "no run of edits panics, moves a species or a range by itself, or makes a f
     species = study.family.species_of(0)
     match step {
       :enter_date(pick, age) => {
-        date = picked(dates_of(study).filter(it => it is not :keyframe(_, _)), pick)
-        study.enter_date(date, age) catch _ { continue }
+        study.enter_date(picked(dates_of(study), pick), age) catch _ { continue }
       }
-      :set_date(pick, age) => study.set_date(picked(dates_of(study), pick), age)
-      :slide_date(pick, steps) => study.slide_date(picked(dates_of(study), pick), steps)
+      :slide_to(pick, age) => study.slide_to(picked(sliders_of(study), pick), age)
+      :slide(pick, steps) => study.slide(picked(sliders_of(study), pick), steps)
       :set_keyframe(pick, age) => if age <= study.span {
         study.set_keyframe(picked(land_ids, pick), Keyframe { age, x: 0, y: 0 })
       }

@@ -1,6 +1,6 @@
 // A date on the timeline that can be dragged, or moved with the arrow keys. The playhead follows
 // it, so the map shows the world as it was at that date.
-import ../rules/study { Date }
+import ../rules/study { Slider }
 import ../state/desk
 import ../state/playhead
 import ../state/selection
@@ -11,19 +11,19 @@ const slack = 3.0
 
 data Grip { client_x: F64, has_moved: Bool = false }
 
-pub view Handle(date: Date, label: Str, tip: Str, children: view(), ...div) {
+pub view Handle(slider: Slider, label: Str, tip: Str, children: view(), ...div) {
   var grip: Grip? = none
 
   // A land that emerges before the start has no date, and its handle waits at the start.
-  live dated = desk.study.age_of(date)
+  live dated = desk.study.age_at(slider)
   live age = @dated else desk.span
   live when = @dated.map(it => desk.scale.label(it))
   live full_tip = if @when is some(when) { "{tip}, {when}" } else { "{tip} before the start" }
 
   fn choose() {
-    selection.select(match date {
-      :fork(node) => :node(node)
-      :emergence(land) | :sinking(land) | :keyframe(land, _) => :land(land)
+    selection.select(match slider {
+      :date(:fork(node)) => :node(node)
+      :date(:emergence(land) | :sinking(land)) | :keyframe(land, _) => :land(land)
     })
 
     playhead.go_to(@age)
@@ -42,7 +42,7 @@ pub view Handle(date: Date, label: Str, tip: Str, children: view(), ...div) {
     if not desk.is_held_by(event) or (not held.has_moved and pixels.abs() <= slack) { return }
     @grip = Grip { ..held, has_moved: true }
     steps = -axis.steps_in(pixels)
-    desk.preview(study => study.slide_date(date, steps))
+    desk.preview(study => study.slide(slider, steps))
     playhead.go_to(@age)
   }
 
@@ -55,7 +55,7 @@ pub view Handle(date: Date, label: Str, tip: Str, children: view(), ...div) {
     }
 
     event.prevent_default()
-    desk.change(study => study.slide_date(date, steps * if event.shift { 10 } else { 1 }))
+    desk.change(study => study.slide(slider, steps * if event.shift { 10 } else { 1 }))
     choose()
   }
 

@@ -22,14 +22,24 @@ view Lane(id: LandId, land: Land) {
     data-lane={land.name}
   >
     for i, spell in @spells key i { <Stripe spell={spell}/> }
-    <Handle class="edge emergence" date={:emergence(id)} label="{land.name} emerges" tip="Emerges"/>
+    <Handle
+      class="edge emergence"
+      slider={:date(:emergence(id))}
+      label="{land.name} emerges"
+      tip="Emerges"
+    />
     if land.sank is not none {
-      <Handle class="edge sinking" date={:sinking(id)} label="{land.name} sinks" tip="Sinks"/>
+      <Handle
+        class="edge sinking"
+        slider={:date(:sinking(id))}
+        label="{land.name} sinks"
+        tip="Sinks"
+      />
     }
     for index in 0..land.drift.keyframes.size {
       <Handle
         class="keyframe"
-        date={:keyframe(id, index)}
+        slider={:keyframe(id, index)}
         label="Keyframe {index + 1} of {land.name}"
         tip="Keyframe"
       />

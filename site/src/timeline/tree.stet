@@ -170,7 +170,7 @@ view Fork(id: Size) {
   <Handle
     class="fork"
     class.is-selected={selection.node == id}
-    date={:fork(id)}
+    slider={:date(:fork(id))}
     label="Date of {desk.family.title(id)}"
     data-tip-side="left"
     aria-description={if @is_outside { "Outside its range" } else { none }}

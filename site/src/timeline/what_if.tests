@@ -109,7 +109,7 @@ test "the line offers a date that's older than the timeline, and following it is
 
 test "the line offers a date that pushes the root off the timeline, and the chart doesn't" {
   var study = pair()
-  study.set_date(:keyframe(1, 1), 100)
+  study.slide(:keyframe(1, 1), 45)
   tab = open_study(study)
   choose_fork(tab, "X")
   expect tab.texts(css(".thresholds li"))

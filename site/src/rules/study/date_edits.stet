@@ -1,8 +1,13 @@
-// Changing when a fork splits, when a land emerges or sinks, and when it reaches a keyframe.
+// The two ways to change a date. One that's typed is kept exactly or refused, and may lengthen the
+// timeline. One that's slid gets the nearest that fits, and never does.
 part of study
 
-// Something that has a date. A keyframe is known by its land, and its position in that land's list.
-pub type Date = fork(Size) | emergence(LandId) | sinking(LandId) | keyframe(LandId, Size)
+// Something whose date can be typed.
+pub type Date = fork(Size) | emergence(LandId) | sinking(LandId)
+
+// Something that a handle slides. A keyframe is known by its land, and its position in that land's
+// list.
+pub type Slider = date(Date) | keyframe(LandId, Size)
 
 // It's none if the study has no such thing, as when a land emerges before the start.
 pub fn Study.age_of(self, date: Date) -> Age? {
@@ -17,6 +22,12 @@ pub fn Study.age_of(self, date: Date) -> Age? {
     :fork(node) => @family.nodes.get(node)?.age
     :emergence(land) => (try @lands.get(land)).emerged
     :sinking(land) => (try @lands.get(land)).sank
+  }
+}
+
+pub fn Study.age_at(self, slider: Slider) -> Age? {
+  match slider {
+    :date(date) => @age_of(date)
     :keyframe(land, index) => (try @lands.get(land)).drift.keyframes.get(index)?.age
   }
 }
@@ -26,7 +37,8 @@ pub type Refusal =
   | sinks_at(Age)
   | emerges_at(Age)
   | descendants(limit: Int)
-  | longest_timeline(limit: Int)
+  | split_too_old(limit: Int)
+  | sinking_too_old(limit: Int)
   | root_too_old(limit: Int)
 
 // Takes a date that's been typed. It's kept, and the timeline lengthens if it has to, or else it's
@@ -52,22 +64,37 @@ pub fn Study.enter_date(edit self, date: Date, wanted: Size) {
     :fork(node) => {
       (youngest, oldest) = @family.date_limits(node, max_age)
       if wanted < youngest { fail Refusal.descendants(youngest) }
-      if wanted > oldest { fail Refusal.longest_timeline(oldest) }
+      if wanted > oldest { fail Refusal.split_too_old(oldest) }
       @family = @family.redated(node, wanted, max_age)
       @span = max(@span, @family.root_age())
     }
     :emergence(id) => {
       if @lands[id].sank is some(sank) and wanted <= sank { fail Refusal.sinks_at(sank) }
-      @set_emergence(id, wanted)
+      @lands[id].emerged = Age.of(wanted)
+      @span = max(@span, @lands[id].emerged else 0)
     }
     :sinking(id) => {
       if @lands[id].emerged is some(rose) and wanted >= rose { fail Refusal.emerges_at(rose) }
-      if wanted >= max_age { fail Refusal.longest_timeline(max_age - 1) }
+      if wanted >= max_age { fail Refusal.sinking_too_old(max_age - 1) }
       @lands[id].sank = wanted
       @span = max(@span, wanted + 1)
     }
-    :keyframe(_, _) => panic("a keyframe has no field for its date")
   }
+}
+
+// The land is then there from before the start.
+pub fn Study.clear_emergence(edit self, id: LandId) {
+  claim changes_only(old self, self, :emergence(id))
+  claim @lands[id].emerged is none and @span == old @span
+
+  @lands[id].emerged = none
+}
+
+pub fn Study.clear_sinking(edit self, id: LandId) {
+  claim changes_only(old self, self, :sinking(id))
+  claim @lands[id].sank is none and @span == old @span
+
+  @lands[id].sank = none
 }
 
 // Gives a fork a date that's been typed, and scales the rest of the tree to match. The timeline
@@ -112,92 +139,55 @@ pub fn Study.recalibrate(edit self, fork: Size, wanted: Size) -> Report {
   report
 }
 
-// Moves a date as near to `wanted` as the rules allow, for a handle.
-pub fn Study.set_date(edit self, date: Date, wanted: Int) {
-  claim changes_only(old self, self, date) and is_set(old self, self, date, wanted)
-
-  // The harm to avoid: land that's dry before the emergence that it was given, however far back we
-  // look, or after the sinking.
-  claim if date is :emergence(id) and wanted > (old @lands[id].sank else -1) {
-    every age: Age {
-      if age > wanted { not @lands[id].is_dry(age) }
-    }
-  }
-
-  claim if date is :sinking(id) and wanted < (old @lands[id].emerged else @span) {
-    every age: Age {
-      if age <= wanted { not @lands[id].is_dry(age) }
-    }
-  }
-
-  match date {
-    :fork(node) => @family = @family.redated(node, wanted, @span)
-    :emergence(land) => @set_emergence(land, wanted)
-    :sinking(land) => @set_sinking(land, wanted)
-    :keyframe(land, index) => @lands[land].drift.retime(index, wanted.clamp(0, @span))
-  }
-}
-
-// Moves a date's handle some steps further back along the timeline, or forward if they're negative.
-// An emergence that's slid off the old end is before the start.
-pub fn Study.slide_date(edit self, date: Date, steps: Int) {
-  claim if steps == 0 { identical(self, old self) }
+// Moves a handle some steps further back along the timeline, or forward if they're negative.
+pub fn Study.slide(edit self, slider: Slider, steps: Int) {
+  spec target = ((old self).age_at(slider) else old @span) + steps
+  claim if steps == 0 { identical(self, old self) } else { is_slid(old self, self, slider, target) }
   claim @span == old @span
-  claim if steps != 0 { changes_only(old self, self, date) }
-
-  // It's as if the date had been set, unless that would lengthen the timeline.
-  spec target = ((old self).age_of(date) else old @span) + steps
-  claim if steps != 0 {
-    if date is :emergence(id) and (target > @span or @lands[id].sank == @span) {
-      @lands[id].emerged is none
-    } else {
-      is_set(old self, self, date, target)
-    }
-  }
 
   // The harm to avoid: a date that moves the wrong way, or further than its handle did.
-  claim if (old self).age_of(date) is some(from) and @age_of(date) is some(to) {
+  claim if (old self).age_at(slider) is some(from) and @age_at(slider) is some(to) {
     is_between(to, from, from + steps)
   }
 
+  // Or land that's dry before the emergence that it was given, however far back we look, or after
+  // the sinking.
+  claim if steps != 0
+      and slider is :date(:emergence(id))
+      and (old @lands[id].sank else -1) < target <= @span {
+    every age: Age {
+      if age > target { not @lands[id].is_dry(age) }
+    }
+  }
+
+  claim if steps != 0
+      and slider is :date(:sinking(id))
+      and target < (old @lands[id].emerged else @span) {
+    every age: Age {
+      if age <= target { not @lands[id].is_dry(age) }
+    }
+  }
+
   if steps == 0 { return }
-  wanted = (@age_of(date) else @span) + steps
-  if date is :emergence(land) and @nearest_emergence(land, wanted) > @span {
-    @lands[land].emerged = none
-  } else {
-    @set_date(date, wanted)
+  wanted = (@age_at(slider) else @span) + steps
+  match slider {
+    :date(:fork(node)) => @family = @family.redated(node, wanted, @span)
+    :date(:emergence(id)) => @slide_emergence(id, wanted)
+    :date(:sinking(id)) => @slide_sinking(id, wanted)
+    :keyframe(id, index) => @lands[id].drift.retime(index, wanted.clamp(0, @span))
   }
 }
 
-// The land is then there from before the start.
-pub fn Study.clear_emergence(edit self, id: LandId) {
-  claim changes_only(old self, self, :emergence(id))
-  claim @lands[id].emerged is none and @span == old @span
-
-  @lands[id].emerged = none
-}
-
-pub fn Study.clear_sinking(edit self, id: LandId) {
-  claim changes_only(old self, self, :sinking(id)) and @lands[id].sank is none
-
-  @lands[id].sank = none
-}
-
-// A land emerges at least a step before it sinks, and this is the nearest date that lets it.
-fn Study.nearest_emergence(self, id: LandId, wanted: Int) -> Int {
-  max(wanted, (@lands[id].sank else -1) + 1)
-}
-
-// The timeline lengthens to reach the date. If none could, the land emerges before the start.
-fn Study.set_emergence(edit self, id: LandId, wanted: Int) {
-  emerged = Age.of(@nearest_emergence(id, wanted))
-  @lands[id].emerged = emerged
-  @span = max(@span, emerged else 0)
+// A land emerges at least a step before it sinks. Off the timeline's old end, it emerges before the
+// start.
+fn Study.slide_emergence(edit self, id: LandId, wanted: Int) {
+  nearest = max(wanted, (@lands[id].sank else -1) + 1)
+  @lands[id].emerged = if nearest <= @span { nearest } else { none }
 }
 
 // A land sinks at least a step after it emerges, so one that emerges today can't. One that emerges
 // before the start has a step on the timeline too, unless that's been shortened to its sinking.
-fn Study.set_sinking(edit self, id: LandId, wanted: Int) {
+fn Study.slide_sinking(edit self, id: LandId, wanted: Int) {
   land = @lands[id]
   oldest = if land.emerged is some(emerged) {
     emerged - 1

@@ -3,7 +3,7 @@ part of study
 
 pub fn Study.set_keyframe(edit self, id: LandId, keyframe: Keyframe) {
   require keyframe.age <= @span
-  claim changes_only(old self, self, :keyframe(id, 0)) and @lands[id].drift.keyframes.has(keyframe)
+  claim changes_only_drift(old self, self, id) and @lands[id].drift.keyframes.has(keyframe)
   claim keeps_other_keyframes(old @lands[id].drift, @lands[id].drift, keyframe.age)
 
   @lands[id].drift.set(keyframe)
@@ -12,7 +12,7 @@ pub fn Study.set_keyframe(edit self, id: LandId, keyframe: Keyframe) {
 // Gives a land a keyframe where it already is at this age.
 pub fn Study.add_keyframe(edit self, id: LandId, age: Age) {
   require age <= @span and not @lands[id].drift.has(age)
-  claim changes_only(old self, self, :keyframe(id, 0)) and @lands[id].drift.has(age)
+  claim changes_only_drift(old self, self, id) and @lands[id].drift.has(age)
   claim keeps_other_keyframes(old @lands[id].drift, @lands[id].drift, age)
   claim moves_alike(old @lands[id].drift, @lands[id].drift)
 
@@ -28,7 +28,7 @@ pub fn Study.add_keyframe(edit self, id: LandId, age: Age) {
 }
 
 pub fn Study.remove_keyframe(edit self, id: LandId, age: Age) {
-  claim changes_only(old self, self, :keyframe(id, 0))
+  claim changes_only_drift(old self, self, id)
   claim keeps_other_keyframes(old @lands[id].drift, @lands[id].drift, age)
   claim if old @lands[id].drift.keyframes.size > 1 { not @lands[id].drift.has(age) }
 

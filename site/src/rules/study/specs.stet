@@ -4,24 +4,16 @@ part of study
 // The date is just the one that was typed. The timeline is no longer than that needs, and nothing
 // else has changed but the forks that a fork pushes.
 pub spec fn is_entered(before: Study, after: Study, date: Date, wanted: Size) -> Bool {
-  (was, now) = (before.entries(), after.entries())
-  match date {
-    :fork(node) => now == Entries { ..was, family: now.family, span: now.span }
-      and is_redated(was.family, now.family, node, wanted, max_age)
-      and now.family.nodes[node].age == wanted
-      and now.span == max(was.span, now.family.root_age())
-    :emergence(id) => changes_only(before, after, date)
-      and if wanted <= max_age {
-        now.lands[id].emerged == wanted and now.span == max(was.span, wanted)
-      } else {
-        now.lands[id].emerged is none and now.span == was.span
-      }
-    :sinking(id) => now == Entries { ..was, lands: now.lands, span: now.span }
-      and keeps_other_lands(before, after, id)
-      and now.lands[id] == Land { ..was.lands[id], sank: now.lands[id].sank }
-      and now.lands[id].sank == wanted
-      and now.span == max(was.span, wanted + 1)
-    :keyframe(_, _) => false
+  changes_only(before, after, date) and match date {
+    :fork(node) => is_redated(before.family, after.family, node, wanted, max_age)
+      and after.family.nodes[node].age == wanted
+      and after.span == max(before.span, after.family.root_age())
+    :emergence(id) => if wanted <= max_age {
+      after.lands[id].emerged == wanted and after.span == max(before.span, wanted)
+    } else {
+      after.lands[id].emerged is none and after.span == before.span
+    }
+    :sinking(id) => after.lands[id].sank == wanted and after.span == max(before.span, wanted + 1)
   }
 }
 
@@ -34,43 +26,41 @@ spec fn is_impossible(study: Study, date: Date, wanted: Size) -> Bool {
     }
     :emergence(id) => id < study.lands.size and wanted <= (study.lands[id].sank else -1)
     :sinking(id) => id < study.lands.size and wanted >= (study.lands[id].emerged else max_age)
-    :keyframe(_, _) => false
   }
 }
 
-// The date is as near to `wanted` as the rules allow.
-spec fn is_set(before: Study, after: Study, date: Date, wanted: Int) -> Bool {
+// What the handle holds is as near to `wanted` as the rules allow, and nothing else has changed but
+// the forks that a fork pushes.
+spec fn is_slid(before: Study, after: Study, slider: Slider, wanted: Int) -> Bool {
+  match slider {
+    :date(date) => changes_only(before, after, date) and is_nearest(before, after, date, wanted)
+    :keyframe(id, index) => changes_only_drift(before, after, id)
+      and is_retimed(
+        before.lands[id].drift,
+        after.lands[id].drift,
+        index,
+        min(max(wanted, 0), before.span),
+      )
+  }
+}
+
+spec fn is_nearest(before: Study, after: Study, date: Date, wanted: Int) -> Bool {
   require changes_only(before, after, date)
 
   match date {
     :fork(node) => is_redated(before.family, after.family, node, wanted, before.span)
-    :emergence(id) => {
-      // It's kept unless the land has sunk by then, and the timeline lengthens to reach it.
-      kept = if before.lands[id].sank is some(sank) and wanted <= sank {
-        sank + 1
-      } else {
-        max(wanted, 0)
-      }
-
-      if kept <= max_age {
-        after.lands[id].emerged == kept and after.span == max(before.span, kept)
-      } else {
-        after.lands[id].emerged is none and after.span == before.span
-      }
+    :emergence(id) => if wanted > before.span or before.lands[id].sank == before.span {
+      after.lands[id].emerged is none
+    } else if before.lands[id].sank is some(sank) and wanted <= sank {
+      after.lands[id].emerged == sank + 1
+    } else {
+      after.lands[id].emerged == max(wanted, 0)
     }
     :sinking(id) => match after.lands[id].sank {
       some(sank) => may_sink(before, id, sank) and every other: Age {
         if may_sink(before, id, other) { is_between(sank, wanted, other) }
       }
       none => before.lands[id].emerged == 0
-    }
-    :keyframe(id, index) => {
-      is_retimed(
-        before.lands[id].drift,
-        after.lands[id].drift,
-        index,
-        min(max(wanted, 0), before.span),
-      )
     }
   }
 }
@@ -83,19 +73,24 @@ spec fn may_sink(study: Study, id: LandId, age: Age) -> Bool {
 }
 
 // The two studies differ in this date alone, apart from the forks that a fork pushes, and the
-// timeline that an emergence lengthens.
+// timeline's length, which each edit has its own claim about.
 spec fn changes_only(before: Study, after: Study, date: Date) -> Bool {
   (was, now) = (before.entries(), after.entries())
   match date {
-    :fork(_) => now == Entries { ..was, family: now.family } and was.family.is_same_tree(now.family)
+    :fork(_) => now == Entries { ..was, family: now.family, span: now.span }
+      and was.family.is_same_tree(now.family)
     :emergence(id) => now == Entries { ..was, lands: now.lands, span: now.span }
       and keeps_other_lands(before, after, id)
       and now.lands[id] == Land { ..was.lands[id], emerged: now.lands[id].emerged }
-    :sinking(id) => changes_only_land(before, after, id)
+    :sinking(id) => now == Entries { ..was, lands: now.lands, span: now.span }
+      and keeps_other_lands(before, after, id)
       and now.lands[id] == Land { ..was.lands[id], sank: now.lands[id].sank }
-    :keyframe(id, _) => changes_only_land(before, after, id)
-      and now.lands[id] == Land { ..was.lands[id], drift: now.lands[id].drift }
   }
+}
+
+spec fn changes_only_drift(before: Study, after: Study, id: LandId) -> Bool {
+  changes_only_land(before, after, id)
+    and after.lands[id] == Land { ..before.lands[id], drift: after.lands[id].drift }
 }
 
 spec fn changes_only_tree(before: Study, after: Study) -> Bool {
