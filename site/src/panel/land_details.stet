@@ -3,10 +3,11 @@ import icons { Icon }
 import widgets/toasts
 import ../map/sketching
 import ../rules/lands { LandId, Name }
+import ../state/dates
 import ../state/desk
 import ../state/playhead
 import ../state/typing
-import ./date_field { DateField, enter_date }
+import ./date_field { DateField }
 
 fn rename_land(id: LandId, typed: Str) {
   name = Name.of(typed.trim())
@@ -29,7 +30,7 @@ pub view LandDetails(id: LandId) {
       blank="Before the start"
       on.enter={
         if value is some(age) {
-          enter_date(:emergence(id), age)
+          dates.enter(:emergence(id), age)
         } else {
           desk.change(study => study.clear_emergence(id))
         }
@@ -41,7 +42,7 @@ pub view LandDetails(id: LandId) {
       blank="Never"
       on.enter={
         if value is some(age) {
-          enter_date(:sinking(id), age)
+          dates.enter(:sinking(id), age)
         } else {
           desk.change(study => study.clear_sinking(id))
         }

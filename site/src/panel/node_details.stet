@@ -3,9 +3,10 @@ import icons { Icon }
 import widgets/toasts
 import ../rules/family { max_species }
 import ../state/answer
+import ../state/dates
 import ../state/desk
 import ../state/selection
-import ./date_field { DateField, RangeField, enter_date }
+import ./date_field { DateField, RangeField }
 import ./recalibrate { RecalibrateButton }
 
 fn rename_node(id: Size, typed: Str) {
@@ -56,7 +57,7 @@ pub view ForkDetails(id: Size) {
     <DateField
       label="Splits (Ma)"
       age={@node.age}
-      on.enter={if value is some(age) { enter_date(:fork(id), age) }}
+      on.enter={if value is some(age) { dates.enter(:fork(id), age) }}
     />
     <RangeField fork={id}/>
     <RecalibrateButton fork={id}/>

@@ -1,12 +1,8 @@
 // A button and a dialog that give one fork a new date, and scale the rest of the tree to match.
 import icons { Icon }
 import widgets/dialog
-import widgets/toasts
-import ../rules/ages { max_age }
-import ../rules/recalibration { Report }
+import ../state/dates
 import ../state/desk
-import ../state/playhead
-import ./date_field { not_a_date, reason, report_lengthening }
 
 pub view RecalibrateButton(fork: Size) {
   var is_asking = false
@@ -22,22 +18,8 @@ view RecalibrateDialog(fork: Size, on.close) {
   var problem: Text? = none
 
   fn recalibrate() {
-    wanted = desk.scale.read_date(@typed) else {
-      @problem = not_a_date()
-      return
-    }
-
-    old_span = desk.span
-    desk.change(
-      study => toasts.show(summary(study.recalibrate(fork, wanted)), duration: 10s)
-    ) catch refusal {
-      @problem = reason(:fork(fork), refusal)
-      return
-    }
-
-    playhead.go_to(wanted)
-    report_lengthening(old_span)
-    on.close()
+    @problem = dates.recalibrate(fork, @typed)
+    if @problem is none { on.close() }
   }
 
   <dialog.Dialog aria-label="Recalibrate from this fork" on.close={on.close()}>
@@ -64,24 +46,4 @@ view RecalibrateDialog(fork: Size, on.close) {
       </footer>
     </form>
   </dialog.Dialog>
-}
-
-fn summary(report: Report) -> Text {
-  Report { factor, cut, moved } = report
-  if factor.wanted == factor.present {
-    return "That's its present date, so the factor is {factor.label()} and nothing has changed."
-  }
-
-  var text = "The tree was recalibrated by a factor of {factor.label()}."
-  if cut > 0 {
-    text.add(" {cut.with_noun("range was", "ranges were")} cut at {desk.scale.label(max_age)}.")
-  }
-
-  if moved > 0 {
-    text.add(
-      " {moved.with_noun("fork was", "forks were")} moved, to keep each ancestor a step before its descendants."
-    )
-  }
-
-  text
 }

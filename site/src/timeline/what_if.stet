@@ -1,12 +1,12 @@
 // A chart of the crossings that each date for one fork would need, and where the count next
 // changes.
-import ../panel/date_field { enter_date }
 import ../rules/ages { Age }
 import ../rules/eras { prolonged }
 import ../rules/events { Direction, changes }
 import ../rules/sweep { Stretch, sweep }
 import ../rules/thresholds { Threshold, cut_at, nearest_change }
 import ../state/answer
+import ../state/dates
 import ../state/desk
 import ../state/selection
 import ../state/typing
@@ -39,7 +39,7 @@ fn charted_fork() -> Size {
 fn redate(wanted: Age) {
   id = @fork
   await typing.finish()
-  enter_date(:fork(id), wanted)
+  dates.enter(:fork(id), wanted)
   selection.select(:node(id))
 }
 
@@ -70,10 +70,10 @@ fn height_of(stretch: Stretch) -> F64 {
 }
 
 fn describe(stretch: Stretch) -> Text {
-  dates = desk.scale.range_label(stretch.oldest, stretch.youngest)
-  count = stretch.finding.crossings else return "{dates}: no possible history"
+  when = desk.scale.range_label(stretch.oldest, stretch.youngest)
+  count = stretch.finding.crossings else return "{when}: no possible history"
   homes = words.homes(stretch.finding.homes, desk.lands)
-  "{dates}: {words.crossings(count).lower_ascii()}, from {homes}"
+  "{when}: {words.crossings(count).lower_ascii()}, from {homes}"
 }
 
 // A bar is there to be pressed, so one at the timeline's start keeps its whole width.
