@@ -7,13 +7,16 @@ import ./state/selection
 
 pub type Action = play | older | younger | sketch | undo | redo | cancel
 
+pub const undo = Command { id: Action.undo, label: "Undo", keys: "mod+z" }
+pub const redo = Command { id: Action.redo, label: "Redo", keys: "mod+shift+z" }
+
 pub const all: List<Command<Action>> = [
   Command { id: Action.play, label: "Play or pause", keys: "p" },
   Command { id: Action.older, label: "A step further back", keys: "," },
   Command { id: Action.younger, label: "A step toward today", keys: "." },
   Command { id: Action.sketch, label: "Sketch a land", keys: "s" },
-  Command { id: Action.undo, label: "Undo", keys: "mod+z" },
-  Command { id: Action.redo, label: "Redo", keys: "mod+shift+z" },
+  undo,
+  redo,
   Command {
     id: Action.cancel,
     label: "Cancel a drag or a sketch, or select nothing",

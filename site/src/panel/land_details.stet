@@ -2,6 +2,7 @@
 import icons { Icon }
 import widgets/toasts
 import ../map/sketching
+import ../rules/ages { Age }
 import ../rules/lands { LandId, Name }
 import ../state/dates
 import ../state/desk
@@ -61,44 +62,36 @@ pub view LandDetails(id: LandId) {
   </div>
 }
 
-view KeyframeButton(id: LandId) {
-  var was_pressed = false
+type KeyframeEdit = add(Age) | remove(Age)
 
+// It adds a keyframe at the playhead, or removes the one that's there.
+view KeyframeButton(id: LandId) {
   live drift = desk.lands[id].drift
   live is_on_keyframe = @drift.has(playhead.age)
-
-  // A press counts only at its own time. A typed date can move the playhead between the halves of a
-  // double click, or during a press that found the button disabled.
-  task forget_press {
-    restart on playhead.age
-
-    @was_pressed = false
+  live offer: KeyframeEdit = if @is_on_keyframe {
+    :remove(playhead.age)
+  } else {
+    :add(playhead.age)
   }
 
-  fn press(event: PointerEvent) {
-    typing.keep_focus(event)
-    if event.click_count <= 1 { @was_pressed = true }
-  }
-
-  fn toggle(event: PointerEvent) {
-    is_by_key = event.click_count == 0
-    if not is_by_key and not @was_pressed { return }
+  fn make(wanted: KeyframeEdit) {
     playhead.pause()
-    (age, is_removing) = (playhead.age, @is_on_keyframe)
-    await typing.finish()
     Window.focus("keyframe-button")
-    if is_removing { return desk.change(study => study.remove_keyframe(id, age)) }
-    desk.change(study => study.add_keyframe(id, age))
+    desk.change(study => match wanted {
+      :add(age) => study.add_keyframe(id, age)
+      :remove(age) => study.remove_keyframe(id, age)
+    })
   }
 
-  <button
+  <typing.Button
     id="keyframe-button"
+    offer={@offer}
+    time={playhead.age}
     disabled={@is_on_keyframe and @drift.keyframes.size == 1}
     on.pointerdown={playhead.pause()}
-    on.mousedown={press(event)}
-    on.click={await toggle(event)}
+    on.accept={make(value)}
   >
     <Icon name={icons.diamond}/>
     if @is_on_keyframe { "Remove this keyframe" } else { "Add a keyframe here" }
-  </button>
+  </typing.Button>
 }

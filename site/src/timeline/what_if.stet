@@ -35,12 +35,13 @@ fn charted_fork() -> Size {
   @family.nodes[node].parent
 }
 
+// A date that a bar or the line offers for a fork.
+data Offer { fork: Size, date: Age }
+
 // It's as if the date had been typed, though a bar's dates never need a longer timeline.
-fn redate(wanted: Age) {
-  id = @fork
-  await typing.finish()
-  dates.enter(:fork(id), wanted)
-  selection.select(:node(id))
+fn redate(offer: Offer) {
+  dates.enter(:fork(offer.fork), offer.date)
+  selection.select(:node(offer.fork))
 }
 
 pub view WhatIf() {
@@ -80,18 +81,18 @@ fn describe(stretch: Stretch) -> Text {
 view Bar(stretch: Stretch) {
   live band = whole_band_of(stretch.oldest, stretch.youngest)
 
-  <button
+  <typing.Button
     class="bar plain"
     aria-label={describe(stretch)}
     data-tip={describe(stretch)}
     style.left="{@band.0}%"
     style.width="{@band.1}%"
     style.height="{height_of(stretch)}px"
-    on.mousedown={typing.keep_focus(event)}
-    on.click={await redate(@age.clamp(stretch.youngest, stretch.oldest))}
+    offer={Offer { fork: @fork, date: @age.clamp(stretch.youngest, stretch.oldest) }}
+    on.accept={redate(value)}
   >
     for land in stretch.finding.homes { <span class="land-{desk.lands[land].color}"></span> }
-  </button>
+  </typing.Button>
 }
 
 // The number over a run of stretches that all need as many crossings.
@@ -124,14 +125,14 @@ view Thresholds() {
 // The nearest date in one direction that changes the count, and what's different there.
 view Advice(direction: Direction, threshold: Threshold) {
   <li>
-    <button
+    <typing.Button
       class="link"
-      on.mousedown={typing.keep_focus(event)}
-      on.click={await redate(threshold.date)}
+      offer={Offer { fork: @fork, date: threshold.date }}
+      on.accept={redate(value)}
     >
       if direction == :older { "Move it back to " } else { "Move it forward to " }
       {desk.scale.label(threshold.date)}
-    </button>
+    </typing.Button>
     if threshold.crossings is some(count) {
       " for " <b>{words.crossings(count).lower_ascii()}</b> "."
     } else {
