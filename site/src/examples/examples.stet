@@ -1,8 +1,8 @@
 // The studies that come with the page. Their trees are simplified, and their dates are round
 // figures.
 import ../rules/ages { Age, Scale }
+import ../rules/formats/reader { read_tree }
 import ../rules/lands { Land, Name }
-import ../rules/newick
 import ../rules/study { Entries, Study }
 import ./gondwana
 import ./hawaii
@@ -67,7 +67,7 @@ pub const silverswords = example(
 pub const all: List<Study> = [beeches, baobabs, silverswords]
 
 fn example(title: Name, note: Str, scale: Scale, span: Age, lands: List<Land>, tree: Str) -> Study {
-  reading = newick.read(tree, lands, scale) catch bad { panic("{bad.reason}") }
+  reading = read_tree(tree, lands, scale) catch bad { panic("{bad.reason}") }
   Study.of(Entries { title, note, scale, span, lands, family: reading.family })
     else panic("an example keeps the rules")
 }

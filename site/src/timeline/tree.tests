@@ -2,8 +2,8 @@ import page { Rect }
 import test_tabs { BrowserTab, css, open_tab, role, wait }
 import ../helpers { attribute_of, choose_fork, give_range, open_study, verdict }
 import ../rules/fixtures { pair, parted, ranged, study_of }
+import ../rules/formats/reader { read_tree }
 import ../rules/lands { LandId }
-import ../rules/newick
 import ../rules/study { Entries, Study }
 
 with test_tabs
@@ -100,7 +100,7 @@ test "a fork is marked just while it's outside its range" {
 fn crowded() -> Study {
   lands = parted(2, 1, [0, 0, 0]).lands
   text = "(((a:1,b:1)P:1,(c:1,d:1)Q:1,(e:1,f:1)R:1)S:1,(g:2,(h:1,i:1)T:1)U:1)V;"
-  tree = newick.read(text, lands, :continents).family catch _ { panic("it's a tree") }
+  tree = read_tree(text, lands, :continents).family catch _ { panic("it's a tree") }
   family = tree.rehomed((id, _) => id % 3)
   study_of(Entries { title: "Crowded", scale: :continents, span: 500, lands, family })
 }

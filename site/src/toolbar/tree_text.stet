@@ -2,7 +2,8 @@
 import widgets/dialog
 import ../rules/ages { max_age }
 import ../rules/family { Family }
-import ../rules/newick { Reading }
+import ../rules/formats/reader { Reading, read_tree }
+import ../rules/formats/writer { write_tree }
 import ../state/answer
 import ../state/desk
 import ../state/selection
@@ -11,7 +12,7 @@ import ../words
 type Attempt = usable(Reading) | refused(Text)
 
 fn attempt(text: Str) -> Attempt {
-  :usable(newick.read(text, desk.lands, desk.scale) catch bad { return :refused(bad.reason) })
+  :usable(read_tree(text, desk.lands, desk.scale) catch bad { return :refused(bad.reason) })
 }
 
 // What the person should know before they use the tree.
@@ -54,7 +55,7 @@ fn remarks(reading: Reading) -> Text {
   text
 }
 
-fn as_text(family: Family) -> Text { newick.write(family, desk.lands, desk.scale) }
+fn as_text(family: Family) -> Text { write_tree(family, desk.lands, desk.scale) }
 
 pub view TreeDialog(on.close) {
   var text = as_text(desk.family)

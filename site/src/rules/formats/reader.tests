@@ -1,13 +1,13 @@
-import ./fixtures { grown, parted, trio }
+import ../fixtures { grown, parted }
 
-const atlas: List<Land> = parted(2, 1, [0, 0, 0]).lands
+pub const atlas: List<Land> = parted(2, 1, [0, 0, 0]).lands
 
 fn nodes_of(text: Str, scale: Scale = :continents) -> List<Text> {
-  read(text, atlas, scale).family.nodes.map(node => "{node.name}@{node.age}<{node.parent}")
+  read_tree(text, atlas, scale).family.nodes.map(node => "{node.name}@{node.age}<{node.parent}")
 }
 
 fn refusal(text: Str) -> Text {
-  _ = read(text, atlas, :continents) catch BadTree(bad) { return bad.reason }
+  _ = read_tree(text, atlas, :continents) catch BadTree(bad) { return bad.reason }
   "accepted"
 }
 
@@ -23,7 +23,7 @@ test "comments, support values and forks with one branch are passed over" {
 }
 
 test "forks that round to the same date are kept in order, and counted" {
-  reading = read("((a:0.2,b:0.2):0.1,c:0.3);", atlas, :continents)
+  reading = read_tree("((a:0.2,b:0.2):0.1,c:0.3);", atlas, :continents)
   expect reading.family.nodes.map(node => Int(node.age)) == [2, 1, 0, 0, 0] and reading.nudged == 2
 }
 
@@ -33,7 +33,7 @@ test "a fork that's just halfway between two steps gets the older, however its s
 }
 
 test "a home that isn't on the map is reported" {
-  reading = read(`(a[&home="East"]:5,b[&home="Mu"]:5);`, atlas, :continents)
+  reading = read_tree(`(a[&home="East"]:5,b[&home="Mu"]:5);`, atlas, :continents)
   expect reading.family.nodes[1].home == 1 and reading.family.nodes[2].home is none
   expect reading.unknown_homes == ["Mu"]
 }
@@ -43,7 +43,7 @@ test "a species' home is used or reported, wherever and however it's noted" {
   home = each("home=\"{name}\"", "home={name}", " home = \"{name}\" ")
   note = "[&{each("", "rate=1,", "range=\{1,2\},", "old_home=West,")}{home}{each("", ",rate=1")}]"
   species = each("b{note}:5", "b:{note}5", "b:5{note}", "b[x]{note}:5[y]", "(b:2){note}:3")
-  reading = read("(a:5,{species});", atlas, :continents)
+  reading = read_tree("(a:5,{species});", atlas, :continents)
   expect reading.family.nodes.map(node => node.home else -1)
     == [-1, -1, if name == "East" { 1 } else { -1 }]
   expect reading.unknown_homes.has("Mu") == (name == "Mu")
@@ -51,7 +51,7 @@ test "a species' home is used or reported, wherever and however it's noted" {
 
 // The root's range, as its older and younger ends, when it has this note.
 fn root_range(note: Str, scale: Scale = :continents) -> (Int, Int)? {
-  range = try read("(a:5,b:5){note};", atlas, scale).family.nodes[0].range
+  range = try read_tree("(a:5,b:5){note};", atlas, scale).family.nodes[0].range
   (range.oldest, range.youngest)
 }
 
@@ -68,7 +68,7 @@ test "no other note is a range, and nor is one on a species or on a fork with on
   expect root_range("[&{key}=\{1,2}]") is none
   expect root_range(`[&remark="see,height_95%_HPD={1,2},above"]`) is none
   note = "[&height_95%_HPD={each(`{1,2}`, "junk")}]"
-  nodes = read("(a{note}:5,((b:1,c:1):1){note}:3);", atlas, :continents).family.nodes
+  nodes = read_tree("(a{note}:5,((b:1,c:1):1){note}:3);", atlas, :continents).family.nodes
   expect nodes.all(node => node.range is none)
 }
 
@@ -102,7 +102,7 @@ test "a range is stretched only to hold a fork that's made older, and is cut at 
     ("1", "600,1e300", (500, 500), 0, 1),
     ("0.2", "5,600", (500, 1), 1, 1),
   )
-  reading = read("(a:{length},b:{length})[&height_95%_HPD=\{{ends}}];", atlas, :continents)
+  reading = read_tree("(a:{length},b:{length})[&height_95%_HPD=\{{ends}}];", atlas, :continents)
   expect reading.family.nodes[0].range == Range { oldest: range.0, youngest: range.1 }
   expect reading.stretched == stretched and reading.cut == cut and reading.family.root_age() == 1
 }
@@ -152,7 +152,7 @@ test "a tree of any depth keeps its dates, or is refused for a species that's ov
     cuts[id] -= 49
   }
 
-  reading = read(cut_short(tree, 0, scale, cuts), atlas, scale) catch BadTree(bad) {
+  reading = read_tree(cut_short(tree, 0, scale, cuts), atlas, scale) catch BadTree(bad) {
     amount = if scale == :islands { "0.051" } else { "0.51" }
     expect most == 51
       and bad.reason.ends_with(" n{species[worst]} is {amount} million years short.")
@@ -165,49 +165,10 @@ test "a tree of any depth keeps its dates, or is refused for a species that's ov
   }
 }
 
-test "a tree reads back as it was written" (seeds: List<u8>, name: Text, scale: Scale) {
-  tree = grown(seeds, 60, 3)
-  text = write(tree.renamed(tree.nodes.size - 1, name) else tree, atlas, scale)
-  reading = read(text, atlas, scale)
-  expect write(reading.family, atlas, scale) == text and reading.nudged == 0
-  expect reading.family.root_age() == tree.root_age()
-    and reading.family.nodes.size == tree.nodes.size
-}
-
-test "any ranges read back as they were written, even those that don't hold their forks" (
-  ranges: [Range?; 2],
-  scale: Scale,
-) {
-  tree = trio(30, 1, [0, 1, 2]).with_range(0, ranges[0]).with_range(1, ranges[1])
-  reading = read(write(tree, atlas, scale), atlas, scale)
-  expect reading.family == tree and reading.stretched == 0 and reading.cut == 0
-}
-
-// Names are built from what means something in Newick, since random text seldom has it.
-const pieces = [
-  "7", "0.98", "e3", "-", "a", " ", "_", "'", "\"", "%22", ",", ":", "(", "]", "[&home=",
-]
-
-test "whatever a fork, a species or a land is called, the text gives the same tree back" (
-  picks: List<u8>,
-) {
-  name = picks[..min(picks.size, 4)].map(pick => pieces[Int(pick) % pieces.size]).join("").trim()
-  if name.is_empty() { return }
-  var lands = copy atlas
-  lands[1].name = name
-  for id in 0..5 {
-    tree = trio(30, 20, [0, 1, 2]).renamed(id, name) else panic("the name isn't blank")
-    expect read(write(tree, lands, :continents), lands, :continents).family == tree
-  }
-}
-
-expect write(trio(30, 20, [0, 1, 0]), atlas, :islands)
-  == `((a[&home="West"]:2.0,b[&home="East"]:2.0):1.0,c[&home="West"]:3.0);`
-
 test "no text makes it panic" (text: Text) { _ = refusal(text) }
 
 test "a colon ends a home only in an NHX comment, and a quote needn't be one of a pair" {
   text =
     "(a[&home=A:B]:5,b[&&NHX:home=C:D=1]:5,c[&home='Eua]:5,d[&home='Uta]:5,e[&home='x, [y]']:5);"
-  expect read(text, atlas, :continents).unknown_homes == ["A:B", "C", "'Eua", "'Uta", "x, [y]"]
+  expect read_tree(text, atlas, :continents).unknown_homes == ["A:B", "C", "'Eua", "'Uta", "x, [y]"]
 }

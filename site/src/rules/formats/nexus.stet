@@ -1,11 +1,13 @@
 // Finds the one tree in a NEXUS file, such as a summary tree from BEAST. The file is a run of
 // commands, each of which ends at a semicolon, and the tree itself is in Newick format.
 import scan { Scanner }
-import ./newick { BadTree, Clade, Notes, parse_clade, read_name, read_notes }
+import ./clade { BadTree, Clade, Notes }
+import ./comments { read_nexus_comments, skip_nexus_comments }
+import ./labels { read_name }
+import ./newick { parse_clade }
 
 const header = "#nexus"
 const word_ends = ascii_set("[],;= \t\r\n")
-const brackets = ascii_set("[]")
 
 // A species as Taxlabels or a Translate table lists it. `number` is what the tree may call it.
 data Taxon { number: Text, name: Text, home: Text? }
@@ -41,7 +43,7 @@ pub fn parse(text: Str) -> Clade {
           }
         }
 
-        var root = read_tree(edit input)
+        var root = read_tree_command(edit input)
         name_species(edit root, translations, taxa, lists)
         tree = root
         lists.clear()
@@ -57,36 +59,8 @@ pub fn parse(text: Str) -> Clade {
 
 // Skips spaces and comments, and says if anything follows them.
 fn has_more(edit input: Scanner) -> Bool {
-  while input.eat_token("[") { finish_comment(edit input) }
+  skip_nexus_comments(edit input)
   input.skip_to_token() is not none
-}
-
-// Skips what follows an opening bracket. Comments may be inside each other.
-fn finish_comment(edit input: Scanner) {
-  var depth = 1
-  while depth > 0 {
-    _ = input.eat_until_one_of(brackets)
-    if input.eat("[") {
-      depth += 1
-    } else {
-      input.expect_token("]")
-      depth -= 1
-    }
-  }
-}
-
-// Skips the comments that come next, and adds to `notes` the home in them.
-fn next_notes(edit input: Scanner, take notes: Notes) -> Notes {
-  while input.eat_token("[") {
-    var inside = copy input
-    finish_comment(edit input)
-    while inside.offset() < input.offset() {
-      notes = read_notes(edit inside, notes, is_fork: false)
-      inside.expect_token("]")
-    }
-  }
-
-  notes
 }
 
 fn ends_command(edit input: Scanner) -> Bool { not has_more(edit input) or input.eat(";") }
@@ -122,7 +96,7 @@ fn read_taxa(edit input: Scanner) -> List<Taxon> {
     taxa.push(Taxon {
       number: "{taxa.size + 1}",
       name,
-      home: next_notes(edit input, Notes {}).home,
+      home: read_nexus_comments(edit input, Notes {}).home,
     })
   }
 
@@ -137,9 +111,9 @@ fn read_translations(edit input: Scanner) -> List<Taxon> {
       fail BadTree { reason: "The Translate table has species {number} twice." }
     }
 
-    notes = next_notes(edit input, Notes {})
+    notes = read_nexus_comments(edit input, Notes {})
     name = next_name(edit input)
-    taxa[number] = Taxon { number, name, home: next_notes(edit input, notes).home }
+    taxa[number] = Taxon { number, name, home: read_nexus_comments(edit input, notes).home }
     if ends_command(edit input) { break }
     input.expect_token(",")
   }
@@ -165,7 +139,7 @@ fn listed_home(lists: [Namesakes], label: Str, name: Str) -> Text? {
 }
 
 // Reads what follows the word "tree", as in `TREE1 = [&R] (1:5,2:5);`.
-fn read_tree(edit input: Scanner) -> Clade {
+fn read_tree_command(edit input: Scanner) -> Clade {
   while has_more(edit input) and input.peek_byte() is not some('=' | ';') { skip_token(edit input) }
   input.expect_token("=")
   _ = has_more(edit input)

@@ -1,10 +1,10 @@
-import ./fixtures { square }
-import ./lands { Land }
-import ./newick
+import ../fixtures { square }
+import ../lands { Land }
+import ./reader { read_tree }
 
 // The species' names, or else why the text is refused.
 fn outcome(text: Str) -> Text {
-  family = newick.read(text, [], :continents).family catch BadTree(bad) { return bad.reason }
+  family = read_tree(text, [], :continents).family catch BadTree(bad) { return bad.reason }
   family.species_of(0).map(id => family.nodes[id].name).join("/")
 }
 
@@ -79,7 +79,7 @@ const atlas: List<Land> = [
 
 // Each species' home, or "-" if it has none, and then any that name no land.
 fn homes(text: Str) -> List<Text> {
-  reading = newick.read(text, atlas, :continents)
+  reading = read_tree(text, atlas, :continents)
   species = reading.family.nodes.filter(node => node.is_species())
   species.map(node => node.home.map(home => Text(atlas[home].name)) else "-")
     + reading.unknown_homes
