@@ -12,8 +12,16 @@ const word_ends = ascii_set("[],;= \t\r\n")
 // A species as Taxlabels or a Translate table lists it. `number` is what the tree may call it.
 data Taxon { number: Text, name: Text, home: Text? }
 
-// The taxa of one list, by their names.
-type Namesakes = Map<Text, List<Taxon>>
+type Kind = taxlabels | translate
+
+// What one of those commands lists. Several species can have one name.
+data Listing { kind: Kind, by_number: Map<Text, Taxon>, by_name: Map<Text, List<Taxon>> }
+
+fn Listing.new(kind: Kind, take by_number: Map<Text, Taxon>) -> Listing {
+  var by_name = Map<Text, List<Taxon>>()
+  for _, taxon in by_number { by_name.get_or_insert(taxon.name, []).push(taxon) }
+  Listing { kind, by_number, by_name }
+}
 
 pub fn is_nexus(text: Str) -> Bool {
   text.trim_start().first_bytes(header.size).lower_ascii() == header
@@ -22,39 +30,43 @@ pub fn is_nexus(text: Str) -> Bool {
 pub fn parse(text: Str) -> Clade {
   var input = scan.new(text)
   _ = next_word(edit input)
-  var taxa = List<Text>(), translations: Map<Text, Text>? = none, tree: Clade? = none
-  var lists = List<Namesakes>()
+  (earlier, has_tree) = read_up_to_tree(edit input)
+  if not has_tree { fail BadTree { reason: "That NEXUS has no tree." } }
+  var root = read_tree_command(edit input)
+  later = read_after_tree(edit input) catch problem {
+    // A species that the tree gets wrong is the earlier mistake, and so it's the one to give.
+    identify_species(edit root, earlier, [])
+    fail problem
+  }
+
+  identify_species(edit root, earlier, later)
+  root
+}
+
+// The listings that come before the next tree or the end, and whether it stopped at a tree.
+fn read_up_to_tree(edit input: Scanner) -> (List<Listing>, Bool) {
+  var listings = List<Listing>()
   while has_more(edit input) {
     match next_word(edit input).lower_ascii()[..] {
-      "taxlabels" => {
-        listed = read_taxa(edit input)
-        taxa = listed.map(taxon => taxon.name)
-        lists.push(by_name(listed))
-      }
-      "translate" => {
-        listed = read_translations(edit input)
-        translations = Map.of(listed, taxon => (taxon.number, taxon.name))
-        lists.push(by_name(listed))
-      }
-      "tree" | "utree" => {
-        if tree is not none {
-          fail BadTree {
-            reason: "That NEXUS has several trees. Paste just one, such as the summary tree.",
-          }
-        }
-
-        var root = read_tree_command(edit input)
-        name_species(edit root, translations, taxa, lists)
-        tree = root
-        lists.clear()
-      }
+      "taxlabels" => listings.push(read_taxlabels(edit input))
+      "translate" => listings.push(read_translate(edit input))
+      "tree" | "utree" => return (listings, true)
       else => while not ends_command(edit input) { skip_token(edit input) }
     }
   }
 
-  var root = tree else fail BadTree { reason: "That NEXUS has no tree." }
-  rehome(edit root, lists)
-  root
+  (listings, false)
+}
+
+fn read_after_tree(edit input: Scanner) -> List<Listing> {
+  (listings, has_another_tree) = read_up_to_tree(edit input)
+  if has_another_tree {
+    fail BadTree {
+      reason: "That NEXUS has several trees. Paste just one, such as the summary tree.",
+    }
+  }
+
+  listings
 }
 
 // Skips spaces and comments, and says if anything follows them.
@@ -89,21 +101,18 @@ fn next_name(edit input: Scanner) -> Text {
   name
 }
 
-fn read_taxa(edit input: Scanner) -> List<Taxon> {
-  var taxa = List<Taxon>()
+// A species' number is its position.
+fn read_taxlabels(edit input: Scanner) -> Listing {
+  var taxa = Map<Text, Taxon>()
   while not ends_command(edit input) {
-    name = next_name(edit input)
-    taxa.push(Taxon {
-      number: "{taxa.size + 1}",
-      name,
-      home: read_nexus_comments(edit input, Notes {}).home,
-    })
+    (number, name) = ("{taxa.size + 1}", next_name(edit input))
+    taxa[number] = Taxon { number, name, home: read_nexus_comments(edit input, Notes {}).home }
   }
 
-  taxa
+  Listing(:taxlabels, taxa)
 }
 
-fn read_translations(edit input: Scanner) -> List<Taxon> {
+fn read_translate(edit input: Scanner) -> Listing {
   var taxa = Map<Text, Taxon>()
   while not ends_command(edit input) {
     number = next_name(edit input)
@@ -118,24 +127,7 @@ fn read_translations(edit input: Scanner) -> List<Taxon> {
     input.expect_token(",")
   }
 
-  taxa.values()
-}
-
-fn by_name(taxa: [Taxon]) -> Namesakes {
-  var found = Map<Text, List<Taxon>>()
-  for taxon in taxa { found.get_or_insert(taxon.name, []).push(taxon) }
-  found
-}
-
-// The last home that these lists give a species. Its label in the tree tells it from its namesakes.
-fn listed_home(lists: [Namesakes], label: Str, name: Str) -> Text? {
-  lists
-    .filter_map(list => {
-      namesakes = try list.get(name)
-      if namesakes.first_where(taxon => taxon.number == label) is some(own) { return own.home }
-      namesakes.filter_map(taxon => taxon.home).last()
-    })
-    .last()
+  Listing(:translate, taxa)
 }
 
 // Reads what follows the word "tree", as in `TREE1 = [&R] (1:5,2:5);`.
@@ -148,41 +140,42 @@ fn read_tree_command(edit input: Scanner) -> Clade {
   root
 }
 
-// Gives each species the name that its number stands for, and its listed home if the tree has none.
-fn name_species(
-  edit clade: Clade,
-  translations: Map<Text, Text>?,
-  taxa: [Text],
-  lists: [Namesakes],
-) {
+// Gives each species the name that its label stands for, and the last home that's written for it.
+// `earlier` has the listings that come before the tree, and only those can number its species.
+fn identify_species(edit clade: Clade, earlier: [Listing], later: [Listing]) {
   if clade.children.is_empty() {
-    name = name_for(clade.name, translations, taxa)
-    if clade.notes.home is none { clade.notes.home = listed_home(lists, clade.name, name) }
+    label = copy clade.name
+    name = name_for(label, earlier)
+    clade.notes.home =
+      listed_home(later, name, name) else clade.notes.home else listed_home(earlier, label, name)
     clade.name = name
   }
 
-  for edit child in clade.children { name_species(edit child, translations, taxa, lists) }
+  for edit child in clade.children { identify_species(edit child, earlier, later) }
 }
 
-// A home in a list that comes after the tree is written later, and so it wins.
-fn rehome(edit clade: Clade, lists: [Namesakes]) {
-  if clade.children.is_empty() and listed_home(lists, clade.name, clade.name) is some(home) {
-    clade.notes.home = home
-  }
-
-  for edit child in clade.children { rehome(edit child, lists) }
-}
-
-// With no Translate table, a number is a position among the taxa, if those are listed.
-fn name_for(label: Str, translations: Map<Text, Text>?, taxa: [Text]) -> Text {
-  if translations is some(names) {
-    if names.get(label) is some(name) { return name }
+// With no Translate table, a number is a position in Taxlabels, unless it's a name there.
+fn name_for(label: Str, listings: [Listing]) -> Text {
+  if listings.last_where(listing => listing.kind == :translate) is some(table) {
+    if table.by_number.get(label) is some(taxon) { return taxon.name }
     if label.to_int() is none { return label }
     fail BadTree { reason: "The Translate table has no species {label}." }
   }
 
   number = label.to_int() else return label
-  if taxa.is_empty() or taxa.has(label) { return label }
-  if not (1 <= number <= taxa.size) { fail BadTree { reason: "Taxlabels has no species {label}." } }
-  taxa[number - 1]
+  taxa = listings.last_where(listing => listing.kind == :taxlabels) else return label
+  if taxa.by_name.is_empty() or taxa.by_name.has(label) { return label }
+  taxa.by_number.get("{number}")?.name
+    else fail BadTree { reason: "Taxlabels has no species {label}." }
+}
+
+// The last home that these listings give a species. Its label tells it from its namesakes.
+fn listed_home(listings: [Listing], label: Str, name: Str) -> Text? {
+  listings
+    .filter_map(listing => {
+      namesakes = try listing.by_name.get(name)
+      if namesakes.first_where(taxon => taxon.number == label) is some(own) { return own.home }
+      namesakes.filter_map(taxon => taxon.home).last()
+    })
+    .last()
 }
