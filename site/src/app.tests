@@ -1,12 +1,32 @@
 import test_tabs { BrowserTab, css, open_tab, role, wait }
 import ./helpers {
-  best_case_of, date_of, enter, messages, open_phone, open_study, recalibrate, saved_study, verdict,
+  best_case_of, date_of, enter, messages, open_phone, open_study, paste_tree, recalibrate,
+  saved_study, verdict,
 }
 import ./rules/ages { Range }
 import ./rules/fixtures { grown, pair, ranged, square, study_of }
 import ./rules/study { Entries, Study }
 
 with test_tabs
+
+test "README.md's example runs as it's shown" {
+  tab = open_tab("/")
+  expect verdict(tab) == "3 sea crossings"
+  paste_tree(
+    tab,
+    `((a[&home=Australia]:30,b[&home="New Zealand"]:30)Pair:60,c[&home=Australia]:90)Root;`,
+  )
+  expect verdict(tab) == "1 sea crossing" and date_of(tab, "Date of Pair") == "30 Ma"
+  tab.click("Date of Pair")
+  tab.click("Move it back to 81 Ma")
+  expect verdict(tab) == "No sea crossings"
+  tab.click("Undo")
+  enter(tab, "Range (Ma)", "85 to 25")
+  expect verdict(tab) == "1 sea crossing"
+  expect best_case_of(tab) == "Best case: no sea crossings. It moves Pair to 81 Ma."
+  tab.click("Use these dates")
+  expect verdict(tab) == "No sea crossings" and date_of(tab, "Date of Pair") == "81 Ma"
+}
 
 test "scrubbing moves the lands, hides those that haven't emerged, and marks those that touch" {
   tab = open_tab("/")
